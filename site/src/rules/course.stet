@@ -1,0 +1,70 @@
+// Where a pushed dish goes. The whole course is worked out at once, in fixed ticks, so a shot
+// always ends the same way however fast the screen is drawn.
+import ./counter { Counter, plate_radius }
+import ./shot { Shot }
+import ./vector { Vector }
+
+pub const tick_ms = 5
+
+// Speeds are in thousandths of a millimeter for each tick.
+const speed_per_push = 55
+
+// A head-on hit costs this much of the dish's speed, and a glancing one costs less.
+const head_on_loss_percent = 8
+
+// The dish touches a rail at `point`, while moving straight at it with the speed `impact`.
+pub data Hit { tick: Size, point: Vector, impact: Size }
+
+// The path has the dish's position at every tick, from the push until it stands still.
+pub type Course { pub readonly path: List<Vector>, pub readonly hits: List<Hit> }
+  claim @path.size > 0
+  claim every hit in @hits { hit.tick < @path.size }
+
+pub fn Course.last_tick(self) -> Size { @path.size - 1 }
+pub fn Course.position_at(self, tick: Size) -> Vector { @path[min(tick, @last_tick())] }
+pub fn Course.stop(self) -> Vector { @path[@last_tick()] }
+
+pub fn Course.new(counter: Counter, shot: Shot) -> Course {
+  // Every dish comes to a stop, and is never inside a rail on the way.
+  claim terminates
+  claim if counter.is_clear(counter.start) {
+    every plate in result.path { counter.is_clear(plate) }
+  }
+
+  var position = counter.start, heading = Vector.toward(F64(shot.direction))
+  var speed: Int = shot.push * speed_per_push
+  var path: List<Vector> = [position], hits = List<Hit>()
+  while speed > 0 {
+    ahead = position + heading * (F64(speed) / 1000.0)
+    if counter.rail_at(ahead) is some(rail) {
+      position = last_clear(counter, position, ahead)
+      away = position - rail.nearest(position)
+      normal = away / away.length()
+      squareness = -heading.dot(normal)
+      impact = (F64(speed) * squareness).round().to_int_clamped(0, speed)
+      hits.push(Hit { tick: path.size, point: position - normal * plate_radius, impact })
+      heading += normal * (2.0 * squareness)
+      speed -= impact * head_on_loss_percent / 100
+    } else {
+      position = ahead
+    }
+
+    path.push(position)
+    speed -= counter.surface_at(position).drag
+  }
+
+  Course { path, hits }
+}
+
+// Finds where a plate first touches a rail, by halving the gap between two of its positions.
+fn last_clear(counter: Counter, from: Vector, to: Vector) -> Vector {
+  claim if counter.is_clear(from) { counter.is_clear(result) }
+
+  var clear = from, blocked = to
+  for _ in 0..12 {
+    middle = (clear + blocked) / 2.0
+    if counter.is_clear(middle) { clear = middle } else { blocked = middle }
+  }
+
+  clear
+}
