@@ -1,0 +1,109 @@
+// What a course does to the soufflé that rides it.
+import ./counter { Counter }
+import ./course { Course, Hit, tick_ms }
+import ./shot { Shot }
+import ./souffle { Height, Recipe, full_height, steps_lost }
+import ./vector { Vector }
+import ./wobble { Wobble }
+
+// `before` and `after` are the combined wobble on either side of the bump. `left` is the motion
+// that goes on, once any sinking has soaked up the excess.
+pub data Bump {
+  tick: Size,
+  point: Vector,
+  kick: Size,
+  before: Size,
+  after: Size,
+  lost: Height,
+  left: Wobble,
+}
+
+// This is negative for a bump that calmed the soufflé.
+pub fn Bump.added(self) -> Int { @after - @before }
+
+pub type Slide {
+  pub readonly recipe: Recipe,
+  pub readonly course: Course,
+  pub readonly bumps: List<Bump>,
+}
+  // Height is lost only when the combined wobble exceeds the soufflé's strength.
+  claim every bump in @bumps {
+    if bump.lost > 0 { bump.after > @recipe.strength }
+  }
+  // Nobody is punished for a bump that calmed the soufflé, or for more height than it had.
+  claim every bump in @bumps {
+    if bump.after <= bump.before { bump.lost == 0 }
+  }
+  claim @bumps.sum(bump => bump.lost) <= full_height
+  // Every bump comes before the stop, and leaves no more wobble than the soufflé can bear.
+  claim every bump in @bumps { bump.left.combined() <= @recipe.strength }
+  claim every bump in @bumps { bump.tick <= @course.last_tick() }
+
+pub fn Slide.new(counter: Counter, recipe: Recipe, shot: Shot) -> Slide {
+  // No soufflé gets away with a wobble that's beyond its strength.
+  claim if result.bumps.sum(bump => bump.lost) == 0 {
+    every bump in result.bumps { bump.after <= recipe.strength }
+  }
+
+  course = Course(counter, shot)
+  var bumps = List<Bump>(), height: Height = full_height
+  for hit in course.hits {
+    invariant height == full_height - bumps.sum(earlier => earlier.lost)
+    invariant every earlier in bumps { earlier.left.combined() <= recipe.strength }
+    invariant every earlier in bumps { earlier.before <= recipe.strength }
+    invariant if height == full_height {
+      every earlier in bumps { earlier.after <= recipe.strength }
+    }
+
+    bump = take_hit(hit, wobble_from(bumps, hit.tick, recipe), height, recipe)
+    height -= bump.lost
+    bumps.push(bump)
+  }
+
+  Slide { recipe, course, bumps }
+}
+
+fn take_hit(hit: Hit, wobble: Wobble, height: Height, recipe: Recipe) -> Bump {
+  kick = kick_from(hit.impact)
+  shaken = wobble.kicked(kick)
+  Bump {
+    tick: hit.tick,
+    point: hit.point,
+    kick,
+    before: wobble.combined(),
+    after: shaken.combined(),
+    lost: steps_lost(height, shaken.combined(), recipe.strength),
+    left: shaken.limited_to(recipe.strength),
+  }
+}
+
+// The rails are padded, so four times the impact is only twice the kick. That leaves a dish that
+// has slowed down enough of a kick to cancel an earlier one.
+fn kick_from(impact: Size) -> Size { impact.isqrt() * 3 / 2 }
+
+fn wobble_from(bumps: [Bump], tick: Size, recipe: Recipe) -> Wobble {
+  claim if every bump in bumps { bump.left.combined() <= recipe.strength } {
+    result.combined() <= recipe.strength
+  }
+
+  latest = bumps.last_where(bump => bump.tick <= tick) else return Wobble {}
+  latest.left.after((tick - latest.tick) * tick_ms, recipe)
+}
+
+pub fn Slide.wobble_at(self, tick: Size) -> Wobble { wobble_from(@bumps, tick, @recipe) }
+
+pub fn Slide.height_at(self, tick: Size) -> Height {
+  full_height - @bumps.sum(bump => if bump.tick <= tick { bump.lost } else { 0 })
+}
+
+pub proof fn height_never_returns(slide: Slide, earlier: Size, later: Size) {
+  claim if earlier <= later { slide.height_at(later) <= slide.height_at(earlier) }
+}
+
+pub proof fn only_too_much_wobble_costs_height(slide: Slide, earlier: Size, later: Size) {
+  claim if slide.height_at(later) < slide.height_at(earlier) {
+    any bump in slide.bumps {
+      earlier < bump.tick <= later and bump.after > slide.recipe.strength
+    }
+  }
+}
