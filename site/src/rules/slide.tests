@@ -37,11 +37,12 @@ test "height goes at the very tick of the bump that costs it" {
   slide = Slide(bare, :cheese, Shot { direction: -90, push: 100 })
   first = slide.bumps[0]
 
-  // The impact is about 5445, whose square root is 73, and half as much again is 109.
-  expect (first.before, first.after, first.lost) == (0, 109, 1)
-  expect (slide.height_at(first.tick - 1), slide.height_at(first.tick)) == (10, 9)
+  // The impact is about 5445, whose square root is 73, and half as much again is 109. That's 24
+  // more than a Gruyère can bear.
+  expect (first.before, first.after, first.lost) == (0, 109, 3)
+  expect (slide.height_at(first.tick - 1), slide.height_at(first.tick)) == (10, 7)
   expect slide.wobble_at(first.tick - 1).combined() == 0
-  expect slide.wobble_at(first.tick).combined() == 100
+  expect slide.wobble_at(first.tick).combined() == 85
 }
 
 test "a slide with no bumps leaves the soufflé whole and still" {
