@@ -1,12 +1,67 @@
-import test_tabs { css, open_tab }
+import test_tabs { css, wait }
+import ./helpers { open_game, placement, play_shot, set_shot, shown_shot }
 
 with test_tabs
 
+const at_start = "translate(100.0 350.0)"
+
 test "the first table is laid as its rules say" {
-  tab = open_tab("/")
-  expect tab.attribute(css(".slider"), "transform") == "translate(100.0 350.0)"
-  expect tab.attribute(css(".place"), "transform") == "translate(860.0 118.0)"
-  expect (tab.attribute(css(".rail"), "d") else "").ends_with(
-    "M 335 250 L 335 460 M 630 0 L 630 210"
-  )
+  tab = open_game()
+  expect placement(tab, ".dessert") == at_start
+  expect placement(tab, ".place") == "translate(860.0 118.0)"
+  rails = tab.attribute(css(".rail"), "d") else ""
+  expect rails.ends_with("M 335 250 L 335 460 M 630 0 L 630 210")
+}
+
+test "a dish is drawn where it stops, and trying again keeps the shot" {
+  tab = open_game()
+  play_shot(tab, 0, 20)
+  expect placement(tab, ".dessert") == "translate(251.8 350.0)"
+  tab.click("Try again")
+  expect placement(tab, ".dessert") == at_start and shown_shot(tab) == "0° 20%"
+}
+
+test "the small buttons change the shot by one" {
+  tab = open_game()
+  tab.click("Turn left")
+  tab.click("Softer")
+  expect shown_shot(tab) == "46° 69%"
+  tab.click("Turn right")
+  tab.click("Harder")
+  expect shown_shot(tab) == "45° 70%"
+}
+
+test "a second press doesn't disturb a slide" {
+  tab = open_game()
+  set_shot(tab, 0, 20)
+  tab.click("Slide")
+  wait(1s)
+  tab.press("enter")
+
+  // The slide takes 275 ticks, which is 1375 ms.
+  wait(300ms)
+  expect tab.is_visible("Sliding…")
+  wait(200ms)
+  expect tab.is_visible("Not served")
+}
+
+test "changing the shot in the middle of a slide starts afresh, with no review" {
+  tab = open_game()
+  tab.click("Slide")
+  wait(1s)
+  expect placement(tab, ".dessert") != at_start
+  tab.click("Harder")
+  wait(7s)
+  expect placement(tab, ".dessert") == at_start and tab.is_visible("One Gruyère soufflé")
+}
+
+test "a slide waits while its tab is hidden" {
+  tab = open_game()
+  tab.click("Slide")
+  wait(500ms)
+  tab.hide()
+  wait(1m)
+  tab.show()
+  wait(200ms)
+  expect tab.is_visible("Sliding…")
 }

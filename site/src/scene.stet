@@ -1,38 +1,54 @@
 // The restaurant, with everything in it.
-import ./pictures/diner { Diner }
+import ./game
+import ./pictures/diner { Diner, Mood }
 import ./pictures/dish { Dish }
 import ./pictures/room { Countertop, Wall, moved_to }
 import ./rules/counter { plate_radius }
-import ./rules/souffle { full_height }
-import ./rules/tables { Table }
+import ./rules/review { still_wobble }
 import ./rules/vector { at }
-import ./rules/wobble { Wobble }
 
 // The part of the room that's in view, in the counter's own coordinates.
 const corner = at(-20, -160)
 const size = at(1040, 640)
 
-pub view Scene(table: Table) {
-  live layout = table.counter()
-  live sight_line = @layout.start - at(@layout.place.x, -80)
-
+pub view Scene() {
   <svg
     class="scene"
     viewBox="{corner.x} {corner.y} {size.x} {size.y}"
     role="img"
     aria-label="The counter"
   >
-    <Wall seat_x={@layout.place.x}/>
-    <g transform={moved_to(at(@layout.place.x, -4))}>
-      <Diner table={table} mood={:hopeful} gaze={@sight_line / @sight_line.length()}/>
-    </g>
-    <Countertop counter={@layout}/>
-    <g class="slider" transform={moved_to(@layout.start)}>
-      <circle class="plate-shadow" cx="2" cy="4" r={plate_radius}/>
-      <circle class="plate" r={plate_radius - 1.5}/>
-      <g transform="translate(0 8)">
-        <Dish recipe={table.recipe} height={full_height} wobble={Wobble {}}/>
-      </g>
-    </g>
+    <Wall seat_x={game.counter.place.x}/>
+    <WatchingDiner/>
+    <Countertop counter={game.counter}/>
+    <Plate/>
   </svg>
+}
+
+view WatchingDiner() {
+  live seat = at(game.counter.place.x, -4)
+  live sight_line = game.position - @seat
+
+  <g transform={moved_to(@seat)}>
+    <Diner table={game.table} mood={diners_mood()} gaze={@sight_line / @sight_line.length()}/>
+  </g>
+}
+
+fn diners_mood() -> Mood {
+  match game.phase {
+    :sliding if game.wobble.combined() > still_wobble => :alarmed
+    :reviewing if game.review.stars() == 3 => :delighted
+    :reviewing if game.review.stars() < 2 => :glum
+    else => :hopeful
+  }
+}
+
+view Plate() {
+  <g class="dessert" transform={moved_to(game.position)}>
+    <circle class="plate-shadow" cx="2" cy="4" r={plate_radius}/>
+    <circle class="plate" r={plate_radius - 1.5}/>
+    <g transform="translate(0 8)">
+      <Dish recipe={game.table.recipe} height={game.height} wobble={game.wobble}/>
+    </g>
+  </g>
 }

@@ -10,12 +10,12 @@ pub type Height = Int where 0 <= it <= full_height
 // Its strength is the most wobble that it can bear.
 pub table Recipe | title: Str      | sway_ms: Int | bob_ms: Int | strength: Size {
   cheese         | "Gruyère"       | 1500         | 500         | 85
-  lemon          | "Lemon"         | 1440         | 480         | 70
-  raspberry      | "Raspberry"     | 870          | 290         | 80
-  blueberry      | "Blueberry"     | 810          | 270         | 90
+  lemon          | "lemon"         | 1440         | 480         | 70
+  raspberry      | "raspberry"     | 870          | 290         | 80
+  blueberry      | "blueberry"     | 810          | 270         | 90
   orange         | "Grand Marnier" | 550          | 330         | 80
-  pistachio      | "Pistachio"     | 1680         | 840         | 100
-  chocolate      | "Chocolate"     | 780          | 260         | 100
+  pistachio      | "pistachio"     | 1680         | 840         | 100
+  chocolate      | "chocolate"     | 780          | 260         | 100
 }
 
 // A soufflé loses a step for each ten points of wobble beyond its strength, or part of ten.

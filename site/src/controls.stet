@@ -1,0 +1,61 @@
+// The sliders that set a shot, and the button that plays it.
+import icons { Icon }
+import ./game
+import ./rules/shot { Shot }
+
+pub view Controls() {
+  <section class="controls panel" aria-label="Your shot">
+    <div class="dial">
+      <label for="direction">"Direction"</label>
+      <b class="reading">"{game.shot.direction}°"</b>
+      <button class="icon" aria-label="Turn right" on.click={game.aim(game.shot.turned(-1))}>
+        <Icon name={icons.rotate_cw}/>
+      </button>
+      <input
+        id="direction"
+        type="range"
+        min="-179"
+        max="180"
+        value={game.shot.direction}
+        on.input={game.aim(Shot { ..game.shot, direction: value })}
+      />
+      <button class="icon" aria-label="Turn left" on.click={game.aim(game.shot.turned(1))}>
+        <Icon name={icons.rotate_ccw}/>
+      </button>
+    </div>
+    <div class="dial">
+      <label for="push">"Push strength"</label>
+      <b class="reading">"{game.shot.push}%"</b>
+      <button class="icon" aria-label="Softer" on.click={game.aim(game.shot.harder(-1))}>
+        <Icon name={icons.minus}/>
+      </button>
+      <input
+        id="push"
+        type="range"
+        min="10"
+        max="100"
+        value={game.shot.push}
+        on.input={game.aim(Shot { ..game.shot, push: value })}
+      />
+      <button class="icon" aria-label="Harder" on.click={game.aim(game.shot.harder(1))}>
+        <Icon name={icons.plus}/>
+      </button>
+    </div>
+    <div class="actions"><MainButton/></div>
+  </section>
+}
+
+// This stays one button through every phase, so that it keeps the keyboard's focus.
+view MainButton() {
+  <button
+    class="primary"
+    aria-disabled={game.phase == :sliding}
+    on.click={if game.phase == :reviewing { game.try_again() } else { game.launch() }}
+  >
+    match game.phase {
+      :aiming => "Slide"
+      :sliding => "Sliding…"
+      :reviewing => "Try again"
+    }
+  </button>
+}

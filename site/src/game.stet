@@ -1,0 +1,56 @@
+// What's going on at the table. A slide follows from the shot alone, so playing one is only a
+// matter of moving `tick` along it.
+import ./rules/course { tick_ms }
+import ./rules/review { Review }
+import ./rules/shot { Shot }
+import ./rules/slide { Slide }
+import ./rules/tables { Table }
+
+const opening_shot = Shot { direction: 45, push: 70 }
+
+// A hidden tab gets no frames, so a longer gap than this counts as a pause.
+const longest_frame_ms = 100.0
+
+pub type Phase = aiming | sliding | reviewing
+
+pub var table = Table.zigzag
+pub var shot = opening_shot
+pub var phase = Phase.aiming
+pub var tick: Size = 0
+
+pub live counter = @table.counter()
+pub live slide = Slide(@counter, @table.recipe, @shot)
+pub live review = Review(@counter, @slide)
+
+pub live position = @slide.course.position_at(@tick)
+pub live height = @slide.height_at(@tick)
+pub live wobble = @slide.wobble_at(@tick)
+
+// Aiming always starts from a fresh soufflé, even if one is on its way.
+pub fn aim(new_shot: Shot) {
+  try_again()
+  @shot = new_shot
+}
+
+pub fn try_again() {
+  @phase = :aiming
+  @tick = 0
+}
+
+pub fn launch() {
+  if @phase == :aiming { @phase = :sliding }
+}
+
+task play {
+  run while @phase == :sliding
+
+  var elapsed_ms = 0.0, last_frame = await Window.next_frame()
+  while @tick < @slide.course.last_tick() {
+    now = await Window.next_frame()
+    elapsed_ms += min(now - last_frame, longest_frame_ms)
+    last_frame = now
+    @tick = (elapsed_ms / F64(tick_ms)).to_int_clamped(0, @slide.course.last_tick())
+  }
+
+  @phase = :reviewing
+}

@@ -1,0 +1,9 @@
+test "turning goes all the way round" {
+  expect Shot { direction: 180, push: 50 }.turned(1).direction == -179
+  expect Shot { direction: -179, push: 50 }.turned(-1).direction == 180
+}
+
+test "a push stops at its limits" {
+  expect Shot { direction: 0, push: 95 }.harder(10).push == 100
+  expect Shot { direction: 0, push: 10 }.harder(-1).push == 10
+}

@@ -1,0 +1,50 @@
+// What the kitchen and the diners have to say.
+import ./rules/review { Review }
+import ./rules/slide { Bump }
+import ./rules/souffle { full_height }
+import ./rules/tables { Table }
+
+pub table advice(diner: Table) -> Str {
+  :zigzag  => "Bank it off the far rail and then the near one. Half a sway after the first bump, a second will cancel it."
+  :corner  => "Go round by the near rail and the right one. Lemon is delicate, so go gently."
+  :hairpin => "Two slanted rails make a hairpin. Raspberry has a quick rhythm, so the bumps can come close together."
+  :pots    => "Nobody put the pots away. They bump just as rails do, and spilled sugar slows a dish."
+  :butter  => "A dish hardly slows on butter. This one jiggles fast, so let the first calm moment pass and catch the second."
+  :waltz   => "Pistachio bobs twice to each sway, so no two bumps can still it. It takes three, evenly spaced."
+  :critic  => "A full lap, in four bumps. Cancel the first with the second, and the third with the fourth."
+}
+
+table praise(diner: Table) -> Str {
+  :zigzag  => "Not a quiver! Tell the waiter he needn’t come back."
+  :corner  => "Forty years of billiards, and never a shot I could eat."
+  :hairpin => "It went all the way round! Do it again!"
+  :pots    => "No tremor whatever. I pronounce it delicious."
+  :butter  => "Dead calm, after a crossing like that!"
+  :waltz   => "One, two, three, and silence. Bravissimo!"
+  :critic  => "I came to close this place. I shall be back on Tuesday."
+}
+
+pub fn headline(review: Review) -> Text {
+  if review.is_served { "Served, {review.height} cm tall" } else { "Not served" }
+}
+
+pub fn remark(table: Table, review: Review) -> Text {
+  match review.stars() {
+    0 => "The whole plate on my mat, if you please."
+    1 if review.height <= 3 => "I don’t recall ordering a pancake."
+    1 if review.height <= 7 => "It looks as though it’s had some bad news."
+    1 => "Lovely. Was it taller when it set out?"
+    2 => "Magnificent. I’ll start once it stops moving."
+    else => praise(table)
+  }
+}
+
+pub fn blame(review: Review, bumps: [Bump]) -> Text {
+  blamed = review.blamed else return "It touched no rail, so there’s no bump to blame."
+  (number, added) = (blamed + 1, bumps[blamed].added())
+  if review.height == full_height {
+    "Bump {number} added the most wobble (+{added}), but no height was lost."
+  } else {
+    "It lost {full_height - review.height} cm. Blame bump {number}, which added the most wobble (+{added})."
+  }
+}
