@@ -12,7 +12,7 @@
   --brass: #e2b455;
 }
 
-body { background: var(--room); color: var(--cream) }
+html, body { background: var(--room); color: var(--cream) }
 h1, h2 { font-family: var(--font-heading) }
 
 /* The page is no wider than lets the counter and the trace fit in the window together. */

@@ -1,6 +1,7 @@
 // What's going on at the table. A slide follows from the shot alone, so playing one is only a
 // matter of moving `tick` along it.
 import ./rules/course { tick_ms }
+import ./rules/guide { Guide }
 import ./rules/review { Review }
 import ./rules/shot { Shot }
 import ./rules/slide { Slide }
@@ -20,9 +21,11 @@ pub var tick: Size = 0
 
 pub live counter = @table.counter()
 pub live slide = Slide(@counter, @table.recipe, @shot)
+pub live guide = Guide(@slide, @table.par)
 pub live review = Review(@counter, @slide)
 
 pub live position = @slide.course.position_at(@tick)
+pub live bumps_so_far = @slide.bumps.filter(bump => bump.tick <= @tick)
 pub live height = @slide.height_at(@tick)
 pub live wobble = @slide.wobble_at(@tick)
 

@@ -3,6 +3,7 @@ import ./game
 import ./pictures/diner { Diner, Mood }
 import ./pictures/dish { Dish }
 import ./pictures/room { Countertop, Wall, moved_to }
+import ./route { AimingGuide, GuideKey, Trail }
 import ./rules/counter { plate_radius }
 import ./rules/review { still_wobble }
 import ./rules/vector { at }
@@ -12,6 +13,13 @@ const corner = at(-20, -160)
 const size = at(1040, 640)
 
 pub view Scene() {
+  <div class="stage">
+    <Restaurant/>
+    <div class="apron"><GuideKey/></div>
+  </div>
+}
+
+view Restaurant() {
   <svg
     class="scene"
     viewBox="{corner.x} {corner.y} {size.x} {size.y}"
@@ -21,6 +29,7 @@ pub view Scene() {
     <Wall seat_x={game.counter.place.x}/>
     <WatchingDiner/>
     <Countertop counter={game.counter}/>
+    if game.phase == :aiming { <AimingGuide/> } else { <Trail/> }
     <Plate/>
   </svg>
 }

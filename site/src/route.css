@@ -1,0 +1,40 @@
+.stills { --effect: #12824e }
+.calms { --effect: #2c9161 }
+.stirs { --effect: #b96d06 }
+.sinks { --effect: #cb2f2a }
+
+.bead { fill: var(--effect, #74644e) }
+.bead.sinks { stroke: var(--effect); stroke-width: 3; stroke-linecap: round }
+.contact { fill: var(--effect); fill-opacity: 0.12; stroke: var(--effect); stroke-width: 2 }
+
+.disc { fill: var(--effect); stroke: #fffaf0; stroke-width: 2 }
+.halo { fill: #fffaf0; stroke: var(--effect); stroke-width: 4 }
+text { fill: #fff; font-size: 16px; font-weight: 700; text-anchor: middle }
+.loss { fill: var(--effect); stroke: #fffaf0; stroke-width: 5; paint-order: stroke; font-size: 21px }
+
+.trail { stroke: #c98a2e; stroke-linecap: round; opacity: 0.38 }
+.ripple { fill: none; stroke: var(--effect); stroke-width: 6; opacity: 0 }
+
+.guide-key {
+  display: flex;
+  flex-wrap: wrap;
+  justify-content: center;
+  gap: 0.1rem 0.8rem;
+  margin: 0;
+  padding: 0.15rem 0.8rem;
+  border-radius: 0.8rem;
+  background: #ebe3d3;
+  color: #3a2a1c;
+  font-size: 0.8rem;
+}
+
+.guide-key span { display: flex; gap: 0.2rem; align-items: center }
+.guide-key svg { width: 1rem }
+
+@media (prefers-reduced-motion: no-preference) {
+  .ripple { animation: ripple 0.5s ease-out }
+}
+
+@keyframes ripple {
+  from { transform: scale(0.2); opacity: 1 }
+}

@@ -1,0 +1,95 @@
+// The marks on the counter: the guide while the player aims, and the trail once the dish has gone.
+import ./game
+import ./pictures/room { moved_to }
+import ./rules/counter { plate_radius }
+import ./rules/guide { Effect, effect_of }
+import ./rules/slide { Bump }
+
+pub view AimingGuide() {
+  <g class="guide">
+    for i, bead in game.guide.beads key i {
+      <g transform={moved_to(bead.position)}><BeadShape effect={bead.effect}/></g>
+    }
+    for i, bump in game.guide.bumps key i {
+      contact = game.slide.course.position_at(bump.tick)
+      <circle
+        class="contact {effect_for(bump).name}"
+        cx={contact.x}
+        cy={contact.y}
+        r={plate_radius}
+      />
+      <g transform={moved_to(bump.point)}><BumpBadge index={i} bump={bump}/></g>
+    }
+  </g>
+}
+
+fn effect_for(bump: Bump) -> Effect {
+  effect_of(bump.before, bump.after, game.table.recipe.strength)
+}
+
+// Each effect has a shape as well as a color, for those who can't tell red from green.
+view BeadShape(effect: Effect?) {
+  match effect {
+    none => <circle class="bead" r="2.6"/>
+    some(:stills) => <circle class="bead stills" r="8"/>
+    some(:calms) => <circle class="bead calms" r="4.5"/>
+    some(:stirs) => <path class="bead stirs" d="M 0 -6 L 6 5 H -6 Z"/>
+    some(:sinks) => <path class="bead sinks" d="M -4 -4 L 4 4 M 4 -4 L -4 4"/>
+  }
+}
+
+table meaning(effect: Effect) -> Str {
+  :stills => "stills it"
+  :calms  => "calms it"
+  :stirs  => "adds wobble"
+  :sinks  => "costs height"
+}
+
+pub view GuideKey() {
+  <p class="guide-key">
+    <span>"A bump here"</span>
+    for effect in Effect.all {
+      <span>
+        <svg viewBox="-9 -9 18 18" aria-hidden="true"><BeadShape effect={effect}/></svg>
+        {meaning(effect)}
+      </span>
+    }
+  </p>
+}
+
+pub view BumpBadge(index: Size, bump: Bump) {
+  live is_blamed = game.phase == :reviewing and game.review.blamed == index
+
+  <g class="bump {effect_for(bump).name}" class.blamed={@is_blamed}>
+    if @is_blamed { <circle class="halo" r="20"/> }
+    <circle class="disc" r="13"/>
+    <text y="5.5">"{index + 1}"</text>
+  </g>
+}
+
+// Each leg of the trail is as wide as the wobble with which the soufflé set out on it.
+pub view Trail() {
+  live turns = [0] + game.bumps_so_far.map(bump => bump.tick) + [game.tick]
+
+  <g class="trail">
+    for i in 1..@turns.size {
+      from = game.slide.course.position_at(@turns[i - 1])
+      to = game.slide.course.position_at(@turns[i])
+      wobble = game.slide.wobble_at(@turns[i - 1]).combined()
+      <line x1={from.x} y1={from.y} x2={to.x} y2={to.y} stroke-width={3 + wobble / 3}/>
+    }
+  </g>
+  for i, bump in game.bumps_so_far key i { <Impact index={i} bump={bump}/> }
+}
+
+view Impact(index: Size, bump: Bump) {
+  live outward = (game.slide.course.position_at(bump.tick) - bump.point) / plate_radius
+
+  <g class="impact {effect_for(bump).name}" transform={moved_to(bump.point)}>
+    <circle class="ripple" r="60"/>
+    <BumpBadge index={index} bump={bump}/>
+    if bump.lost > 0 {
+      <text class="loss" x={@outward.x * 58.0} y={@outward.y * 38.0 + 7.0}>"−{bump.lost} cm"</text>
+    }
+  </g>
+}

@@ -1,0 +1,43 @@
+import test_tabs { css, wait }
+import ./helpers { open_game, placement, play_shot, set_shot }
+
+with test_tabs
+
+test "the guide marks where the bumps will be, and what each will do" {
+  tab = open_game()
+  set_shot(tab, 53, 76)
+  expect tab.texts(css(".guide .bump.stirs")) == ["1"]
+  expect tab.texts(css(".guide .bump.stills")) == ["2"]
+
+  // The plate goes 314 mm up the counter, and so 314 / tan 53° = 236.6 mm along it.
+  expect placement(tab, ".guide > g:has(.bump.stirs)") == "translate(336.6 6.0)"
+  set_shot(tab, 53, 88)
+  expect tab.texts(css(".guide .bump.sinks")) == ["1"]
+}
+
+test "the trail shows a bump only once it has happened" {
+  tab = open_game()
+  set_shot(tab, 53, 76)
+  tab.click("Slide")
+  wait(1s)
+  expect tab.count(css(".guide")) == 0 and tab.texts(css(".impact .bump")) == ["1"]
+  expect tab.count(css(".blamed")) == 0
+  wait(3s)
+  expect tab.texts(css(".impact .bump")) == ["1", "2"]
+  expect tab.texts(css(".impact .blamed")) == ["1"]
+}
+
+test "the trail is wide only where the soufflé wobbled" {
+  tab = open_game()
+  play_shot(tab, 53, 76)
+  widths =
+    [1, 2, 3].map(leg => tab.attribute(css(".trail line:nth-child({leg})"), "stroke-width") else "")
+  expect widths == ["3", "30", "3"]
+}
+
+test "the trail says where the height went" {
+  tab = open_game()
+  play_shot(tab, 53, 88)
+  expect tab.texts(css(".impact .loss")) == ["−1 cm"]
+  expect tab.texts(css(".impact:has(.loss) .bump")) == ["1"]
+}

@@ -1,0 +1,50 @@
+// The aiming guide, which lays the soufflé's rhythm out along its route. Each bead says what the
+// next bump would do if it came just there.
+import ./review { still_wobble }
+import ./slide { Bump, Slide }
+import ./vector { Vector }
+
+const ticks_between_beads = 6
+
+// Past the last bump that it shows, the guide only points the way. Judging the rest is the game.
+const ticks_past_last_bump = 48
+
+pub type Effect = stills | calms | stirs | sinks
+
+pub fn effect_of(before: Size, after: Size, strength: Size) -> Effect {
+  if after > strength { return :sinks }
+  if after >= before { return :stirs }
+  if after > still_wobble { :calms } else { :stills }
+}
+
+// A bead has no effect before the first bump, or after the last one that the guide shows.
+pub data Bead { position: Vector, effect: Effect? }
+
+pub data Guide { bumps: List<Bump>, last_tick: Size, beads: List<Bead> }
+
+pub fn Guide.new(slide: Slide, most_bumps: Size) -> Guide {
+  bumps = slide.bumps[..min(most_bumps, slide.bumps.size)]
+  last_tick = horizon(slide, most_bumps)
+  var beads = List<Bead>()
+  for tick in 0..last_tick by ticks_between_beads {
+    beads.push(Bead {
+      position: slide.course.position_at(tick),
+      effect: effect_at(slide, bumps, tick),
+    })
+  }
+
+  Guide { bumps, last_tick, beads }
+}
+
+fn horizon(slide: Slide, most_bumps: Size) -> Size {
+  end = slide.bumps.get(most_bumps)?.tick else slide.course.last_tick()
+  last_shown = slide.bumps.get(most_bumps - 1) else return end
+  min(last_shown.tick + ticks_past_last_bump, end)
+}
+
+fn effect_at(slide: Slide, bumps: [Bump], tick: Size) -> Effect? {
+  next = try bumps.find_where(bump => bump.tick > tick)
+  if next == 0 { return none }
+  wobble = slide.wobble_at(tick)
+  effect_of(wobble.combined(), wobble.kicked(bumps[next].kick).combined(), slide.recipe.strength)
+}

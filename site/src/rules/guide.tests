@@ -1,0 +1,39 @@
+import ./shot { Shot }
+import ./tables { Table }
+
+// The bumps come at ticks 99 and 249.
+fn zigzag() -> Slide {
+  Slide(Table.zigzag.counter(), :cheese, Shot { direction: 53, push: 76 })
+}
+
+test "the beads go from harmful just after a bump to stilling half a sway later" {
+  beads = Guide(zigzag(), 2).beads
+  expect beads[96 / 6].effect == none
+  expect beads[102 / 6].effect == some(:sinks)
+  expect beads[222 / 6].effect == some(:calms)
+  expect beads[246 / 6].effect == some(:stills)
+  expect beads[252 / 6].effect == none
+}
+
+test "the guide stops soon after the last bump that it may show" {
+  expect (Guide(zigzag(), 1).bumps.size, Guide(zigzag(), 1).last_tick) == (1, 99 + 48)
+  expect (Guide(zigzag(), 2).bumps.size, Guide(zigzag(), 2).last_tick) == (2, 249 + 48)
+}
+
+test "the guide warns of every bump that it passes, if that costs height" (
+  table: Table,
+  shot: Shot,
+) {
+  slide = Slide(table.counter(), table.recipe, shot)
+  guide = Guide(slide, table.par)
+  for bump in slide.bumps.filter(it => it.tick < guide.last_tick and it.lost > 0) {
+    expect guide.bumps.has(bump)
+    expect effect_of(bump.before, bump.after, table.recipe.strength) == :sinks
+  }
+}
+
+test "the effects change just at their limits" {
+  expect effect_of(70, 20, 85) == :stills and effect_of(70, 21, 85) == :calms
+  expect effect_of(70, 69, 85) == :calms and effect_of(70, 70, 85) == :stirs
+  expect effect_of(70, 85, 85) == :stirs and effect_of(70, 86, 85) == :sinks
+}
