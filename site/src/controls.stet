@@ -1,6 +1,7 @@
 // The sliders that set a shot, and the button that plays it.
 import icons { Icon }
 import ./game
+import ./keys
 import ./rules/shot { Shot }
 
 pub view Controls() {
@@ -18,6 +19,7 @@ pub view Controls() {
         max="180"
         value={game.shot.direction}
         on.input={game.aim(Shot { ..game.shot, direction: value })}
+        on.keydown={keys.keep_arrows(event)}
       />
       <button class="icon" aria-label="Turn left" on.click={game.aim(game.shot.turned(1))}>
         <Icon name={icons.rotate_ccw}/>
@@ -36,6 +38,7 @@ pub view Controls() {
         max="100"
         value={game.shot.push}
         on.input={game.aim(Shot { ..game.shot, push: value })}
+        on.keydown={keys.keep_arrows(event)}
       />
       <button class="icon" aria-label="Harder" on.click={game.aim(game.shot.harder(1))}>
         <Icon name={icons.plus}/>
@@ -47,11 +50,7 @@ pub view Controls() {
 
 // This stays one button through every phase, so that it keeps the keyboard's focus.
 view MainButton() {
-  <button
-    class="primary"
-    aria-disabled={game.phase == :sliding}
-    on.click={if game.phase == :reviewing { game.try_again() } else { game.launch() }}
-  >
+  <button class="primary" aria-disabled={game.phase == :sliding} on.click={game.go_on()}>
     match game.phase {
       :aiming => "Slide"
       :sliding => "Sliding…"

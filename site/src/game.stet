@@ -6,6 +6,7 @@ import ./rules/review { Review }
 import ./rules/shot { Shot }
 import ./rules/slide { Slide }
 import ./rules/tables { Table }
+import ./rules/vector { Vector }
 
 const opening_shot = Shot { direction: 45, push: 70 }
 
@@ -13,11 +14,13 @@ const opening_shot = Shot { direction: 45, push: 70 }
 const longest_frame_ms = 100.0
 
 pub type Phase = aiming | sliding | reviewing
+pub data Try { shot: Shot, stop: Vector }
 
 pub var table = Table.zigzag
 pub var shot = opening_shot
 pub var phase = Phase.aiming
 pub var tick: Size = 0
+pub var last_try: Try? = none
 
 pub live counter = @table.counter()
 pub live slide = Slide(@counter, @table.recipe, @shot)
@@ -44,6 +47,10 @@ pub fn launch() {
   if @phase == :aiming { @phase = :sliding }
 }
 
+pub fn go_on() {
+  if @phase == :reviewing { try_again() } else { launch() }
+}
+
 task play {
   run while @phase == :sliding
 
@@ -55,5 +62,10 @@ task play {
     @tick = (elapsed_ms / F64(tick_ms)).to_int_clamped(0, @slide.course.last_tick())
   }
 
+  finish()
+}
+
+fn finish() {
   @phase = :reviewing
+  @last_try = Try { shot: @shot, stop: @slide.course.stop() }
 }

@@ -12,6 +12,10 @@
 text { fill: #fff; font-size: 16px; font-weight: 700; text-anchor: middle }
 .loss { fill: var(--effect); stroke: #fffaf0; stroke-width: 5; paint-order: stroke; font-size: 21px }
 
+.arrow { fill: #35589c40; stroke: #35589c; stroke-width: 2; stroke-linejoin: round; cursor: grab }
+.last-try circle { fill: #fffaf0b0; stroke: #35589c; stroke-width: 2; stroke-dasharray: 5 4 }
+.last-try text { fill: #35589c; font-size: 15px }
+
 .trail { stroke: #c98a2e; stroke-linecap: round; opacity: 0.38 }
 .ripple { fill: none; stroke: var(--effect); stroke-width: 6; opacity: 0 }
 

@@ -6,6 +6,8 @@ import ./rules/guide { Effect, effect_of }
 import ./rules/slide { Bump }
 
 pub view AimingGuide() {
+  if game.last_try is some(last) { <LastTry last={last}/> }
+  <Arrow/>
   <g class="guide">
     for i, bead in game.guide.beads key i {
       <g transform={moved_to(bead.position)}><BeadShape effect={bead.effect}/></g>
@@ -20,6 +22,25 @@ pub view AimingGuide() {
       />
       <g transform={moved_to(bump.point)}><BumpBadge index={i} bump={bump}/></g>
     }
+  </g>
+}
+
+view Arrow() {
+  live tip = game.shot.arrow_length()
+
+  <path
+    class="arrow"
+    transform="{moved_to(game.counter.start)} rotate({-game.shot.direction})"
+    d="M 0 -6 L {@tip - 26.0} -9 v -11 L {@tip + 6.0} 0 L {@tip - 26.0} 20 v -11 L 0 6 Z"
+  />
+}
+
+// A ring is left where the last dish stopped, with the shot that took it there.
+view LastTry(last: game.Try) {
+  <g class="last-try" transform={moved_to(last.stop)}>
+    <circle r={plate_radius}/>
+    <text y="-3">"{last.shot.direction}°"</text>
+    <text y="15">"{last.shot.push}%"</text>
   </g>
 }
 

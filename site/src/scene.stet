@@ -1,4 +1,5 @@
 // The restaurant, with everything in it.
+import ./drag
 import ./game
 import ./pictures/diner { Diner, Mood }
 import ./pictures/dish { Dish }
@@ -6,7 +7,7 @@ import ./pictures/room { Countertop, Wall, moved_to }
 import ./route { AimingGuide, GuideKey, Trail }
 import ./rules/counter { plate_radius }
 import ./rules/review { still_wobble }
-import ./rules/vector { at }
+import ./rules/vector { Vector, at }
 
 // The part of the room that's in view, in the counter's own coordinates.
 const corner = at(-20, -160)
@@ -15,8 +16,15 @@ const size = at(1040, 640)
 pub view Scene() {
   <div class="stage">
     <Restaurant/>
-    <div class="apron"><GuideKey/></div>
+    <div class="apron"><p class="prompt">{prompt(game.phase, drag.is_dragging)}</p><GuideKey/></div>
   </div>
+}
+
+table prompt(phase: game.Phase, is_dragging: Bool) -> Str {
+  :aiming    | false => "Drag to aim, and let go to slide."
+  :aiming    | true  => "Let go to slide, or on the dish to cancel."
+  :sliding   | _     => "Hold your breath…"
+  :reviewing | _     => "Press the counter for a fresh soufflé."
 }
 
 view Restaurant() {
@@ -25,6 +33,10 @@ view Restaurant() {
     viewBox="{corner.x} {corner.y} {size.x} {size.y}"
     role="img"
     aria-label="The counter"
+    on.pointerdown={if event.button == 0 { drag.begin(event.id, on_counter(event)) }}
+    on.pointermove={drag.move(event.id, on_counter(event))}
+    on.pointerup={drag.release(event.id, on_counter(event))}
+    on.pointercancel={drag.cancel()}
   >
     <Wall seat_x={game.counter.place.x}/>
     <WatchingDiner/>
@@ -32,6 +44,10 @@ view Restaurant() {
     if game.phase == :aiming { <AimingGuide/> } else { <Trail/> }
     <Plate/>
   </svg>
+}
+
+fn on_counter(event: PointerEvent) -> Vector {
+  corner + at(event.x, event.y) * (size.x / event.width)
 }
 
 view WatchingDiner() {

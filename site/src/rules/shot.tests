@@ -7,3 +7,7 @@ test "a push stops at its limits" {
   expect Shot { direction: 0, push: 95 }.harder(10).push == 100
   expect Shot { direction: 0, push: 10 }.harder(-1).push == 10
 }
+
+test "pointing at the tip of a shot's arrow gives that shot" (shot: Shot) {
+  expect Shot.from_arrow(Vector.toward(F64(shot.direction)) * shot.arrow_length()) == shot
+}

@@ -1,0 +1,61 @@
+// Aiming with a mouse or a finger. Every point here is in the counter's coordinates.
+import ./game
+import ./rules/counter { plate_radius }
+import ./rules/shot { Shot }
+import ./rules/vector { Vector }
+
+// A press that strays less than this is a tap, which never slides the dish.
+const tap_slack = 14.0
+
+type Grip { pointer: Int, began_at: Vector, shot_before: Shot, has_moved: Bool = false }
+
+var grip: Grip? = none
+
+pub live is_dragging = @grip?.has_moved else false
+
+pub fn begin(pointer: Int, point: Vector) {
+  if @grip is some(grip) and grip.pointer != pointer { return }
+  @grip = Grip { pointer, began_at: point, shot_before: game.shot }
+}
+
+pub fn move(pointer: Int, point: Vector) {
+  held = grip_of(pointer) else return
+  if not held.has_moved and point.distance_to(held.began_at) < tap_slack { return }
+  @grip = Grip { ..held, has_moved: true }
+  aim_at(point)
+}
+
+pub fn release(pointer: Int, point: Vector) {
+  held = grip_of(pointer) else return
+  if held.has_moved and is_on_start(point) { return cancel() }
+  @grip = none
+  if held.has_moved { game.launch() } else { tap(point) }
+}
+
+// Calls a drag off, and puts the shot back as it was.
+pub fn cancel() {
+  if @grip.take() is some(held) and held.has_moved { game.aim(held.shot_before) }
+}
+
+// A button that's let go in another window may never be reported.
+task cancel_on_blur {
+  loop {
+    await Window.wait_for(["blur"])
+    cancel()
+  }
+}
+
+fn tap(point: Vector) {
+  if game.phase == :reviewing {
+    game.try_again()
+  } else if game.phase == :aiming and not is_on_start(point) {
+    aim_at(point)
+  }
+}
+
+fn grip_of(pointer: Int) -> Grip? {
+  if @grip?.pointer == pointer { @grip } else { none }
+}
+
+fn aim_at(point: Vector) { game.aim(Shot.from_arrow(point - game.counter.start)) }
+fn is_on_start(point: Vector) -> Bool { point.distance_to(game.counter.start) <= plate_radius }

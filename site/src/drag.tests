@@ -1,0 +1,64 @@
+import test_tabs { BrowserTab, css, open_blank_tab, wait }
+import ./helpers { open_game, placement, play_shot, shown_shot }
+
+with test_tabs
+
+fn scene() -> Text { css(".scene") }
+
+// The dish is at (100, 350), so this ends 144 across and 192 up, which is 240 away at 53°.
+fn drag_out(tab: BrowserTab) {
+  tab.point_at(scene(), 100, 350)
+  tab.pointer_down()
+  tab.point_at(scene(), 244, 158)
+}
+
+test "a drag aims at the pointer, and letting go slides" {
+  tab = open_game()
+  drag_out(tab)
+  expect shown_shot(tab) == "53° 80%" and tab.is_visible("Slide")
+  expect placement(tab, ".arrow") == "translate(100.0 350.0) rotate(-53)"
+  tab.pointer_up()
+  expect tab.is_visible("Sliding…")
+}
+
+test "a drag is called off by Escape, or by letting go on the dish" {
+  tab = open_game()
+  drag_out(tab)
+  if each(true, false) { tab.press("escape") } else { tab.point_at(scene(), 105, 345) }
+  tab.pointer_up()
+  expect shown_shot(tab) == "45° 70%" and tab.is_visible("Slide")
+}
+
+test "a click aims without sliding, and a pointer that isn't pressed does nothing" {
+  tab = open_game()
+  tab.point_at(scene(), 250, 350)
+  tab.pointer_down()
+  tab.pointer_up()
+  tab.point_at(scene(), 244, 158)
+  expect shown_shot(tab) == "0° 50%" and tab.is_visible("Slide")
+}
+
+test "a click after a review keeps the shot, and shows where it stopped" {
+  tab = open_game()
+  play_shot(tab, 0, 20)
+  tab.click(scene())
+  expect shown_shot(tab) == "0° 20%" and tab.is_visible("Slide")
+  tab.click("Harder")
+  expect placement(tab, ".last-try") == "translate(251.8 350.0)"
+  expect tab.texts(css(".last-try text")) == ["0°", "20%"]
+}
+
+test "a second finger is ignored, and a touch that's interrupted slides nothing" {
+  tab = open_blank_tab()
+  tab.add_touch_screen()
+  tab.visit("/")
+  tab.finger_down(scene(), 30, 30)
+  tab.finger_move(scene(), 244, 158)
+  tab.finger_down(scene(), 300, 200, finger: 2)
+  tab.finger_move(scene(), 380, 260, finger: 2)
+  tab.finger_up(finger: 2)
+  wait(100ms)
+  expect shown_shot(tab) == "53° 80%" and tab.is_visible("Slide")
+  tab.cancel_touch()
+  expect shown_shot(tab) == "45° 70%" and tab.is_visible("Slide")
+}

@@ -1,0 +1,42 @@
+import test_tabs { wait }
+import ./helpers { open_game, shown_shot }
+
+with test_tabs
+
+test "the arrows aim, and S slides and then tries again" {
+  tab = open_game()
+  for key in ["left", "left", "right", "down", "down", "down", "up"] { tab.press(key) }
+  expect shown_shot(tab) == "46° 68%"
+  tab.press("s")
+  wait(7s)
+  expect tab.is_visible("Try again")
+  tab.press("s")
+  expect tab.is_visible("Slide")
+}
+
+test "a key that's held goes on aiming, but doesn't skip the review" {
+  tab = open_game()
+  tab.key_down("up")
+  tab.key_repeat("up")
+  tab.key_up("up")
+  expect shown_shot(tab) == "45° 72%"
+  tab.key_down("s")
+  wait(7s)
+  tab.key_repeat("s")
+  expect tab.is_visible("Try again")
+}
+
+test "Escape calls a slide off" {
+  tab = open_game()
+  tab.press("s")
+  wait(500ms)
+  tab.press("escape")
+  wait(7s)
+  expect tab.is_visible("Slide")
+}
+
+test "an arrow on a slider moves only that slider" {
+  tab = open_game()
+  tab.press_in("Push strength", "right")
+  expect shown_shot(tab) == "45° 71%"
+}
