@@ -20,7 +20,7 @@ h1, h2 { font-family: var(--font-heading) }
   display: grid;
   grid-template-columns: minmax(0, 1fr) 20.5rem;
   gap: 0.75rem;
-  max-width: clamp(64rem, (100dvh - 17.5rem) * 1.625 + 23.5rem, 104rem);
+  max-width: clamp(64rem, (100dvh - 18.5rem) * 1.625 + 23.5rem, 104rem);
   margin: 0 auto;
   padding: 0.6rem 1.1rem;
   background: none;

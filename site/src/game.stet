@@ -26,6 +26,7 @@ pub live counter = @table.counter()
 pub live slide = Slide(@counter, @table.recipe, @shot)
 pub live guide = Guide(@slide, @table.par)
 pub live review = Review(@counter, @slide)
+pub live blamed: Size? = if @phase == :reviewing { @review.blamed } else { none }
 
 pub live position = @slide.course.position_at(@tick)
 pub live bumps_so_far = @slide.bumps.filter(bump => bump.tick <= @tick)
@@ -49,6 +50,10 @@ pub fn launch() {
 
 pub fn go_on() {
   if @phase == :reviewing { try_again() } else { launch() }
+}
+
+pub fn look_back(to: Size) {
+  if @phase == :reviewing { @tick = to }
 }
 
 task play {

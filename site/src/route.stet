@@ -79,7 +79,7 @@ pub view GuideKey() {
 }
 
 pub view BumpBadge(index: Size, bump: Bump) {
-  live is_blamed = game.phase == :reviewing and game.review.blamed == index
+  live is_blamed = game.blamed == index
 
   <g class="bump {effect_for(bump).name}" class.blamed={@is_blamed}>
     if @is_blamed { <circle class="halo" r="20"/> }

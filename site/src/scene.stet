@@ -24,7 +24,7 @@ table prompt(phase: game.Phase, is_dragging: Bool) -> Str {
   :aiming    | false => "Drag to aim, and let go to slide."
   :aiming    | true  => "Let go to slide, or on the dish to cancel."
   :sliding   | _     => "Hold your breath…"
-  :reviewing | _     => "Press the counter for a fresh soufflé."
+  :reviewing | _     => "Aim again, or drag the trace to replay."
 }
 
 view Restaurant() {

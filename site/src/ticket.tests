@@ -29,7 +29,7 @@ test "the same route taken too hard arrives with what height is left" {
   expect verdict(tab) == ("Served, 9 cm tall", 1)
 
   // The impact is about 3596, whose square root rounds down to 59.
-  expect blame(tab) == "It lost 1 cm. Blame bump 1, which added the most wobble (+88)."
+  expect blame(tab) == "It lost 1 cm, at bump 1. Blame bump 1, which added the most wobble (+88)."
   expect tab.count(css(".diner.glum")) == 1
 }
 

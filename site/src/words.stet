@@ -45,6 +45,16 @@ pub fn blame(review: Review, bumps: [Bump]) -> Text {
   if review.height == full_height {
     "Bump {number} added the most wobble (+{added}), but no height was lost."
   } else {
-    "It lost {full_height - review.height} cm. Blame bump {number}, which added the most wobble (+{added})."
+    "It lost {full_height - review.height} cm, at {costly_bumps(bumps)}. Blame bump {number}, which added the most wobble (+{added})."
   }
+}
+
+fn costly_bumps(bumps: [Bump]) -> Text {
+  var numbers = List<Text>()
+  for i, bump in bumps {
+    if bump.lost > 0 { numbers.push("{i + 1}") }
+  }
+
+  last = numbers.pop() else panic("height is only lost at a bump")
+  if numbers.is_empty() { "bump {last}" } else { "bumps {numbers.join(", ")} and {last}" }
 }

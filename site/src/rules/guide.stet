@@ -36,8 +36,9 @@ pub fn Guide.new(slide: Slide, most_bumps: Size) -> Guide {
   Guide { bumps, last_tick, beads }
 }
 
+// The guide ends just before the first bump that it doesn't show, if not sooner.
 fn horizon(slide: Slide, most_bumps: Size) -> Size {
-  end = slide.bumps.get(most_bumps)?.tick else slide.course.last_tick()
+  end = slide.bumps.get(most_bumps).map(hidden => hidden.tick - 1) else slide.course.last_tick()
   last_shown = slide.bumps.get(most_bumps - 1) else return end
   min(last_shown.tick + ticks_past_last_bump, end)
 }

@@ -1,0 +1,148 @@
+// The trace: a chart of the wobble through time, and a list of what each bump did.
+//
+// Distances across the chart are percentages and heights are pixels, so that it can stretch to any
+// width without stretching its lettering.
+import ./game
+import ./keys
+import ./route { BumpBadge }
+import ./rules/course { tick_ms }
+import ./rules/review { still_wobble }
+import ./rules/slide { Bump }
+import ./rules/wobble { Swing, Wobble }
+
+const ticks_per_second = 1000 / tick_ms
+const floor_y = 88.0
+const chart_height = 64.0
+const waves_y = 110.0
+
+// While the player aims, the trace sees as far ahead as the guide does.
+live last_tick: Size = match game.phase {
+  :aiming => game.guide.last_tick
+  :sliding => game.tick
+  :reviewing => game.slide.course.last_tick()
+}
+
+live bumps = match game.phase {
+  :aiming => game.guide.bumps
+  :sliding => game.bumps_so_far
+  :reviewing => game.slide.bumps
+}
+
+live widest_tick = if game.phase == :aiming { @last_tick } else { game.slide.course.last_tick() }
+live seconds = max(3, @widest_tick.ceil_div(ticks_per_second))
+live most_wobble = max(110, @bumps.map(bump => bump.after).max() else 0)
+
+fn percent_across(tick: Int) -> F64 { F64(tick) * 100.0 / F64(@seconds * ticks_per_second) }
+fn x_of(tick: Int) -> Text { percent_across(tick).to_fixed(2) }
+
+fn y_of(wobble: Int) -> Text {
+  (floor_y - chart_height * F64(wobble) / F64(@most_wobble)).to_fixed(1)
+}
+
+pub view Trace() {
+  <section class="trace panel" aria-label="Trace">
+    <div class="chart">
+      <Labels/>
+      <div class="plot">
+        <Plot/>
+        if game.phase == :reviewing { <ReplaySlider/> }
+      </div>
+    </div>
+    <div class="account">
+      <h2>
+        if game.phase == :aiming { "Forecast" } else { "Trace" }
+      </h2>
+      if @bumps.is_empty() { <p>"No bumps, so no wobble."</p> }
+      <ol>
+        for i, bump in @bumps key i { <Entry index={i} bump={bump}/> }
+      </ol>
+    </div>
+  </section>
+}
+
+view Labels() {
+  live strength = game.table.recipe.strength
+
+  <svg class="labels" aria-hidden="true">
+    <text class="wobble" y="10">"wobble"</text>
+    <text class="limit" y={y_of(@strength)}>"bears {@strength}"</text>
+    <text class="still" y={y_of(still_wobble)}>"still {still_wobble}"</text>
+    <text class="sway" y={waves_y - 7.0}>"sway"</text>
+    <text class="bob" y={waves_y + 7.0}>"bob"</text>
+  </svg>
+}
+
+view Plot() {
+  live limit_y = y_of(game.table.recipe.strength)
+
+  <svg role="img" aria-label="A chart of the wobble through time">
+    for second in 1..=@seconds {
+      x = x_of(second * ticks_per_second)
+      <line class="second" x1="{x}%" x2="{x}%" y2="100%"/>
+      <text class="time" x="{x}%" dx="-4" y="126">"{second} s"</text>
+    }
+    <svg viewBox="0 0 100 132" preserveAspectRatio="none">
+      <path class="envelope" d={envelope()}/>
+      <polyline class="wave sway" points={wave(wobble => wobble.sway)}/>
+      <polyline class="wave bob" points={wave(wobble => wobble.bob)}/>
+    </svg>
+    <line class="level limit" x2="100%" y1={@limit_y} y2={@limit_y}/>
+    <line class="level still" x2="100%" y1={y_of(still_wobble)} y2={y_of(still_wobble)}/>
+    for i, bump in @bumps key i {
+      <svg class="marker" x="{x_of(bump.tick)}%">
+        <line class="moment" y1="20" y2="100%"/>
+        if bump.lost > 0 {
+          <line class="excess" y1={@limit_y} y2={y_of(bump.after)}/>
+        }
+        <g transform="translate(0 10) scale(0.72)"><BumpBadge index={i} bump={bump}/></g>
+      </svg>
+    }
+    if game.phase == :reviewing {
+      <svg class="cursor" x="{x_of(game.tick)}%"><line y2="100%"/><circle cy={floor_y} r="7"/></svg>
+    }
+  </svg>
+}
+
+// The outline of the combined wobble. It fades so slowly between bumps that straight lines will do.
+fn envelope() -> Text {
+  var path = "M 0 {floor_y}"
+  for bump in @bumps {
+    path.add(" L {x_of(bump.tick)} {y_of(bump.before)} V {y_of(bump.left.combined())}")
+  }
+
+  "{path} L {x_of(@last_tick)} {y_of(game.slide.wobble_at(@last_tick).combined())} V {floor_y}"
+}
+
+fn wave(swing_of: fn(Wobble) -> Swing) -> Text {
+  var points = List<Text>()
+  for tick in 0..=@last_tick by 3 {
+    y = waves_y - swing_of(game.slide.wobble_at(tick)).offset() / 4.0
+    points.push("{x_of(tick)},{y.to_fixed(1)}")
+  }
+
+  points.join(" ")
+}
+
+// This lies unseen over the chart, and the chart's cursor stands in for its thumb.
+view ReplaySlider() {
+  <input
+    type="range"
+    aria-label="Replay"
+    aria-valuetext="{(F64(game.tick) / F64(ticks_per_second)).to_fixed(2)} seconds"
+    min="0"
+    max={@last_tick}
+    style.width="{percent_across(@last_tick)}%"
+    value={game.tick}
+    on.input={game.look_back(value)}
+    on.keydown={keys.keep_arrows(event)}
+  />
+}
+
+view Entry(index: Size, bump: Bump) {
+  <li class.culprit={game.blamed == index}>
+    "Bump {index + 1}: "
+    <b class.calmed={bump.added() < 0}>"{bump.before} → {bump.after}"</b>
+    if bump.lost > 0 { <b class="lost">", −{bump.lost} cm"</b> }
+    if game.blamed == index { ", added most" }
+  </li>
+}
