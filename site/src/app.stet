@@ -1,3 +1,4 @@
+import ./closeup { Closeup }
 import ./controls { Controls }
 import ./keys
 import ./scene { Scene }
@@ -9,6 +10,7 @@ view Page() {
     <header><h1>"Slide the Soufflé"</h1></header>
     <div class="floor"><Scene/><Trace/></div>
     <div class="sideboard">
+      <Closeup/>
       <Controls/>
       <Ticket/>
     </div>

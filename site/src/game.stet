@@ -13,6 +13,8 @@ const opening_shot = Shot { direction: 45, push: 70 }
 // A hidden tab gets no frames, so a longer gap than this counts as a pause.
 const longest_frame_ms = 100.0
 
+const settling_ms = 6000
+
 pub type Phase = aiming | sliding | reviewing
 pub data Try { shot: Shot, stop: Vector }
 
@@ -21,6 +23,7 @@ pub var shot = opening_shot
 pub var phase = Phase.aiming
 pub var tick: Size = 0
 pub var last_try: Try? = none
+var ms_since_stop: Size = 0
 
 pub live counter = @table.counter()
 pub live slide = Slide(@counter, @table.recipe, @shot)
@@ -33,6 +36,11 @@ pub live bumps_so_far = @slide.bumps.filter(bump => bump.tick <= @tick)
 pub live height = @slide.height_at(@tick)
 pub live wobble = @slide.wobble_at(@tick)
 
+// The pictures go on wobbling for a while after the dish stops. That's only for show, since the
+// review has been written by then.
+pub live motion = @wobble.after(@ms_since_stop, @table.recipe)
+  .limited_to(@wobble.combined() * (settling_ms - @ms_since_stop) / settling_ms)
+
 // Aiming always starts from a fresh soufflé, even if one is on its way.
 pub fn aim(new_shot: Shot) {
   try_again()
@@ -41,7 +49,7 @@ pub fn aim(new_shot: Shot) {
 
 pub fn try_again() {
   @phase = :aiming
-  @tick = 0
+  move_to(0)
 }
 
 pub fn launch() {
@@ -53,7 +61,12 @@ pub fn go_on() {
 }
 
 pub fn look_back(to: Size) {
-  if @phase == :reviewing { @tick = to }
+  if @phase == :reviewing { move_to(to) }
+}
+
+fn move_to(new_tick: Size) {
+  @tick = new_tick
+  @ms_since_stop = 0
 }
 
 task play {
@@ -73,4 +86,14 @@ task play {
 fn finish() {
   @phase = :reviewing
   @last_try = Try { shot: @shot, stop: @slide.course.stop() }
+}
+
+task settle {
+  run while @phase == :reviewing and @tick == @slide.course.last_tick()
+
+  stopped_at = await Window.next_frame()
+  while @ms_since_stop < settling_ms {
+    now = await Window.next_frame()
+    @ms_since_stop = (now - stopped_at).to_int_clamped(0, settling_ms)
+  }
 }

@@ -73,7 +73,7 @@ view Plate() {
     <circle class="plate-shadow" cx="2" cy="4" r={plate_radius}/>
     <circle class="plate" r={plate_radius - 1.5}/>
     <g transform="translate(0 8)">
-      <Dish recipe={game.table.recipe} height={game.height} wobble={game.wobble}/>
+      <Dish recipe={game.table.recipe} height={game.height} wobble={game.motion}/>
     </g>
   </g>
 }

@@ -1,7 +1,9 @@
 // The soufflé in its ramekin. It's drawn with the middle of the ramekin's foot at the origin.
 import ../rules/review { still_wobble }
 import ../rules/souffle { Height, Recipe, full_height }
+import ../rules/vector { at }
 import ../rules/wobble { Wobble }
+import ./room { moved_to }
 
 const rim_y = -19.0
 
@@ -41,7 +43,7 @@ view Puff(height: Height, wobble: Wobble) {
         d="M {x} {rim_y + 2.0} Q {x * @girth / 20.0} {@waist} {@lean + x * 1.1} {@top}"
       />
     }
-    <g class="crown" transform="translate({@lean} {@top}) rotate({@lean * 0.75})">
+    <g class="crown" transform="{moved_to(at(@lean, @top))} rotate({(@lean * 0.75).to_fixed(1)})">
       <Crown dome={F64(height) * 1.1 + 5.0} is_cracked={height < full_height}/>
     </g>
   </g>

@@ -1,0 +1,33 @@
+// The soufflé from close up, beside a ruler and its figures.
+import ./game
+import ./pictures/dish { Dish, crown_y }
+import ./rules/souffle { full_height }
+
+pub view Closeup() {
+  live recipe = game.table.recipe
+
+  <section class="closeup panel" aria-label="The soufflé">
+    <svg viewBox="-52 -74 98 90" aria-hidden="true">
+      <Ruler/>
+      <ellipse class="saucer" cy="3" rx="32" ry="11"/>
+      <Dish recipe={@recipe} height={game.height} wobble={game.motion}/>
+    </svg>
+    <dl>
+      <div class="main"><dt>"Height"</dt><dd>"{game.height} cm"</dd></div>
+      <div class="main"><dt>"Wobble"</dt><dd>"{game.wobble.combined()}"</dd></div>
+      <div><dt>"Bears"</dt><dd>"{@recipe.strength}"</dd></div>
+      <div><dt>"Sway"</dt><dd>{in_seconds(@recipe.sway_ms)}</dd></div>
+      <div><dt>"Bob"</dt><dd>{in_seconds(@recipe.bob_ms)}</dd></div>
+    </dl>
+  </section>
+}
+
+fn in_seconds(ms: Int) -> Text { "{(F64(ms) / 1000.0).to_fixed(2)} s" }
+
+view Ruler() {
+  for step in 0..=full_height {
+    y = crown_y(step)
+    <line class="step" class.reached={step == game.height} x1="-42" x2="42" y1={y} y2={y}/>
+    if step % 5 == 0 { <text x="-44" y={y}>"{step}"</text> }
+  }
+}
