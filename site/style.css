@@ -17,9 +17,6 @@ h1, h2 { font-family: var(--font-heading) }
 
 /* The page is no wider than lets the counter and the trace fit in the window together. */
 .bistro {
-  display: grid;
-  grid-template-columns: minmax(0, 1fr) 20.5rem;
-  gap: 0.75rem;
   max-width: clamp(64rem, (100dvh - 18.5rem) * 1.625 + 23.5rem, 104rem);
   margin: 0 auto;
   padding: 0.6rem 1.1rem;
@@ -29,6 +26,7 @@ h1, h2 { font-family: var(--font-heading) }
 
 .bistro > header { grid-column: 1 / -1; display: flex; flex-wrap: wrap; gap: 0.5rem 1rem; align-items: center }
 .bistro h1 { margin: 0 auto 0 0; color: var(--brass); font-size: 1.9rem; font-style: italic }
+.service { display: grid; grid-template-columns: minmax(0, 1fr) 20.5rem; gap: 0.75rem; margin-top: 0.6rem; padding: 0 }
 .floor, .sideboard { display: flex; flex-direction: column; gap: 0.75rem; min-width: 0 }
 .panel { padding: 0.65rem 0.9rem; border-radius: 14px; background: var(--panel) }
 .panel button:not(.primary) { border-color: var(--panel-line); background: #23443b; color: var(--cream) }
@@ -36,7 +34,8 @@ h1, h2 { font-family: var(--font-heading) }
 button { touch-action: manipulation }
 
 @media (max-width: 52rem) {
-  .bistro { grid-template-columns: minmax(0, 1fr); padding-inline: 0.5rem }
+  .bistro { padding-inline: 0.5rem }
+  .service { grid-template-columns: minmax(0, 1fr) }
   .bistro h1 { font-size: 1.5rem }
   .floor, .sideboard { display: contents }
 }

@@ -3,6 +3,9 @@ import icons { Icon }
 import ./game
 import ./keys
 import ./rules/shot { Shot }
+import ./table_tabs
+
+live may_move_on = game.phase == :reviewing and game.review.is_served
 
 pub view Controls() {
   <section class="controls panel" aria-label="Your shot">
@@ -44,17 +47,30 @@ pub view Controls() {
         <Icon name={icons.plus}/>
       </button>
     </div>
-    <div class="actions"><MainButton/></div>
+    <div class="actions">
+      <MainButton/>
+      if @may_move_on { <OnwardButton/> }
+    </div>
   </section>
 }
 
 // This stays one button through every phase, so that it keeps the keyboard's focus.
 view MainButton() {
-  <button class="primary" aria-disabled={game.phase == :sliding} on.click={game.go_on()}>
+  <button
+    class.primary={not @may_move_on}
+    aria-disabled={game.phase == :sliding}
+    on.click={game.go_on()}
+  >
     match game.phase {
       :aiming => "Slide"
       :sliding => "Sliding…"
       :reviewing => "Try again"
     }
   </button>
+}
+
+view OnwardButton() {
+  if game.table.next() is some(next) {
+    <button class="primary" on.click={table_tabs.go_to(next)}>"Next table"</button>
+  }
 }

@@ -1,8 +1,10 @@
 // What's going on at the table. A slide follows from the shot alone, so playing one is only a
 // matter of moving `tick` along it.
+import storage
 import ./rules/course { tick_ms }
 import ./rules/guide { Guide }
 import ./rules/review { Review }
+import ./rules/scores { Scores }
 import ./rules/shot { Shot }
 import ./rules/slide { Slide }
 import ./rules/tables { Table }
@@ -23,7 +25,10 @@ pub var shot = opening_shot
 pub var phase = Phase.aiming
 pub var tick: Size = 0
 pub var last_try: Try? = none
+pub var has_asked_chef = false
 var ms_since_stop: Size = 0
+
+pub live scores = storage.slot("scores", Scores {})
 
 pub live counter = @table.counter()
 pub live slide = Slide(@counter, @table.recipe, @shot)
@@ -40,6 +45,19 @@ pub live wobble = @slide.wobble_at(@tick)
 // review has been written by then.
 pub live motion = @wobble.after(@ms_since_stop, @table.recipe)
   .limited_to(@wobble.combined() * (settling_ms - @ms_since_stop) / settling_ms)
+
+pub fn choose(new_table: Table) {
+  if new_table == @table { return }
+  aim(opening_shot)
+  @table = new_table
+  @last_try = none
+  @has_asked_chef = false
+}
+
+pub fn ask_chef() {
+  aim(Shot { ..@shot, direction: @table.chefs_direction })
+  @has_asked_chef = true
+}
 
 // Aiming always starts from a fresh soufflé, even if one is on its way.
 pub fn aim(new_shot: Shot) {
@@ -86,6 +104,8 @@ task play {
 fn finish() {
   @phase = :reviewing
   @last_try = Try { shot: @shot, stop: @slide.course.stop() }
+  (played, stars) = (@table, @review.stars())
+  @scores.change(it => it.record(played, stars))
 }
 
 task settle {

@@ -23,3 +23,7 @@ pub fn shown_shot(tab: BrowserTab) -> Text { tab.texts(css(".dial .reading")).jo
 pub fn placement(tab: BrowserTab, selector: Str) -> Text {
   tab.attribute(css(selector), "transform") else panic("it has no transform")
 }
+
+pub fn go_to_table(tab: BrowserTab, number: Int) {
+  tab.click(css("[role=tab]:nth-child({number})"))
+}

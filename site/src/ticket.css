@@ -25,6 +25,7 @@ h2 { font-size: 1.45rem; line-height: 1.15 }
 }
 
 .remark { color: #8c2f27; font: italic 1.1rem / 1.2 var(--font-heading) }
+.hint { justify-self: start; color: #8c2f27; text-decoration: underline }
 .goals { margin: 0; padding: 0; list-style: none; color: #6f5c40 }
 .goals li { margin: 0 }
 .goals li::before { content: "☆" / ""; display: inline-block; margin-right: 0.4rem; font-size: 1.15rem; line-height: 1.1 }

@@ -17,6 +17,11 @@ view Order() {
   <h2>"One {game.table.recipe.title} soufflé"</h2>
   <p>{words.advice(game.table)}</p>
   <Goals stars={0}/>
+  if game.has_asked_chef {
+    <p class="remark">"“Try {game.table.chefs_direction}°. How hard is up to you.”"</p>
+  } else {
+    <button class="link hint" on.click={game.ask_chef()}>"Ask the chef"</button>
+  }
 }
 
 view Verdict() {

@@ -14,7 +14,7 @@ pub table Recipe | title: Str      | sway_ms: Int | bob_ms: Int | strength: Size
   raspberry      | "raspberry"     | 870          | 290         | 80
   blueberry      | "blueberry"     | 810          | 270         | 90
   orange         | "Grand Marnier" | 550          | 330         | 80
-  pistachio      | "pistachio"     | 1680         | 840         | 100
+  pistachio      | "pistachio"     | 2400         | 1200        | 80
   chocolate      | "chocolate"     | 780          | 260         | 100
 }
 

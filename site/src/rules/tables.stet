@@ -11,7 +11,7 @@ pub table Table | diner: Str        | recipe: Recipe | par: Size | chefs_directi
   hairpin       | "Little Zoé"      | :raspberry     | 2         | 0
   pots          | "Doctor Lin"      | :blueberry     | 2         | 78
   butter        | "Captain Amadou"  | :orange        | 2         | 132
-  waltz         | "Maestro Bellini" | :pistachio     | 3         | -56
+  waltz         | "Maestro Bellini" | :pistachio     | 3         | 50
   critic        | "The Critic"      | :chocolate     | 4         | 180
 }
 
@@ -59,8 +59,8 @@ pub fn Table.counter(self) -> Counter {
       spills: [Spill { surface: :butter, center: at(630, 220), radius: 105 }],
     }
     :waltz => Counter {
-      start: at(110, 360),
-      place: seat(875),
+      start: at(160, 360),
+      place: seat(865),
       rails: edges + [
         rail(at(230, 0), at(230, 190)), rail(at(455, 270), at(455, 460)),
         rail(at(680, 0), at(680, 190)),

@@ -1,0 +1,37 @@
+// The row of tables to choose from, each with its stars.
+import widgets/tabs
+import ./drag
+import ./game
+import ./keys
+import ./rules/review { Stars }
+import ./rules/tables { Table }
+
+pub view TableTabs() {
+  <nav class="tables" on.keydown={keys.keep_arrows(event)}>
+    <tabs.Tabs
+      id="tables"
+      aria-label="Tables"
+      items={Table.all}
+      selected={game.table}
+      on.select={go_to(value)}
+    >
+      view label(table) {
+        <span><span class="sr-only">"Table "</span>"{table.number()}"</span>
+        <StarRow stars={game.scores.value.stars(table)}/>
+      }
+    </tabs.Tabs>
+  </nav>
+}
+
+// A second finger can choose a table while the first is still dragging.
+pub fn go_to(table: Table) {
+  drag.cancel()
+  game.choose(table)
+}
+
+pub view StarRow(stars: Stars) {
+  <span class="star-row" role="img" aria-label="{stars} of 3 stars">
+    <span class="lit">{"★".repeat(stars)}</span>
+    {"☆".repeat(3 - stars)}
+  </span>
+}

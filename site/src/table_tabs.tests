@@ -1,0 +1,74 @@
+import test_tabs { BrowserTab, css, wait }
+import ./helpers { go_to_table, open_game, placement, play_shot, set_shot, shown_shot }
+
+with test_tabs
+
+fn stars(tab: BrowserTab) -> Text { tab.texts(css(".tables .star-row"))[..3].join(" ") }
+fn total(tab: BrowserTab) -> Text { tab.texts(css(".total")).join("") }
+
+test "each table keeps its best stars, even after a reload" {
+  tab = open_game()
+  play_shot(tab, 53, 76)
+  play_shot(tab, 53, 88)
+  go_to_table(tab, 3)
+  play_shot(tab, 0, 71)
+  expect stars(tab) == "★★★ ☆☆☆ ★★☆" and total(tab) == "★ 5 of 21"
+  tab.reload()
+  expect stars(tab) == "★★★ ☆☆☆ ★★☆" and total(tab) == "★ 5 of 21"
+}
+
+test "the next table is offered only once a dish is served, and is laid afresh" {
+  tab = open_game()
+  play_shot(tab, 0, 20)
+  expect not tab.is_visible("Next table")
+  play_shot(tab, 53, 88)
+  tab.click("Next table")
+  expect tab.is_visible("Table 2 · Monsieur Gaston") and tab.is_visible("One lemon soufflé")
+  expect placement(tab, ".dessert") == "translate(100.0 120.0)"
+  expect tab.count(css(".last-try")) == 0
+}
+
+test "leaving a table in the middle of a slide earns nothing at either" {
+  tab = open_game()
+  set_shot(tab, 53, 76)
+  tab.click("Slide")
+  wait(1s)
+  go_to_table(tab, 2)
+  wait(7s)
+  expect total(tab) == "★ 0 of 21" and tab.is_visible("Slide")
+}
+
+test "the chef gives the direction, and leaves the push to the player" {
+  tab = open_game()
+  go_to_table(tab, 2)
+  set_shot(tab, 10, 40)
+  tab.click("Ask the chef")
+  expect shown_shot(tab) == "-31° 40%" and tab.has_text(css(".remark"), "-31°")
+  go_to_table(tab, 3)
+  expect tab.count(css(".remark")) == 0
+}
+
+test "an arrow among the tables changes the table, and not the shot" {
+  tab = open_game()
+  go_to_table(tab, 2)
+  tab.press("right")
+  expect tab.is_visible("One raspberry soufflé") and shown_shot(tab) == "45° 70%"
+}
+
+test "two windows that play at once keep each other's stars" {
+  (first, second) = (open_game(), open_game())
+  set_shot(first, 53, 76)
+  go_to_table(second, 3)
+  first.click("Slide")
+  play_shot(second, 0, 71)
+  expect stars(first) == "★★★ ☆☆☆ ★★☆" and stars(second) == stars(first)
+}
+
+test "a saved score that's impossible counts for nothing" {
+  tab = open_game()
+  tab.store(:local, "scores", `{"best":{"zigzag":2}}`)
+  expect total(tab) == "★ 2 of 21"
+  tab.store(:local, "scores", `{"best":{"zigzag":9}}`)
+  tab.reload()
+  expect total(tab) == "★ 0 of 21"
+}
