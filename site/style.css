@@ -29,9 +29,11 @@ h1, h2 { font-family: var(--font-heading) }
 .service { display: grid; grid-template-columns: minmax(0, 1fr) 20.5rem; gap: 0.75rem; margin-top: 0.6rem; padding: 0 }
 .floor, .sideboard { display: flex; flex-direction: column; gap: 0.75rem; min-width: 0 }
 .panel { padding: 0.65rem 0.9rem; border-radius: 14px; background: var(--panel) }
-.panel button:not(.primary) { border-color: var(--panel-line); background: #23443b; color: var(--cream) }
-.panel button:not(.primary):hover { background: var(--panel-line) }
+.panel button:not(.primary), header > button { border-color: var(--panel-line); background: #23443b; color: var(--cream) }
+.panel button:not(.primary):hover, header > button:hover { background: var(--panel-line) }
 button { touch-action: manipulation }
+
+.sheet-of-paper { width: 40rem; max-width: calc(100vw - 1rem); background: #f8f0dd; color: #3a2a1c }
 
 @media (max-width: 52rem) {
   .bistro { padding-inline: 0.5rem }

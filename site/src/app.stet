@@ -4,6 +4,7 @@ import ./closeup { Closeup }
 import ./controls { Controls }
 import ./game
 import ./keys
+import ./paper { Paper }
 import ./rules/scores { most_stars }
 import ./scene { Scene }
 import ./table_tabs { TableTabs }
@@ -11,19 +12,24 @@ import ./ticket { Ticket }
 import ./trace { Trace }
 
 view Page() {
+  var shows_paper = false
+
   <main class="bistro dark" on.keydown={keys.press(event)}>
     <header>
       <h1>"Slide the Soufflé"</h1>
       <TableTabs/>
-      <b class="total">"★ {game.scores.value.total()} of {most_stars}"</b>
+      <button class="total" aria-haspopup="dialog" on.click={@shows_paper = true}>
+        "★ {game.scores.value.total()} of {most_stars}"
+      </button>
     </header>
     <tabs.Panel id="tables" class="service">
       <div class="floor"><Scene/><Trace/></div>
       <div class="sideboard">
         <Closeup/>
-        <Controls/>
+        <Controls on.read_paper={@shows_paper = true}/>
         <Ticket/>
       </div>
     </tabs.Panel>
+    if @shows_paper { <Paper on.close={@shows_paper = false}/> }
   </main>
 }

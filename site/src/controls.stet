@@ -7,7 +7,7 @@ import ./table_tabs
 
 live may_move_on = game.phase == :reviewing and game.review.is_served
 
-pub view Controls() {
+pub view Controls(on.read_paper) {
   <section class="controls panel" aria-label="Your shot">
     <div class="dial">
       <label for="direction">"Direction"</label>
@@ -49,7 +49,7 @@ pub view Controls() {
     </div>
     <div class="actions">
       <MainButton/>
-      if @may_move_on { <OnwardButton/> }
+      if @may_move_on { <OnwardButton on.read_paper={on.read_paper()}/> }
     </div>
   </section>
 }
@@ -69,8 +69,10 @@ view MainButton() {
   </button>
 }
 
-view OnwardButton() {
+view OnwardButton(on.read_paper) {
   if game.table.next() is some(next) {
     <button class="primary" on.click={table_tabs.go_to(next)}>"Next table"</button>
+  } else {
+    <button class="primary" on.click={on.read_paper()}>"Read the paper"</button>
   }
 }
