@@ -17,15 +17,17 @@ h1, h2 { font-family: var(--font-heading) }
 
 /* The page is no wider than lets the counter and the trace fit in the window together. */
 .bistro {
-  max-width: clamp(64rem, (100dvh - 18.5rem) * 1.625 + 23.5rem, 104rem);
+  max-width: clamp(70rem, (100dvh - 132px - 10.25rem) * 1.625 + 23.5rem, 104rem);
   margin: 0 auto;
   padding: 0.6rem 1.1rem;
   background: none;
   color: inherit;
 }
 
-.bistro > header { grid-column: 1 / -1; display: flex; flex-wrap: wrap; gap: 0.5rem 1rem; align-items: center }
-.bistro h1 { margin: 0 auto 0 0; color: var(--brass); font-size: 1.9rem; font-style: italic }
+.bistro > header { display: flex; flex-wrap: wrap; gap: 0.5rem; align-items: center }
+.bistro hgroup { display: flex; flex: 1; flex-flow: row wrap; gap: 0 0.9rem; align-items: baseline }
+.bistro hgroup p { margin: 0; color: var(--faint); font: italic 1rem var(--font-heading) }
+.bistro h1 { margin: 0; white-space: nowrap; color: var(--brass); font-size: 1.9rem; font-style: italic }
 .service { display: grid; grid-template-columns: minmax(0, 1fr) 20.5rem; gap: 0.75rem; margin-top: 0.6rem; padding: 0 }
 .floor, .sideboard { display: flex; flex-direction: column; gap: 0.75rem; min-width: 0 }
 .panel { padding: 0.65rem 0.9rem; border-radius: 14px; background: var(--panel) }
@@ -35,9 +37,16 @@ button { touch-action: manipulation }
 
 .sheet-of-paper { width: 40rem; max-width: calc(100vw - 1rem); background: #f8f0dd; color: #3a2a1c }
 
+/* The lettering grows and shrinks a little with the counter. */
+@media (width > 52rem) {
+  html { font-size: clamp(0.875rem, min(2vh, 1.25vw), 1.3rem) }
+}
+
 @media (max-width: 52rem) {
   .bistro { padding-inline: 0.5rem }
   .service { grid-template-columns: minmax(0, 1fr) }
-  .bistro h1 { font-size: 1.5rem }
+  .bistro > header { column-gap: 0.25rem }
+  .bistro h1 { font-size: 1.35rem }
+  .bistro hgroup p { display: none }
   .floor, .sideboard { display: contents }
 }

@@ -1,8 +1,10 @@
 // A game in which the player banks a soufflé across a counter, and tries to deliver it standing.
+import icons { Icon }
 import widgets/tabs
 import ./closeup { Closeup }
 import ./controls { Controls }
 import ./game
+import ./help { Help }
 import ./keys
 import ./paper { Paper }
 import ./rules/scores { most_stars }
@@ -13,13 +15,20 @@ import ./trace { Trace }
 
 view Page() {
   var shows_paper = false
+  var shows_help = false
 
   <main class="bistro dark" on.keydown={keys.press(event)}>
     <header>
-      <h1>"Slide the Soufflé"</h1>
+      <hgroup>
+        <h1>"Slide the Soufflé"</h1>
+        <p>"The waiter has gone home. Dessert must go on."</p>
+      </hgroup>
       <TableTabs/>
       <button class="total" aria-haspopup="dialog" on.click={@shows_paper = true}>
         "★ {game.scores.value.total()} of {most_stars}"
+      </button>
+      <button class="icon" aria-label="How to play" on.click={@shows_help = true}>
+        <Icon name={icons.circle_question_mark}/>
       </button>
     </header>
     <tabs.Panel id="tables" class="service">
@@ -31,5 +40,6 @@ view Page() {
       </div>
     </tabs.Panel>
     if @shows_paper { <Paper on.close={@shows_paper = false}/> }
+    if @shows_help { <Help on.close={@shows_help = false}/> }
   </main>
 }

@@ -65,3 +65,23 @@ test "a slide waits while its tab is hidden" {
   wait(200ms)
   expect tab.is_visible("Sliding…")
 }
+
+test "keys don't reach the counter while the instructions are open" {
+  tab = open_game()
+  tab.click("How to play")
+  tab.press("s")
+  tab.press("up")
+  expect tab.is_visible("How to slide a soufflé")
+  tab.press("escape")
+  expect not tab.is_visible("How to slide a soufflé")
+  expect tab.is_visible("Slide") and shown_shot(tab) == "45° 70%"
+}
+
+test "the page fits a phone, with the counter and its button on one screen" {
+  tab = open_game()
+  tab.resize(360, 720)
+  button = tab.bounding_box("Slide")
+  expect button.y + button.height <= 720.0
+  play_shot(tab, 40, 95)
+  expect not tab.overflows_horizontally(css("html"))
+}

@@ -6,7 +6,8 @@
   background: radial-gradient(circle at 38% 45%, #47603f, var(--panel) 55%);
 }
 
-svg { width: 100%; max-height: 12rem; overflow: visible }
+svg { width: 100%; max-height: 13rem; overflow: visible }
+.saucer { fill: #f1ede4; stroke: #35589c; stroke-width: 1.5 }
 .step { stroke: var(--faint); stroke-width: 0.3; opacity: 0.4 }
 .step.reached { stroke: var(--brass); stroke-width: 0.6; opacity: 1 }
 text { fill: var(--faint); font-size: 5.5px; text-anchor: end; dominant-baseline: middle }

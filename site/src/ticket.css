@@ -1,17 +1,20 @@
 .ticket {
   display: grid;
+  flex: 1;
   gap: 0.5rem;
+  align-content: start;
   padding: 0.8rem 1rem 1.2rem;
   border-radius: 4px 4px 0 0;
   background: #f8f0dd;
   color: #3a2a1c;
+  font-size: 0.94rem;
   line-height: 1.35;
 
   /* The bottom edge is torn off in a zigzag. */
   mask: conic-gradient(from -45deg at bottom, #000 90deg, transparent 0) 50% / 14px 100%;
 }
 
-.body { display: grid; gap: 0.4rem }
+.body { display: grid; gap: 0.55rem }
 p, h2 { margin: 0 }
 h2 { font-size: 1.45rem; line-height: 1.15 }
 

@@ -10,7 +10,7 @@ pub table advice(diner: Table) -> Str {
   :hairpin => "Two slanted rails make a hairpin. Raspberry has a quick rhythm, so the bumps can come close together."
   :pots    => "Nobody put the pots away. They bump just as rails do, and spilled sugar slows a dish."
   :butter  => "A dish hardly slows on butter. This one jiggles fast, so let the first calm moment pass and catch the second."
-  :waltz   => "Pistachio bobs twice to each sway, so no two bumps can still it. It takes three, about a third of a sway apart."
+  :waltz   => "Pistachio bobs twice to each sway, so a bump that cancels the sway doubles the bob. Use three, about a third of a sway apart."
   :critic  => "A full lap, in four bumps. Cancel the first with the second, and the third with the fourth."
 }
 
