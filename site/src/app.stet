@@ -9,30 +9,22 @@ import ./keys
 import ./paper { Paper }
 import ./rules/scores { most_stars }
 import ./scene { Scene }
+import ./sound
 import ./table_tabs { TableTabs }
 import ./ticket { Ticket }
 import ./trace { Trace }
 
-view Page() {
-  var shows_paper = false
-  var shows_help = false
+var shows_paper = false
+var shows_help = false
 
+view Page() {
   <main class="bistro dark" on.keydown={keys.press(event)}>
-    <header>
-      <hgroup>
-        <h1>"Slide the Soufflé"</h1>
-        <p>"The waiter has gone home. Dessert must go on."</p>
-      </hgroup>
-      <TableTabs/>
-      <button class="total" aria-haspopup="dialog" on.click={@shows_paper = true}>
-        "★ {game.scores.value.total()} of {most_stars}"
-      </button>
-      <button class="icon" aria-label="How to play" on.click={@shows_help = true}>
-        <Icon name={icons.circle_question_mark}/>
-      </button>
-    </header>
+    <Header/>
     <tabs.Panel id="tables" class="service">
-      <div class="floor"><Scene/><Trace/></div>
+      <div class="floor">
+        <Scene/>
+        <Trace/>
+      </div>
       <div class="sideboard">
         <Closeup/>
         <Controls on.read_paper={@shows_paper = true}/>
@@ -42,4 +34,28 @@ view Page() {
     if @shows_paper { <Paper on.close={@shows_paper = false}/> }
     if @shows_help { <Help on.close={@shows_help = false}/> }
   </main>
+}
+
+view Header() {
+  <header>
+    <hgroup>
+      <h1>"Slide the Soufflé"</h1>
+      <p>"The waiter has gone home. Dessert must go on."</p>
+    </hgroup>
+    <TableTabs/>
+    <button class="total" aria-haspopup="dialog" on.click={@shows_paper = true}>
+      "★ {game.scores.value.total()} of {most_stars}"
+    </button>
+    <button
+      class="icon"
+      aria-label="Sound"
+      aria-pressed={sound.is_on.value}
+      on.click={sound.toggle()}
+    >
+      <Icon name={if sound.is_on.value { icons.volume_2 } else { icons.volume_x }}/>
+    </button>
+    <button class="icon" aria-label="How to play" on.click={@shows_help = true}>
+      <Icon name={icons.circle_question_mark}/>
+    </button>
+  </header>
 }

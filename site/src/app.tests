@@ -85,3 +85,16 @@ test "the page fits a phone, with the counter and its button on one screen" {
   play_shot(tab, 40, 95)
   expect not tab.overflows_horizontally(css("html"))
 }
+
+test "sound that's turned off stays off after a reload" {
+  tab = open_game()
+  expect tab.attribute("Sound", "aria-pressed") == "true"
+  tab.click("Sound")
+  tab.reload()
+  expect tab.attribute("Sound", "aria-pressed") == "false"
+}
+
+test "nothing that's pressed at random breaks the page" {
+  set_time_limit(120s)
+  open_game().run_random_steps(80)
+}

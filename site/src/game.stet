@@ -9,6 +9,7 @@ import ./rules/shot { Shot }
 import ./rules/slide { Slide }
 import ./rules/tables { Table }
 import ./rules/vector { Vector }
+import ./sound
 
 const opening_shot = Shot { direction: 45, push: 70 }
 
@@ -71,6 +72,7 @@ pub fn try_again() {
 }
 
 pub fn launch() {
+  sound.wake()
   if @phase == :aiming { @phase = :sliding }
 }
 
@@ -95,7 +97,9 @@ task play {
     now = await Window.next_frame()
     elapsed_ms += min(now - last_frame, longest_frame_ms)
     last_frame = now
+    heard = @bumps_so_far.size
     @tick = (elapsed_ms / F64(tick_ms)).to_int_clamped(0, @slide.course.last_tick())
+    for bump in @bumps_so_far[heard..] { sound.play_bump(bump) }
   }
 
   finish()
@@ -106,6 +110,7 @@ fn finish() {
   @last_try = Try { shot: @shot, stop: @slide.course.stop() }
   (played, stars) = (@table, @review.stars())
   @scores.change(it => it.record(played, stars))
+  sound.play_verdict(stars)
 }
 
 task settle {
