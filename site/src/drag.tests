@@ -62,3 +62,11 @@ test "a second finger is ignored, and a touch that's interrupted slides nothing"
   tab.cancel_touch()
   expect shown_shot(tab) == "45° 70%" and tab.is_visible("Slide")
 }
+
+test "a menu that opens in the middle of a drag calls it off" {
+  tab = open_game()
+  drag_out(tab)
+  tab.fire_event(scene(), "contextmenu")
+  tab.point_at(scene(), 300, 300)
+  expect shown_shot(tab) == "45° 70%"
+}

@@ -1,4 +1,4 @@
-import test_tabs { wait }
+import test_tabs { css, wait }
 import ./helpers { open_game, shown_shot }
 
 with test_tabs
@@ -39,4 +39,15 @@ test "an arrow on a slider moves only that slider" {
   tab = open_game()
   tab.press_in("Push strength", "right")
   expect shown_shot(tab) == "45° 71%"
+}
+
+test "a slide that's called off and begun again at once starts from the beginning" {
+  tab = open_game()
+  tab.press("s")
+  wait(2s)
+  expect tab.count(css(".impact")) > 0
+  tab.press("escape")
+  tab.press("s")
+  wait(200ms)
+  expect tab.is_visible("Sliding…") and tab.count(css(".impact")) == 0
 }

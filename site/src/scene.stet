@@ -22,9 +22,9 @@ pub view Scene() {
 
 table prompt(phase: game.Phase, is_dragging: Bool) -> Str {
   :aiming    | false => "Drag to aim, and let go to slide."
-  :aiming    | true  => "Let go to slide, or on the dish to cancel."
+  :aiming    | true  => "Let go on the dish to cancel."
   :sliding   | _     => "Hold your breath…"
-  :reviewing | _     => "Aim again, or drag the trace to replay."
+  :reviewing | _     => "Drag along the trace to replay it."
 }
 
 view Restaurant() {
@@ -37,6 +37,7 @@ view Restaurant() {
     on.pointermove={drag.move(event.id, on_counter(event))}
     on.pointerup={drag.release(event.id, on_counter(event))}
     on.pointercancel={drag.cancel()}
+    on.contextmenu={if not event.touch { drag.cancel() }}
   >
     <Wall seat_x={game.counter.place.x}/>
     <WatchingDiner/>
