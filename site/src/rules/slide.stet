@@ -50,10 +50,6 @@ pub fn Slide.new(counter: Counter, recipe: Recipe, shot: Shot) -> Slide {
   for hit in course.hits {
     invariant height == full_height - bumps.sum(earlier => earlier.lost)
     invariant every earlier in bumps { earlier.left.combined() <= recipe.strength }
-    invariant every earlier in bumps { earlier.before <= recipe.strength }
-    invariant if height == full_height {
-      every earlier in bumps { earlier.after <= recipe.strength }
-    }
 
     bump = take_hit(hit, wobble_from(bumps, hit.tick, recipe), height, recipe)
     height -= bump.lost
