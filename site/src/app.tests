@@ -1,5 +1,5 @@
 import test_tabs { css, wait }
-import ./helpers { open_game, placement, play_shot, set_shot, shown_shot }
+import ./helpers { drawn, open_game, placement, play_shot, set_shot, shown_shot }
 
 with test_tabs
 
@@ -9,8 +9,10 @@ test "the first table is laid as its rules say" {
   tab = open_game()
   expect placement(tab, ".dessert") == at_start
   expect placement(tab, ".place") == "translate(860.0 118.0)"
-  rails = tab.attribute(css(".rail"), "d") else ""
-  expect rails.ends_with("M 335 250 L 335 460 M 630 0 L 630 210")
+  expect drawn(tab, ".rail", "d").ends_with("M 335 250 L 335 460 M 630 0 L 630 210")
+
+  // Their outlines add 1.5, which makes the radii 105 and 30.
+  expect drawn(tab, ".mat", "r") == "103.5" and drawn(tab, ".plate", "r") == "28.5"
 }
 
 test "a dish is drawn where it stops, and trying again keeps the shot" {

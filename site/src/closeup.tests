@@ -30,6 +30,7 @@ test "a sunken soufflé settles down, but doesn't rise again" {
   wait(10s)
   expect tab.texts(css(".closeup dd"))[0] == "2 cm"
   expect placement(tab, ".closeup .crown") == "translate(0.0 -27.4) rotate(0.0)"
+  expect placement(tab, ".dessert .crown") == placement(tab, ".closeup .crown")
 }
 
 test "a soufflé that settles after it has stopped earns no star for that" {

@@ -70,3 +70,10 @@ test "a menu that opens in the middle of a drag calls it off" {
   tab.point_at(scene(), 300, 300)
   expect shown_shot(tab) == "45° 70%"
 }
+
+test "a stray click on the counter doesn't disturb a slide" {
+  tab = open_game()
+  tab.click("Slide")
+  tab.click(scene())
+  expect tab.is_visible("Sliding…") and shown_shot(tab) == "45° 70%"
+}

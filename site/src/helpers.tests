@@ -20,9 +20,11 @@ pub fn play_shot(tab: BrowserTab, direction: Int, push: Int) {
 
 pub fn shown_shot(tab: BrowserTab) -> Text { tab.texts(css(".dial .reading")).join(" ") }
 
-pub fn placement(tab: BrowserTab, selector: Str) -> Text {
-  tab.attribute(css(selector), "transform") else panic("it has no transform")
+pub fn drawn(tab: BrowserTab, selector: Str, name: Str) -> Text {
+  tab.attribute(css(selector), name) else panic("it has no such attribute")
 }
+
+pub fn placement(tab: BrowserTab, selector: Str) -> Text { drawn(tab, selector, "transform") }
 
 pub fn go_to_table(tab: BrowserTab, number: Int) {
   tab.click(css("[role=tab]:nth-child({number})"))

@@ -1,5 +1,5 @@
 import test_tabs { css, wait }
-import ./helpers { open_game, placement, play_shot, set_shot }
+import ./helpers { drawn, open_game, placement, play_shot, set_shot }
 
 with test_tabs
 
@@ -30,8 +30,7 @@ test "the trail shows a bump only once it has happened" {
 test "the trail is wide only where the soufflé wobbled" {
   tab = open_game()
   play_shot(tab, 53, 76)
-  widths =
-    [1, 2, 3].map(leg => tab.attribute(css(".trail line:nth-child({leg})"), "stroke-width") else "")
+  widths = [1, 2, 3].map(leg => drawn(tab, ".trail line:nth-child({leg})", "stroke-width"))
   expect widths == ["3", "30", "3"]
 }
 
@@ -40,4 +39,25 @@ test "the trail says where the height went" {
   play_shot(tab, 53, 88)
   expect tab.texts(css(".impact .loss")) == ["−1 cm"]
   expect tab.texts(css(".impact:has(.loss) .bump")) == ["1"]
+}
+
+test "the trail runs from each bump to the next" {
+  tab = open_game()
+  play_shot(tab, 53, 76)
+
+  // The middle leg crosses 388 mm of counter, and so goes 388 / tan 53° = 292.4 mm along it.
+  for (name, expected) in [("x1", 336.6), ("y1", 36.0), ("x2", 629.0), ("y2", 424.0)] {
+    found = drawn(tab, ".trail line:nth-child(2)", name).to_float()
+    expect found is some(number) and number.is_near(expected, 0.1)
+  }
+}
+
+test "the beads go from harmful to stilling on the way to a well-timed bump" {
+  tab = open_game()
+  set_shot(tab, 53, 76)
+
+  // There's a bead every six ticks, and the bumps come at ticks 99 and 249.
+  for (tick, effect) in [(102, "sinks"), (222, "calms"), (246, "stills")] {
+    expect tab.count(css(".guide > g:nth-child({tick / 6 + 1}) .bead.{effect}")) == 1
+  }
 }

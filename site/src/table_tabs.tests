@@ -72,3 +72,11 @@ test "a saved score that's impossible counts for nothing" {
   tab.reload()
   expect total(tab) == "★ 0 of 21"
 }
+
+test "choosing the table that's already laid keeps the shot" {
+  tab = open_game()
+  set_shot(tab, 53, 76)
+  tab.click(css(".total"))
+  tab.click(css(".portrait:nth-child(1)"))
+  expect shown_shot(tab) == "53° 76%"
+}
