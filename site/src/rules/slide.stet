@@ -2,7 +2,7 @@
 import ./counter { Counter }
 import ./course { Course, Hit, tick_ms }
 import ./shot { Shot }
-import ./souffle { Height, Recipe, full_height, steps_lost }
+import ./souffle { Height, Recipe, full_height, steps_lost, wobble_per_step }
 import ./vector { Vector }
 import ./wobble { Wobble }
 
@@ -40,9 +40,15 @@ pub type Slide {
   claim every bump in @bumps { bump.tick <= @course.last_tick() }
 
 pub fn Slide.new(counter: Counter, recipe: Recipe, shot: Shot) -> Slide {
-  // No soufflé gets away with a wobble that's beyond its strength.
-  claim if result.bumps.sum(bump => bump.lost) == 0 {
-    every bump in result.bumps { bump.after <= recipe.strength }
+  // Each bump costs just enough steps to cover its excess, unless the soufflé runs out of them.
+  claim if result.bumps.sum(bump => bump.lost) < full_height {
+    every bump in result.bumps { bump.after <= recipe.strength + bump.lost * wobble_per_step }
+  }
+
+  claim every bump in result.bumps {
+    if bump.lost > 0 {
+      bump.after > recipe.strength + (bump.lost - 1) * wobble_per_step
+    }
   }
 
   course = Course(counter, shot)
