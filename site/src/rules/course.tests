@@ -1,4 +1,5 @@
 import ./counter { Rail, Spill, Surface, edges }
+import ./tables { Table }
 import ./vector { at }
 
 // The place is in a corner, out of the way of a dish that goes straight along the counter.
@@ -17,6 +18,44 @@ test "a dish leaves a rail at the angle at which it came" {
   [hit] = course.hits else panic("there should be one hit")
   expect hit.point.distance_to(at(174, 454)) < 0.01
   expect (course.stop() - at(174, 424)).degrees().is_near(45.0, 0.01)
+}
+
+// Follows a course with a heading of its own, which turns only at a hit, and as a mirror would turn
+// it. The tolerances are in millimeters.
+fn expect_true_bounces(counter: Counter, shot: Shot) {
+  course = Course(counter, shot)
+  var heading = Vector.toward(F64(shot.direction))
+  for tick in 1..course.path.size {
+    plate = course.path[tick]
+    step = plate - course.path[tick - 1]
+    expect step.distance_to(heading * step.length()) < 0.000001
+    hit = course.hits.first_where(it => it.tick == tick) else continue
+
+    // The point of the hit is on the plate's rim and on a rail, and the plate was moving toward it.
+    expect plate.distance_to(hit.point).is_near(30.0, 0.000001)
+    expect counter.rails.any(rail => nearest_on_side(rail, plate).distance_to(hit.point) < 0.002)
+    toward_rail = (hit.point - plate) / 30.0
+    expect heading.dot(toward_rail) > 0.0
+    heading -= toward_rail * (2.0 * heading.dot(toward_rail))
+  }
+}
+
+fn nearest_on_side(rail: Rail, plate: Vector) -> Vector {
+  middle = rail.nearest(plate)
+  middle + (plate - middle) * (rail.radius / plate.distance_to(middle))
+}
+
+test "a dish bounces only off what it's touching, at the angle at which it came" (
+  table: Table,
+  shot: Shot,
+) {
+  expect_true_bounces(table.counter(), shot)
+}
+
+// Few shots come to a place where two rails meet, so those drawn above could all miss one.
+test "the hardest push bounces true in every direction" {
+  counter = each(Table.all).counter()
+  for direction in -179..=180 { expect_true_bounces(counter, Shot { direction, push: 100 }) }
 }
 
 test "a head-on hit is harder than a glancing one" {
