@@ -17,6 +17,8 @@ A table gives one star for serving the dish, a second for its full height, and a
 
 ## The rules
 
+- A dish bounces only off a rail or pot that its plate is touching, whichever it touches first, and leaves at the angle at which it came. If it then meets another, that's another bump.
+- If it touches two at the same moment, which is within 0.005 mm of travel, they come in this order: the far, left, right and near edges, then the sides of other rails, and then round ends and pots, each as listed in site/src/rules/tables.stet.
 - Each bump starts a sway and a bob, at the recipe's own rhythms, on top of any that are already going. What it does depends on how hard it is and when it comes, and not on which side it comes from. The *wobble* is the size of the sway plus the size of the bob, and it fades slowly.
 - A soufflé starts 10 cm tall. When its wobble exceeds its strength (what it "bears"), it loses 1 cm for each 10 too many, or part of 10. Sinking soaks up that excess. Height never returns.
 - The review blames the bump that added the most wobble, or the earliest of a tie. That needn't be a bump at which height was lost, so the trace marks both.
@@ -35,7 +37,7 @@ These hold for every shot on any counter. The claims are in site/src/rules, and 
 
 ## What's only tested
 
-- The physics that feeds those rules: where a dish goes, that it never gets through a rail, how hard each bump is, and how the swings add up, which is compared with a plain sum of waves.
+- The physics that feeds those rules: where a dish goes, that it bounces only off what it's touching and at the angle at which it came, that it never gets through a rail, how hard each bump is, and how the swings add up, which is compared with a plain sum of waves.
 - That each table can give three stars in the chef's direction, and that none can be reached in a straight line.
 - The aiming guide and the page itself: its figures and drawings, dragging, touch, keys, interrupted slides and saved stars.
 

@@ -18,6 +18,8 @@ pub fn Rail.nearest(self, point: Vector) -> Vector {
   @from + along * ((point - @from).dot(along) / along.dot(along)).clamp(0.0, 1.0)
 }
 
+fn Rail.is_round_toward(self, point: Vector) -> Bool { [@from, @to].has(@nearest(point)) }
+
 pub fn Rail.blocks(self, plate: Vector) -> Bool {
   plate.distance_to(@nearest(plate)) < @radius + plate_radius
 }
@@ -43,10 +45,12 @@ pub data Spill { surface: Surface, center: Vector, radius: F64 }
 // The diner's place is a round linen mat, and `place` is its center.
 pub data Counter { start: Vector, place: Vector, rails: List<Rail>, spills: List<Spill> = [] }
 
+// If several rails are in a plate's way, a flat side comes before a round end, which may be buried
+// in that side. Otherwise they come in the order in which they're listed.
 pub fn Counter.rail_at(self, plate: Vector) -> Rail? {
   claim (result is none) == @is_clear(plate)
 
-  @rails.first_where(rail => rail.blocks(plate))
+  @rails.filter(rail => rail.blocks(plate)).min_by(rail => rail.is_round_toward(plate))
 }
 
 pub fn Counter.is_clear(self, plate: Vector) -> Bool { not @rails.any(rail => rail.blocks(plate)) }

@@ -12,6 +12,10 @@ const speed_per_push = 55
 // A head-on hit costs this much of the dish's speed, and a glancing one costs less.
 const head_on_loss_percent = 8
 
+// Rails that a plate would reach within this many millimeters are touched at the same moment. It's
+// a few times what last_clear can be out by, so that rounding doesn't decide a tie.
+const touching_distance = 0.005
+
 // The dish touches a rail at `point`, while moving straight at it with the speed `impact`.
 pub data Hit { tick: Size, point: Vector, impact: Size }
 
@@ -36,8 +40,12 @@ pub fn Course.new(counter: Counter, shot: Shot) -> Course {
   var path: List<Vector> = [position], hits = List<Hit>()
   while speed > 0 {
     ahead = position + heading * (F64(speed) / 1000.0)
-    if counter.rail_at(ahead) is some(rail) {
+    if counter.rail_at(ahead) is some(rail_ahead) {
       position = last_clear(counter, position, ahead)
+
+      // A whole step can reach a rail beyond the one that's touched first, so look only just ahead.
+      // If that's already clear, the plate has barely grazed the rail that the step found.
+      rail = counter.rail_at(position + heading * touching_distance) else rail_ahead
       away = position - rail.nearest(position)
       normal = away / away.length()
       squareness = -heading.dot(normal)

@@ -58,6 +58,13 @@ test "the hardest push bounces true in every direction" {
   for direction in -179..=180 { expect_true_bounces(counter, Shot { direction, push: 100 }) }
 }
 
+test "two rails that are touched at once give two bumps, in the order in which they're listed" {
+  course = Course(Counter { ..bare, start: at(900, 100) }, Shot { direction: 45, push: 30 })
+  [first, second] = course.hits else panic("there should be two hits")
+  expect first.point.distance_to(at(964, 6)) < 0.01 and second.point.distance_to(at(994, 36)) < 0.01
+  expect (course.stop() - at(964, 36)).degrees().is_near(-135.0, 0.01)
+}
+
 test "a head-on hit is harder than a glancing one" {
   // After 74 mm, a speed of 2200 has fallen to about 2060. After 148 mm it's about 1910, of which
   // half is toward the rail.

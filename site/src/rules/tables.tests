@@ -61,6 +61,14 @@ test "a dish bounces off a rail's flat side, and not off the end of the one that
   expect review.is_served and review.height == 5
 }
 
+test "a round end that's buried in a flat side gives no bounce, even from a hair away" {
+  (slide, _) = play(:corner, 71, 100)
+  (point, tick) = (slide.bumps[4].point, slide.bumps[4].tick)
+  expect point.distance_to(at(570, 276)) < 0.5
+  leaving = slide.course.position_at(tick + 1) - slide.course.position_at(tick)
+  expect leaving.degrees().is_near(-71.0, 0.001)
+}
+
 test "a dish bounces off a slanted rail, and not off the edge that it hasn't reached" {
   (slide, review) = play(:critic, -176, 85)
   expect wobbles(slide)[3..] == ["53 → 88", "85 → 84"]
@@ -72,6 +80,12 @@ test "a dish bounces off a slanted rail, and not off the edge that it hasn't rea
   // The mat's radius is 105 and the plate's is 30, so the plate lies over the mat's edge.
   expect 75.0 < slide.course.stop().distance_to(Table.critic.counter().place) < 135.0
   expect not review.is_served
+}
+
+test "a dish that goes straight into a corner meets the far edge first, whatever the push" {
+  (slide, _) = play(:zigzag, -45, each(50..=100))
+  expect slide.bumps[2].point.distance_to(at(36, 6)) < 0.01
+  expect slide.bumps[3].point.distance_to(at(6, 36)) < 0.01
 }
 
 test "a shot that meets one rail at a time earns its three stars" {
