@@ -1,5 +1,5 @@
 import test_tabs { css, wait }
-import ./helpers { drawn, open_game, placement, play_shot, set_shot }
+import ./helpers { drawn, go_to_table, open_game, placement, play_shot, set_shot }
 
 with test_tabs
 
@@ -60,4 +60,34 @@ test "the beads go from harmful to stilling on the way to a well-timed bump" {
   for (tick, effect) in [(102, "sinks"), (222, "calms"), (246, "stills")] {
     expect tab.count(css(".guide > g:nth-child({tick / 6 + 1}) .bead.{effect}")) == 1
   }
+}
+
+test "once the soufflé is flat, no bump is red on the counter or on the chart" {
+  tab = open_game()
+  go_to_table(tab, 5)
+  play_shot(tab, -51, 100)
+  expect tab.has_text(css(".blame"), "It lost 10 cm, at bumps 1, 2, 3 and 5.")
+  for part in [".impact", ".marker"] {
+    expect tab.texts(css("{part} .bump.sinks")).sorted() == ["1", "2", "3", "5"]
+    stirring = tab.texts(css("{part} .bump.stirs"))
+    expect [6, 13, 14, 15, 16].all(number => stirring.has("{number}"))
+  }
+}
+
+test "the guide and the forecast show no red after the bump that flattens the soufflé" {
+  tab = open_game()
+  go_to_table(tab, 6)
+  set_shot(tab, -140, 100)
+  expect tab.texts(css(".account .lost")) == [", −1 cm", ", −9 cm"]
+  expect tab.texts(css(".account li"))[2] == "Bump 3: 77 → 142"
+  for part in [".guide", ".marker"] {
+    expect tab.texts(css("{part} .bump.sinks")) == ["1", "2"]
+    expect tab.texts(css("{part} .bump.stirs")) == ["3"]
+  }
+
+  expect tab.count(css(".contact.sinks")) == 2
+
+  // There's a bead every six ticks, and bump 2 comes at tick 32.
+  expect tab.count(css(".guide .bead.sinks")) > 0
+  expect tab.count(css(".guide > g:nth-child(n + {32 / 6 + 2}) .bead.sinks")) == 0
 }
