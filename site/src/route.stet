@@ -2,7 +2,7 @@
 import ./game
 import ./pictures/room { moved_to }
 import ./rules/counter { plate_radius }
-import ./rules/guide { Effect, effect_of }
+import ./rules/guide { Effect }
 import ./rules/slide { Bump }
 
 pub view AimingGuide() {
@@ -44,9 +44,7 @@ view LastTry(last: game.Try) {
   </g>
 }
 
-fn effect_for(bump: Bump) -> Effect {
-  effect_of(bump.before, bump.after, game.table.recipe.strength)
-}
+fn effect_for(bump: Bump) -> Effect { guide.effect_for(bump, game.table.recipe.strength) }
 
 // Each effect has a shape as well as a color, for those who can't tell red from green.
 view BeadShape(effect: Effect?) {

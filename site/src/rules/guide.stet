@@ -11,7 +11,15 @@ const ticks_past_last_bump = 48
 
 pub type Effect = stills | calms | stirs | sinks
 
-pub fn effect_of(before: Size, after: Size, strength: Size) -> Effect {
+pub fn effect_for(bump: Bump, strength: Size) -> Effect {
+  // A bump is marked as costing height exactly when height is lost at it.
+  claim (result == :sinks) == (bump.lost > 0)
+  claim if bump.lost == 0 and bump.after > bump.before { result == :stirs }
+
+  effect_of(bump.before, bump.after, strength)
+}
+
+fn effect_of(before: Size, after: Size, strength: Size) -> Effect {
   if after > strength { return :sinks }
   if after >= before { return :stirs }
   if after > still_wobble { :calms } else { :stills }
@@ -44,6 +52,13 @@ fn horizon(slide: Slide, most_bumps: Size) -> Size {
 }
 
 fn effect_at(slide: Slide, bumps: [Bump], tick: Size) -> Effect? {
+  // A bead warns of a loss exactly when the next bump, if it came here, would be more than the
+  // soufflé bears, and there's still height to lose.
+  claim if result is some(effect) and bumps.first_where(bump => bump.tick > tick) is some(coming) {
+    is_too_much = slide.wobble_at(tick).kicked(coming.kick).combined() > slide.recipe.strength
+    (effect == :sinks) == (is_too_much and slide.height_at(tick) > 0)
+  }
+
   next = try bumps.find_where(bump => bump.tick > tick)
   if next == 0 { return none }
   wobble = slide.wobble_at(tick)
