@@ -22,6 +22,7 @@ A table gives one star for serving the dish, a second for its full height, and a
 - Each bump starts a sway and a bob, at the recipe's own rhythms, on top of any that are already going. What it does depends on how hard it is and when it comes, and not on which side it comes from. The *wobble* is the size of the sway plus the size of the bob, and it fades slowly.
 - A soufflé starts 10 cm tall. When its wobble exceeds its strength (what it "bears"), it loses 1 cm for each 10 too many, or part of 10. Sinking soaks up that excess. Height never returns.
 - The review blames the bump that added the most wobble, or the earliest of a tie. That needn't be a bump at which height was lost, so the trace marks both.
+- A bump is marked in red, as "costs height", exactly when height is lost at it. One that adds wobble to a flat soufflé is marked "adds wobble". The same goes for the forecast and the beads.
 - A dish is served only if it stops with its whole plate on the diner's mat. The diner gets whatever height is left, even none.
 
 ## What's proved
@@ -30,6 +31,7 @@ These hold for every shot on any counter. The claims are in site/src/rules, and 
 
 - Height goes in whole steps, only at a bump whose wobble is beyond the soufflé's strength, and never returns. Unless the soufflé ends up flat, each bump costs exactly what the rule above says.
 - A bump that calms the soufflé never costs height, and is never blamed for a fall.
+- A bump counts as "costs height" exactly when height is lost at it. A colored bead does exactly when the next bump, if it came there, would be too much for a soufflé that still has height. Drawing those in red, and which beads are colored, are only tested.
 - The review blames the earliest of the bumps that added the most wobble, and gives the height that's left after them all.
 - A dish is served exactly when it stops close enough to the mat's center for its plate to fit. Measuring that distance is only tested.
 - Stars follow from the review as described, and recording them never lowers any table's best.

@@ -2,7 +2,7 @@
 import ./game
 import ./pictures/room { moved_to }
 import ./rules/counter { plate_radius }
-import ./rules/guide { Effect }
+import ./rules/guide { Effect, effect_for }
 import ./rules/slide { Bump }
 
 pub view AimingGuide() {
@@ -43,8 +43,6 @@ view LastTry(last: game.Try) {
     <text y="15">"{last.shot.push}%"</text>
   </g>
 }
-
-fn effect_for(bump: Bump) -> Effect { guide.effect_for(bump, game.table.recipe.strength) }
 
 // Each effect has a shape as well as a color, for those who can't tell red from green.
 view BeadShape(effect: Effect?) {

@@ -2,6 +2,7 @@
 // next bump would do if it came just there.
 import ./review { still_wobble }
 import ./slide { Bump, Slide }
+import ./souffle { Height, steps_lost }
 import ./vector { Vector }
 
 const ticks_between_beads = 6
@@ -11,16 +12,16 @@ const ticks_past_last_bump = 48
 
 pub type Effect = stills | calms | stirs | sinks
 
-pub fn effect_for(bump: Bump, strength: Size) -> Effect {
+pub fn effect_for(bump: Bump) -> Effect {
   // A bump is marked as costing height exactly when height is lost at it.
   claim (result == :sinks) == (bump.lost > 0)
   claim if bump.lost == 0 and bump.after > bump.before { result == :stirs }
 
-  effect_of(bump.before, bump.after, strength)
+  effect_of(bump.before, bump.after, bump.lost)
 }
 
-fn effect_of(before: Size, after: Size, strength: Size) -> Effect {
-  if after > strength { return :sinks }
+fn effect_of(before: Size, after: Size, lost: Height) -> Effect {
+  if lost > 0 { return :sinks }
   if after >= before { return :stirs }
   if after > still_wobble { :calms } else { :stills }
 }
@@ -62,5 +63,7 @@ fn effect_at(slide: Slide, bumps: [Bump], tick: Size) -> Effect? {
   next = try bumps.find_where(bump => bump.tick > tick)
   if next == 0 { return none }
   wobble = slide.wobble_at(tick)
-  effect_of(wobble.combined(), wobble.kicked(bumps[next].kick).combined(), slide.recipe.strength)
+  after = wobble.kicked(bumps[next].kick).combined()
+  lost = steps_lost(slide.height_at(tick), after, slide.recipe.strength)
+  effect_of(wobble.combined(), after, lost)
 }

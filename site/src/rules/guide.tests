@@ -28,12 +28,14 @@ test "the guide warns of every bump that it passes, if that costs height" (
   guide = Guide(slide, table.par)
   for bump in slide.bumps.filter(it => it.tick < guide.last_tick and it.lost > 0) {
     expect guide.bumps.has(bump)
-    expect effect_of(bump.before, bump.after, table.recipe.strength) == :sinks
+    expect effect_for(bump) == :sinks
   }
 }
 
 test "the effects change just at their limits" {
-  expect effect_of(70, 20, 85) == :stills and effect_of(70, 21, 85) == :calms
-  expect effect_of(70, 69, 85) == :calms and effect_of(70, 70, 85) == :stirs
-  expect effect_of(70, 85, 85) == :stirs and effect_of(70, 86, 85) == :sinks
+  expect effect_of(70, 20, 0) == :stills and effect_of(70, 21, 0) == :calms
+  expect effect_of(70, 69, 0) == :calms and effect_of(70, 70, 0) == :stirs
+  expect effect_of(70, 85, steps_lost(10, 85, 85)) == :stirs
+  expect effect_of(70, 86, steps_lost(10, 86, 85)) == :sinks
+  expect effect_of(70, 86, steps_lost(0, 86, 85)) == :stirs
 }
