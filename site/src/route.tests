@@ -91,3 +91,19 @@ test "the guide and the forecast show no red after the bump that flattens the so
   expect tab.count(css(".guide .bead.sinks")) > 0
   expect tab.count(css(".guide > g:nth-child(n + {32 / 6 + 2}) .bead.sinks")) == 0
 }
+
+test "each loss names its bump, even where the dish hits one spot again and again" {
+  tab = open_game()
+  play_shot(tab, 90, 100)
+  expect tab.texts(css(".loss")) == ["1: −3 cm", "2: −5 cm", "4: −2 cm"]
+}
+
+// What's drawn last is on top.
+test "the blamed bump's number is on top, and then those that cost height" {
+  tab = open_game()
+  play_shot(tab, 90, 100)
+  for part in [".impact", ".marker"] {
+    expect tab.texts(css("{part} .bump")) == ["3", "5", "6", "2", "4", "1"]
+    expect tab.texts(css("{part} .blamed")) == ["1"]
+  }
+}
