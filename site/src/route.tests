@@ -1,5 +1,7 @@
-import test_tabs { css, wait }
+import test_tabs { BrowserTab, css, wait }
 import ./helpers { drawn, go_to_table, open_game, placement, play_shot, set_shot }
+import ./rules/shot { Direction }
+import ./rules/tables { Table }
 
 with test_tabs
 
@@ -106,4 +108,62 @@ test "the blamed bump's number is on top, and then those that cost height" {
     expect tab.texts(css("{part} .bump")) == ["3", "5", "6", "2", "4", "1"]
     expect tab.texts(css("{part} .blamed")) == ["1"]
   }
+}
+
+// This measures what the browser drew, on a wide screen and on a phone, where the marks are larger.
+fn expect_readable_losses(tab: BrowserTab) {
+  var losses = List<Text>()
+  for i, entry in tab.texts(css(".account li")) {
+    for part in entry.split_text(", ") {
+      if part.ends_with(" cm") { losses.push("{i + 1}: {part}") }
+    }
+  }
+
+  expect tab.texts(css(".loss")) == losses
+  if losses.is_empty() { return }
+  for width in [1280, 360] {
+    tab.resize(width, 800)
+    picture = tab.bounding_box(css(".scene"))
+    others = tab.bounding_boxes(css(".scene .bump, .dessert"))
+    labels = tab.bounding_boxes(css(".loss"))
+    for i, label in labels {
+      expect picture.x <= label.x and label.x + label.width <= picture.x + picture.width
+      expect picture.y <= label.y and label.y + label.height <= picture.y + picture.height
+      expect not others.any(other => other.overlaps(label))
+      expect not labels[..i].any(other => other.overlaps(label))
+    }
+  }
+}
+
+fn expect_damage_on_top(tab: BrowserTab) {
+  for part in [".scene", ".plot"] {
+    harmless = tab.texts(css("{part} .bump:not(.sinks):not(.blamed)"))
+    costly = tab.texts(css("{part} .bump.sinks:not(.blamed)"))
+    expect tab.texts(css("{part} .bump")) == harmless + costly + tab.texts(css("{part} .blamed"))
+  }
+}
+
+fn expect_clear_marks(table: Table, direction: Direction, push: Int) {
+  tab = open_game()
+  go_to_table(tab, table.number())
+  set_shot(tab, direction, push)
+  expect_damage_on_top(tab)
+  tab.click("Slide")
+  wait(7s)
+  expect tab.is_visible("Try again")
+  expect_damage_on_top(tab)
+  expect_readable_losses(tab)
+}
+
+test "after the hardest push, every loss can be read and no damage is hidden" (
+  table: Table,
+  direction: Direction,
+) {
+  set_time_limit(120s)
+  expect_clear_marks(table, direction, 100)
+}
+
+test "every loss can be read when the dish stops among its bumps" {
+  (table, direction) = each((Table.zigzag, 90), (Table.butter, -51))
+  expect_clear_marks(table, direction, 100)
 }
