@@ -3,6 +3,7 @@ import ./game
 import ./pictures/room { moved_to }
 import ./rules/counter { plate_radius }
 import ./rules/guide { Effect, effect_for }
+import ./rules/marks { Badge, stacked }
 import ./rules/slide { Bump }
 
 pub view AimingGuide() {
@@ -20,7 +21,9 @@ pub view AimingGuide() {
         cy={contact.y}
         r={plate_radius}
       />
-      <g transform={moved_to(bump.point)}><BumpBadge index={i} bump={bump}/></g>
+    }
+    for badge in stacked(game.guide.bumps, game.blamed) {
+      <g transform={moved_to(badge.bump.point)}><BumpBadge badge={badge}/></g>
     }
   </g>
 }
@@ -74,13 +77,13 @@ pub view GuideKey() {
   </p>
 }
 
-pub view BumpBadge(index: Size, bump: Bump) {
-  live is_blamed = game.blamed == index
+pub view BumpBadge(badge: Badge) {
+  live is_blamed = game.blamed == badge.index
 
-  <g class="bump {effect_for(bump).name}" class.blamed={@is_blamed}>
+  <g class="bump {effect_for(badge.bump).name}" class.blamed={@is_blamed}>
     if @is_blamed { <circle class="halo" r="20"/> }
     <circle class="disc" r="13"/>
-    <text y="5.5">"{index + 1}"</text>
+    <text y="5.5">"{badge.index + 1}"</text>
   </g>
 }
 
@@ -96,15 +99,21 @@ pub view Trail() {
       <line x1={from.x} y1={from.y} x2={to.x} y2={to.y} stroke-width={3 + wobble / 3}/>
     }
   </g>
-  for i, bump in game.bumps_so_far key i { <Impact index={i} bump={bump}/> }
+
+  // The ripples aren't stacked with the numbers, since one that's moved would play again.
+  for i, bump in game.bumps_so_far key i {
+    <g transform={moved_to(bump.point)}><circle class="ripple {effect_for(bump).name}" r="60"/></g>
+  }
+  for badge in stacked(game.bumps_so_far, game.blamed) { <Impact badge={badge}/> }
 }
 
-view Impact(index: Size, bump: Bump) {
-  live outward = (game.slide.course.position_at(bump.tick) - bump.point) / plate_radius
+view Impact(badge: Badge) {
+  live outward = (game.slide.course.position_at(badge.bump.tick) - badge.bump.point) / plate_radius
+
+  bump = badge.bump
 
   <g class="impact {effect_for(bump).name}" transform={moved_to(bump.point)}>
-    <circle class="ripple" r="60"/>
-    <BumpBadge index={index} bump={bump}/>
+    <BumpBadge badge={badge}/>
     if bump.lost > 0 {
       <text class="loss" x={@outward.x * 58.0} y={@outward.y * 38.0 + 7.0}>"−{bump.lost} cm"</text>
     }

@@ -25,7 +25,7 @@ test "the trail shows a bump only once it has happened" {
   expect tab.count(css(".guide")) == 0 and tab.texts(css(".impact .bump")) == ["1"]
   expect tab.count(css(".blamed")) == 0
   wait(3s)
-  expect tab.texts(css(".impact .bump")) == ["1", "2"]
+  expect tab.texts(css(".impact .bump")) == ["2", "1"]
   expect tab.texts(css(".impact .blamed")) == ["1"]
 }
 

@@ -6,6 +6,7 @@ import ./game
 import ./keys
 import ./route { BumpBadge }
 import ./rules/course { tick_ms }
+import ./rules/marks { stacked }
 import ./rules/review { still_wobble }
 import ./rules/slide { Bump }
 import ./rules/wobble { Swing, Wobble }
@@ -88,13 +89,14 @@ view Plot() {
     </svg>
     <line class="level limit" x2="100%" y1={@limit_y} y2={@limit_y}/>
     <line class="level still" x2="100%" y1={y_of(still_wobble)} y2={y_of(still_wobble)}/>
-    for i, bump in @bumps key i {
+    for badge in stacked(@bumps, game.blamed) {
+      bump = badge.bump
       <svg class="marker" x="{x_of(bump.tick)}%">
         <line class="moment" y1="20" y2="100%"/>
         if bump.lost > 0 {
           <line class="excess" y1={@limit_y} y2={y_of(bump.after)}/>
         }
-        <g transform="translate(0 10) scale(0.72)"><BumpBadge index={i} bump={bump}/></g>
+        <g transform="translate(0 10) scale(0.72)"><BumpBadge badge={badge}/></g>
       </svg>
     }
     if game.phase == :reviewing {
