@@ -24,6 +24,7 @@ A table gives one star for serving the dish, a second for its full height, and a
 - The review blames the bump that added the most wobble, or the earliest of a tie. That needn't be a bump at which height was lost, so the trace marks both.
 - A bump is marked in red, as "costs height", exactly when height is lost at it. One that adds wobble to a flat soufflé is marked "adds wobble". The same goes for the forecast and the beads.
 - Where bumps' numbers overlap, on the counter or the chart, the blamed one is on top, and then those that cost height.
+- Each loss on the counter names its bump, as in "2: −5 cm", and stands as near it as there's room. Once the dish has stopped, each of these labels is inside the picture, and no other label, no bump's number and no dish covers it.
 - A dish is served only if it stops with its whole plate on the diner's mat. The diner gets whatever height is left, even none.
 
 ## What's proved
@@ -37,6 +38,8 @@ These hold for every shot on any counter. The claims are in site/src/rules, and 
 - A dish is served exactly when it stops close enough to the mat's center for its plate to fit. Measuring that distance is only tested.
 - Stars follow from the review as described, and recording them never lowers any table's best.
 - Every dish comes to a stop.
+- The bumps' numbers are put in order with the blamed one last, and those that cost height just before it. Drawing them in that order is only tested.
+- There are as many labels as losses. The room kept for each is inside the picture, and clear of that kept for other labels, the bumps' numbers and the stopped dish. That's checked as each label is placed, by a search that panics if there's no room. That there always is room, what the labels say, and that the drawings fit their room are only tested.
 
 ## What's only tested
 

@@ -10,7 +10,8 @@
 .disc { fill: var(--effect); stroke: #fffaf0; stroke-width: 2 }
 .halo { fill: #fffaf0; stroke: var(--effect); stroke-width: 4 }
 text { fill: #fff; font-size: 16px; font-weight: 700; text-anchor: middle }
-.loss { fill: var(--effect); stroke: #fffaf0; stroke-width: 5; paint-order: stroke; font-size: 21px }
+.loss { fill: var(--effect); stroke: #fffaf0; stroke-width: 5; paint-order: stroke; font-size: 21px; dominant-baseline: central }
+.guide .bump, .impact .bump, .loss { scale: var(--mark-scale) }
 
 .arrow { fill: #35589c40; stroke: #35589c; stroke-width: 2; stroke-linejoin: round; cursor: grab }
 .last-try circle { fill: #fffaf0b0; stroke: #35589c; stroke-width: 2; stroke-dasharray: 5 4 }
@@ -37,7 +38,6 @@ text { fill: #fff; font-size: 16px; font-weight: 700; text-anchor: middle }
 
 /* The counter is drawn small on a phone, so what has to be read there is drawn larger. */
 @media (max-width: 36rem) {
-  .guide .bump, .impact .bump, .loss { scale: 1.6 }
   .guide .bead { scale: 1.25 }
   .guide-key { column-gap: 0.4rem; padding-inline: 0.5rem; font-size: 0.72rem }
 }

@@ -1,10 +1,14 @@
 // The marks on the counter: the guide while the player aims, and the trail once the dish has gone.
+import viewport
 import ./game
 import ./pictures/room { moved_to }
 import ./rules/counter { plate_radius }
 import ./rules/guide { Effect, effect_for }
-import ./rules/marks { Badge, stacked }
+import ./rules/marks { Badge, loss_labels, stacked }
 import ./rules/slide { Bump }
+
+// The counter is drawn small on a phone, so its numbers and labels are drawn larger.
+pub live mark_scale = if viewport.width <= 576 { 1.6 } else { 1.0 }
 
 pub view AimingGuide() {
   if game.last_try is some(last) { <LastTry last={last}/> }
@@ -104,18 +108,20 @@ pub view Trail() {
   for i, bump in game.bumps_so_far key i {
     <g transform={moved_to(bump.point)}><circle class="ripple {effect_for(bump).name}" r="60"/></g>
   }
-  for badge in stacked(game.bumps_so_far, game.blamed) { <Impact badge={badge}/> }
+  for badge in stacked(game.bumps_so_far, game.blamed) {
+    <g class="impact" transform={moved_to(badge.bump.point)}><BumpBadge badge={badge}/></g>
+  }
 }
 
-view Impact(badge: Badge) {
-  live outward = (game.slide.course.position_at(badge.bump.tick) - badge.bump.point) / plate_radius
+// These are drawn over the dish, so that it can't hide one wherever a replay leaves it.
+pub view Losses() {
+  live labels = loss_labels(game.slide, @mark_scale)
 
-  bump = badge.bump
-
-  <g class="impact {effect_for(bump).name}" transform={moved_to(bump.point)}>
-    <BumpBadge badge={badge}/>
-    if bump.lost > 0 {
-      <text class="loss" x={@outward.x * 58.0} y={@outward.y * 38.0 + 7.0}>"−{bump.lost} cm"</text>
-    }
-  </g>
+  for label in @labels.filter(it => it.tick <= game.tick) {
+    <g transform={moved_to(label.area.center())}>
+      <text class="loss sinks" textLength={label.width} lengthAdjust="spacingAndGlyphs">
+        {label.text}
+      </text>
+    </g>
+  }
 }

@@ -39,8 +39,13 @@ test "the trail is wide only where the soufflé wobbled" {
 test "the trail says where the height went" {
   tab = open_game()
   play_shot(tab, 53, 88)
-  expect tab.texts(css(".impact .loss")) == ["−1 cm"]
-  expect tab.texts(css(".impact:has(.loss) .bump")) == ["1"]
+  expect tab.texts(css(".loss")) == ["1: −1 cm"]
+
+  // It stands just below bump 1, which is on the far rail.
+  expect placement(tab, ".impact:has(.sinks)") == "translate(336.6 6.0)"
+  expect placement(tab, "g:has(> .loss)") == "translate(333.6 51.2)"
+  tab.type("Replay", "0")
+  expect tab.count(css(".loss")) == 0
 }
 
 test "the trail runs from each bump to the next" {
@@ -135,6 +140,15 @@ fn expect_readable_losses(tab: BrowserTab) {
   }
 }
 
+test "a loss is still large enough to read on a phone" {
+  tab = open_game()
+  tab.resize(360, 800)
+  play_shot(tab, 53, 88)
+
+  // Its 88 mm would be 29 pixels if it weren't enlarged.
+  expect tab.bounding_box(css(".loss")).width > 45.0
+}
+
 fn expect_damage_on_top(tab: BrowserTab) {
   for part in [".scene", ".plot"] {
     harmless = tab.texts(css("{part} .bump:not(.sinks):not(.blamed)"))
@@ -155,15 +169,22 @@ fn expect_clear_marks(table: Table, direction: Direction, push: Int) {
   expect_readable_losses(tab)
 }
 
-test "after the hardest push, every loss can be read and no damage is hidden" (
-  table: Table,
-  direction: Direction,
-) {
+test "after the hardest push, every loss can be read and no damage is hidden" {
   set_time_limit(120s)
-  expect_clear_marks(table, direction, 100)
+  expect_clear_marks(each(Table.all), each(-140, 0, 100), 100)
 }
 
 test "every loss can be read when the dish stops among its bumps" {
+  set_time_limit(120s)
   (table, direction) = each((Table.zigzag, 90), (Table.butter, -51))
   expect_clear_marks(table, direction, 100)
+}
+
+// Of all the shots, these have the most labels, the longest one, and the one farthest from its
+// bump.
+test "every loss can be read on the most crowded counters" {
+  set_time_limit(120s)
+  (table, direction, push) =
+    each((Table.hairpin, 115, 67), (Table.hairpin, -109, 83), (Table.hairpin, 110, 89))
+  expect_clear_marks(table, direction, push)
 }

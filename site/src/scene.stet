@@ -4,14 +4,11 @@ import ./game
 import ./pictures/diner { Diner, Mood }
 import ./pictures/dish { Dish }
 import ./pictures/room { Countertop, Wall, moved_to }
-import ./route { AimingGuide, GuideKey, Trail }
+import ./route { AimingGuide, GuideKey, Losses, Trail }
 import ./rules/counter { plate_radius }
+import ./rules/marks { picture_corner, picture_size }
 import ./rules/review { still_wobble }
 import ./rules/vector { Vector, at }
-
-// The part of the room that's in view, in the counter's own coordinates.
-const corner = at(-20, -160)
-const size = at(1040, 640)
 
 pub view Scene() {
   <div class="stage">
@@ -30,7 +27,8 @@ table prompt(phase: game.Phase, is_dragging: Bool) -> Str {
 view Restaurant() {
   <svg
     class="scene"
-    viewBox="{corner.x} {corner.y} {size.x} {size.y}"
+    viewBox="{picture_corner.x} {picture_corner.y} {picture_size.x} {picture_size.y}"
+    style.--mark-scale={route.mark_scale}
     role="img"
     aria-label="The counter"
     on.pointerdown={if event.button == 0 { drag.begin(event.id, on_counter(event)) }}
@@ -44,11 +42,12 @@ view Restaurant() {
     <Countertop counter={game.counter}/>
     if game.phase == :aiming { <AimingGuide/> } else { <Trail/> }
     <Plate/>
+    if game.phase != :aiming { <Losses/> }
   </svg>
 }
 
 fn on_counter(event: PointerEvent) -> Vector {
-  corner + at(event.x, event.y) * (size.x / event.width)
+  picture_corner + at(event.x, event.y) * (picture_size.x / event.width)
 }
 
 view WatchingDiner() {
