@@ -5,7 +5,6 @@ import ./pictures/room { moved_to }
 import ./rules/counter { plate_radius }
 import ./rules/guide { Effect, effect_for }
 import ./rules/marks { Badge, loss_labels, stacked }
-import ./rules/slide { Bump }
 
 // The counter is drawn small on a phone, so its numbers and labels are drawn larger.
 pub live mark_scale = if viewport.width <= 576 { 1.6 } else { 1.0 }
