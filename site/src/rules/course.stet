@@ -23,10 +23,24 @@ pub data Hit { tick: Size, point: Vector, impact: Size }
 pub type Course { pub readonly path: List<Vector>, pub readonly hits: List<Hit> }
   claim @path.size > 0
   claim every hit in @hits { hit.tick < @path.size }
+  // The hits come after the push, in order of time, and no two share a tick.
+  claim every hit in @hits { hit.tick > 0 }
+  claim every later, hit in @hits {
+    every earlier in 0..later { @hits[earlier].tick < hit.tick }
+  }
 
 pub fn Course.last_tick(self) -> Size { @path.size - 1 }
 pub fn Course.position_at(self, tick: Size) -> Vector { @path[min(tick, @last_tick())] }
 pub fn Course.stop(self) -> Vector { @path[@last_tick()] }
+
+// What's left of a push at a tick, once each surface crossed and each rail hit has had its share.
+spec fn speed_left(counter: Counter, shot: Shot, path: [Vector], hits: [Hit], tick: Int) -> Int {
+  require 0 <= tick < path.size
+
+  shot.push * speed_per_push
+    - path[1..tick + 1].sum(plate => counter.surface_at(plate).drag)
+    - hits.sum(hit => if hit.tick <= tick { hit.impact * head_on_loss_percent / 100 } else { 0 })
+}
 
 pub fn Course.new(counter: Counter, shot: Shot) -> Course {
   // Every dish comes to a stop, and is never inside a rail on the way.
@@ -35,10 +49,22 @@ pub fn Course.new(counter: Counter, shot: Shot) -> Course {
     every plate in result.path { counter.is_clear(plate) }
   }
 
+  // The course begins at the start, and ends at the first tick at which the speed is all gone.
+  claim identical(result.path[0], counter.start)
+  claim speed_left(counter, shot, result.path, result.hits, result.path.size - 1) <= 0
+  claim every tick in 0..result.path.size - 1 {
+    speed_left(counter, shot, result.path, result.hits, tick) > 0
+  }
+
   var position = counter.start, heading = Vector.toward(F64(shot.direction))
   var speed: Int = shot.push * speed_per_push
   var path: List<Vector> = [position], hits = List<Hit>()
   while speed > 0 {
+    invariant path.size > 0
+    invariant every hit in hits { hit.tick < path.size }
+    invariant speed == speed_left(counter, shot, path, hits, path.size - 1)
+    invariant every tick in 0..path.size - 1 { speed_left(counter, shot, path, hits, tick) > 0 }
+
     ahead = position + heading * (F64(speed) / 1000.0)
     if counter.rail_at(ahead) is some(rail_ahead) {
       position = last_clear(counter, position, ahead)
