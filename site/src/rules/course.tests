@@ -20,24 +20,46 @@ test "a dish leaves a rail at the angle at which it came" {
   expect (course.stop() - at(174, 424)).degrees().is_near(45.0, 0.01)
 }
 
-// Follows a course with a heading of its own, which turns only at a hit, and as a mirror would turn
-// it. The tolerances are in millimeters.
-fn expect_true_bounces(counter: Counter, shot: Shot) {
+// Follows a course with a heading and a speed of its own. The heading turns only at a hit, and as a
+// mirror would turn it. The tolerances are in millimeters.
+fn expect_true_course(counter: Counter, shot: Shot) {
   course = Course(counter, shot)
-  var heading = Vector.toward(F64(shot.direction))
+  var heading = Vector.toward(F64(shot.direction)), speed: Int = shot.push * 55
   for tick in 1..course.path.size {
     plate = course.path[tick]
     step = plate - course.path[tick - 1]
     expect step.distance_to(heading * step.length()) < 0.000001
-    hit = course.hits.first_where(it => it.tick == tick) else continue
+    expect speed > 0
+    if course.hits.first_where(it => it.tick == tick) is some(hit) {
+      expect step.length() < F64(speed) / 1000.0
 
-    // The point of the hit is on the plate's rim and on a rail, and the plate was moving toward it.
-    expect plate.distance_to(hit.point).is_near(30.0, 0.000001)
-    expect counter.rails.any(rail => nearest_on_side(rail, plate).distance_to(hit.point) < 0.002)
-    toward_rail = (hit.point - plate) / 30.0
-    expect heading.dot(toward_rail) > 0.0
-    heading -= toward_rail * (2.0 * heading.dot(toward_rail))
+      // The hit's point is on the plate's rim and on a rail, and the plate was moving toward it.
+      expect plate.distance_to(hit.point).is_near(30.0, 0.000001)
+      expect counter.rails.any(rail => nearest_on_side(rail, plate).distance_to(hit.point) < 0.002)
+      toward_rail = (hit.point - plate) / 30.0
+      expect heading.dot(toward_rail) > 0.0
+
+      // The impact is the speed toward the rail, to the nearest whole number.
+      expect F64(hit.impact).is_near(F64(speed) * heading.dot(toward_rail), 0.500001)
+      heading -= toward_rail * (2.0 * heading.dot(toward_rail))
+      speed -= hit.impact * 8 / 100
+    } else {
+      expect step.length().is_near(F64(speed) / 1000.0, 0.000001)
+    }
+
+    speed -= drag_at(counter, plate)
   }
+
+  expect speed <= 0
+}
+
+fn drag_at(counter: Counter, plate: Vector) -> Int {
+  if plate.distance_to(counter.place) <= 105.0 { return 30 }
+  for spill in counter.spills {
+    if plate.distance_to(spill.center) <= spill.radius { return spill.surface.drag }
+  }
+
+  4
 }
 
 fn nearest_on_side(rail: Rail, plate: Vector) -> Vector {
@@ -45,17 +67,17 @@ fn nearest_on_side(rail: Rail, plate: Vector) -> Vector {
   middle + (plate - middle) * (rail.radius / plate.distance_to(middle))
 }
 
-test "a dish bounces only off what it's touching, at the angle at which it came" (
+test "a dish goes on until its speed is gone, and bounces true off only what it's touching" (
   table: Table,
   shot: Shot,
 ) {
-  expect_true_bounces(table.counter(), shot)
+  expect_true_course(table.counter(), shot)
 }
 
 // Few shots come to a place where two rails meet, so those drawn above could all miss one.
 test "the hardest push bounces true in every direction" {
   counter = each(Table.all).counter()
-  for direction in -179..=180 { expect_true_bounces(counter, Shot { direction, push: 100 }) }
+  for direction in -179..=180 { expect_true_course(counter, Shot { direction, push: 100 }) }
 }
 
 test "two rails that are touched at once give two bumps, in the order in which they're listed" {
