@@ -9,6 +9,9 @@ pub const tick_ms = 5
 // Speeds are in thousandths of a millimeter for each tick.
 const speed_per_push = 55
 
+// No slide lasts longer than this, even the hardest push on nothing but butter.
+pub const most_ticks = 5500
+
 // A head-on hit costs this much of the dish's speed, and a glancing one costs less.
 const head_on_loss_percent = 8
 
@@ -21,7 +24,7 @@ pub data Hit { tick: Size, point: Vector, impact: Size }
 
 // The path has the dish's position at every tick, from the push until it stands still.
 pub type Course { pub readonly path: List<Vector>, pub readonly hits: List<Hit> }
-  claim @path.size > 0
+  claim 0 < @path.size <= most_ticks + 1
   claim every hit in @hits { hit.tick < @path.size }
   // The hits come after the push, in order of time, and no two share a tick.
   claim every hit in @hits { hit.tick > 0 }
@@ -60,7 +63,7 @@ pub fn Course.new(counter: Counter, shot: Shot) -> Course {
   var speed: Int = shot.push * speed_per_push
   var path: List<Vector> = [position], hits = List<Hit>()
   while speed > 0 {
-    invariant path.size > 0
+    invariant path.size > 0 and path.size - 1 + max(speed, 0) <= most_ticks
     invariant every hit in hits { hit.tick < path.size }
     invariant speed == speed_left(counter, shot, path, hits, path.size - 1)
     invariant every tick in 0..path.size - 1 { speed_left(counter, shot, path, hits, tick) > 0 }

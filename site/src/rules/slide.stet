@@ -1,6 +1,6 @@
 // What a course does to the soufflé that rides it.
 import ./counter { Counter }
-import ./course { Course, Hit, tick_ms }
+import ./course { Course, Hit, most_ticks, tick_ms }
 import ./shot { Shot }
 import ./souffle { Height, Recipe, full_height, steps_lost, wobble_per_step }
 import ./vector { Vector }
@@ -38,8 +38,43 @@ pub type Slide {
   // Every bump comes before the stop, and leaves no more wobble than the soufflé can bear.
   claim every bump in @bumps { bump.left.combined() <= @recipe.strength }
   claim every bump in @bumps { bump.tick <= @course.last_tick() }
+  // There's one bump for each hit, with its time, its place and a kick that goes by its impact.
+  claim @bumps.size == @course.hits.size
+  claim every i, bump in @bumps { comes_from(bump, @course.hits[i]) }
+  // Each bump meets what's left of the one before, and adds its kick to that.
+  claim every i, bump in @bumps { shakes(bump, wobble_met(@bumps, i, @recipe), @recipe) }
+
+spec fn comes_from(bump: Bump, hit: Hit) -> Bool {
+  bump.tick == hit.tick
+    and identical(bump.point, hit.point)
+    and bump.kick == hit.impact.isqrt() * 3 / 2
+}
+
+// What a bump left, as it has faded and swung on by a later tick.
+spec fn faded(bump: Bump, tick: Size, recipe: Recipe) -> Wobble {
+  require bump.tick <= tick <= most_ticks
+
+  bump.left.after((tick - bump.tick) * tick_ms, recipe)
+}
+
+// The first bump finds the soufflé still.
+spec fn wobble_met(bumps: [Bump], i: Int, recipe: Recipe) -> Wobble {
+  require 0 <= i < bumps.size
+  require i == 0 or bumps[i - 1].tick <= bumps[i].tick <= most_ticks
+
+  if i == 0 { Wobble {} } else { faded(bumps[i - 1], bumps[i].tick, recipe) }
+}
+
+spec fn shakes(bump: Bump, met: Wobble, recipe: Recipe) -> Bool {
+  shaken = met.kicked(bump.kick)
+  bump.before == met.combined()
+    and bump.after == shaken.combined()
+    and identical(bump.left, shaken.limited_to(recipe.strength))
+}
 
 pub fn Slide.new(counter: Counter, recipe: Recipe, shot: Shot) -> Slide {
+  claim result.recipe == recipe and identical(result.course, Course(counter, shot))
+
   // Each bump costs just enough steps to cover its excess, unless the soufflé runs out of them.
   claim if result.bumps.sum(bump => bump.lost) < full_height {
     every bump in result.bumps { bump.after <= recipe.strength + bump.lost * wobble_per_step }
@@ -84,7 +119,7 @@ fn take_hit(hit: Hit, wobble: Wobble, height: Height, recipe: Recipe) -> Bump {
 fn kick_from(impact: Size) -> Size { impact.isqrt() * 3 / 2 }
 
 fn wobble_from(bumps: [Bump], tick: Size, recipe: Recipe) -> Wobble {
-  claim if every bump in bumps { bump.left.combined() <= recipe.strength } {
+  claim if every bump in bumps { bump.left.sway.size + bump.left.bob.size <= recipe.strength } {
     result.combined() <= recipe.strength
   }
 
