@@ -43,6 +43,13 @@ pub type Slide {
   claim every i, bump in @bumps { comes_from(bump, @course.hits[i]) }
   // Each bump meets what's left of the one before, and adds its kick to that.
   claim every i, bump in @bumps { shakes(bump, wobble_met(@bumps, i, @recipe), @recipe) }
+  // Each bump costs a step for each ten too many, or part of ten, or else all the height that's
+  // left.
+  claim every i, bump in @bumps {
+    excess = max(bump.after - @recipe.strength, 0)
+    height = full_height - @bumps[..i].sum(earlier => earlier.lost)
+    bump.lost == min((excess + wobble_per_step - 1) / wobble_per_step, height)
+  }
 
 spec fn comes_from(bump: Bump, hit: Hit) -> Bool {
   bump.tick == hit.tick
@@ -133,6 +140,16 @@ pub fn Slide.height_at(self, tick: Size) -> Height {
   full_height - @bumps.sum(bump => if bump.tick <= tick { bump.lost } else { 0 })
 }
 
+// A soufflé sets out whole, and each bump's loss shows at that bump's very tick.
+pub proof fn height_goes_at_its_bump(slide: Slide) {
+  claim slide.height_at(0) == full_height
+  claim every i, bump in slide.bumps {
+    slide.height_at(bump.tick) == slide.height_at(bump.tick - 1) - bump.lost
+  } by {
+    heights_around(slide, i)
+  }
+}
+
 pub proof fn height_never_returns(slide: Slide, earlier: Size, later: Size) {
   claim if earlier <= later { slide.height_at(later) <= slide.height_at(earlier) }
 }
@@ -143,4 +160,34 @@ pub proof fn only_too_much_wobble_costs_height(slide: Slide, earlier: Size, late
       earlier < bump.tick <= later and bump.after > slide.recipe.strength
     }
   }
+}
+
+// No soufflé gets away with too much wobble, so long as it has any height to lose.
+pub proof fn too_much_wobble_always_costs_height(slide: Slide) {
+  claim every i, bump in slide.bumps {
+    if bump.after > slide.recipe.strength and slide.height_at(bump.tick - 1) > 0 {
+      slide.height_at(bump.tick) < slide.height_at(bump.tick - 1)
+    }
+  } by {
+    heights_around(slide, i)
+  }
+}
+
+// Since the bumps are in order of time, going by their ticks is the same as going along the list.
+proof fn heights_around(slide: Slide, i: Int) {
+  require 0 <= i < slide.bumps.size
+  claim slide.height_at(slide.bumps[i].tick - 1)
+    == full_height - slide.bumps[..i].sum(bump => bump.lost)
+  claim slide.height_at(slide.bumps[i].tick)
+    == slide.height_at(slide.bumps[i].tick - 1) - slide.bumps[i].lost
+
+  lost_so_far(slide.bumps, i, slide.bumps[i].tick - 1)
+  lost_so_far(slide.bumps, i + 1, slide.bumps[i].tick)
+}
+
+proof fn lost_so_far(bumps: [Bump], count: Int, tick: Size) {
+  require 0 <= count <= bumps.size
+  require every i, bump in bumps { (bump.tick <= tick) == (i < count) }
+  claim bumps.sum(bump => if bump.tick <= tick { bump.lost } else { 0 })
+    == bumps[..count].sum(bump => bump.lost)
 }
