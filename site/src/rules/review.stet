@@ -1,6 +1,6 @@
 // What the diner makes of a slide.
 import ./counter { Counter, place_radius, plate_radius }
-import ./slide { Bump, Slide }
+import ./slide { Bump, Slide, faded }
 import ./souffle { Height, full_height }
 
 // A soufflé with no more wobble than this counts as still.
@@ -19,6 +19,14 @@ pub fn Review.new(counter: Counter, slide: Slide) -> Review {
 
   // The diner receives whatever height remains.
   claim result.height == full_height - slide.bumps.sum(bump => bump.lost)
+
+  // The wobble is the sway plus the bob that the last bump left, as they've faded by the stop.
+  claim if slide.bumps.last() is some(last) {
+    at_stop = faded(last, slide.course.path.size - 1, slide.recipe)
+    result.wobble == at_stop.sway.size + at_stop.bob.size
+  } else {
+    result.wobble == 0
+  }
 
   // The review blames the bump that added the most wobble, and the earliest of any that tie.
   claim (result.blamed is none) == slide.bumps.is_empty()

@@ -58,7 +58,7 @@ spec fn comes_from(bump: Bump, hit: Hit) -> Bool {
 }
 
 // What a bump left, as it has faded and swung on by a later tick.
-spec fn faded(bump: Bump, tick: Size, recipe: Recipe) -> Wobble {
+pub spec fn faded(bump: Bump, tick: Size, recipe: Recipe) -> Wobble {
   require bump.tick <= tick <= most_ticks
 
   bump.left.after((tick - bump.tick) * tick_ms, recipe)
@@ -134,7 +134,19 @@ fn wobble_from(bumps: [Bump], tick: Size, recipe: Recipe) -> Wobble {
   latest.left.after((tick - latest.tick) * tick_ms, recipe)
 }
 
-pub fn Slide.wobble_at(self, tick: Size) -> Wobble { wobble_from(@bumps, tick, @recipe) }
+pub fn Slide.wobble_at(self, tick: Size) -> Wobble {
+  // The soufflé is still until its first bump, and then has what's left of the latest.
+  claim if every bump in @bumps { tick < bump.tick } { identical(result, Wobble {}) }
+  claim every i, bump in @bumps {
+    is_latest = bump.tick <= tick and (i == @bumps.size - 1 or tick < @bumps[i + 1].tick)
+    if is_latest and tick <= @course.last_tick() { identical(result, faded(bump, tick, @recipe)) }
+  }
+
+  // It never rides along with more wobble than it can bear.
+  claim result.combined() <= @recipe.strength
+
+  wobble_from(@bumps, tick, @recipe)
+}
 
 pub fn Slide.height_at(self, tick: Size) -> Height {
   full_height - @bumps.sum(bump => if bump.tick <= tick { bump.lost } else { 0 })
