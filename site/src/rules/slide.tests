@@ -1,35 +1,131 @@
 import math { tau }
 import ./counter { edges }
+import ./tables { Table }
 import ./vector { at }
+import ./wobble { Swing }
 
 const bare = Counter { start: at(100, 350), place: at(870, 115), rails: edges }
 
-// A plain model of a swing, which plays every kick's wave out in full and watches for the crest of
-// their sum. Between bumps, each wave fades as the rules say.
-fn crest(bumps: [Bump], share: F64, period_ms: Int) -> F64 {
-  var highest = 0.0
-  for ms in 0..period_ms by 5 {
-    var offset = 0.0, previous = 0
-    for bump in bumps {
-      offset *= 8000.0 / F64(8000 + (bump.tick - previous) * 5)
-      offset += F64(bump.kick) * share * (tau * F64(ms - bump.tick * 5) / F64(period_ms)).sin()
-      previous = bump.tick
-    }
+data Wave { start_ms: Int, size: F64 }
 
-    highest = max(highest, offset)
-  }
+// A plain model of a swing, which has no phase. It keeps every kick's own wave, and adds them up.
+data Waves { period_ms: Int, all: List<Wave> = [] }
 
-  highest
+fn Waves.offset(self, ms: F64) -> F64 {
+  @all.sum(wave => wave.size * (tau * (ms - F64(wave.start_ms)) / F64(@period_ms)).sin())
 }
 
-test "until it sinks, the wobble is the sum of every bump's waves" (shot: Shot, recipe: Recipe) {
-  bumps = Slide(bare, recipe, shot).bumps
-  for i, bump in bumps {
-    expected = crest(bumps[..=i], 0.7, recipe.sway_ms) + crest(bumps[..=i], 0.3, recipe.bob_ms)
+// Any two moments that are a quarter of a swing apart give the height of its crest.
+fn Waves.crest(self) -> F64 { @offset(0.0).hypot(@offset(F64(@period_ms) / 4.0)) }
 
-    // At each bump the rules round both swings three times, and the model doesn't.
-    expect (F64(bump.after) - expected).abs() <= 5.0 * F64(i) + 0.5
-    if bump.lost > 0 { break }
+fn Waves.resize(edit self, crest: F64) {
+  factor = if crest == 0.0 { 0.0 } else { crest / @crest() }
+  for edit wave in @all { wave.size *= factor }
+}
+
+fn Waves.whole_crest(self) -> Int { @crest().round().to_int() else panic("a crest is finite") }
+
+fn Waves.faded(self, ms: Int) -> Waves {
+  var waves = self
+  waves.resize(F64(@whole_crest() * 8000 / (8000 + ms)))
+  waves
+}
+
+fn Waves.kicked(self, start_ms: Int, kick: Int) -> Waves {
+  var waves = self
+  waves.all.push(Wave { start_ms, size: F64(kick) })
+  waves.resize(F64(waves.whole_crest()))
+  waves
+}
+
+// Plays a whole slide from its course's hits alone. It rounds where the rules do, so every figure
+// has to be the same.
+fn expect_sum_of_waves(counter: Counter, recipe: Recipe, shot: Shot) {
+  (course, slide) = (Course(counter, shot), Slide(counter, recipe, shot))
+  var sway = Waves { period_ms: recipe.sway_ms }, bob = Waves { period_ms: recipe.bob_ms }
+  var height = 10, bumped_ms = 0, bumps = List<(Int, Int, Int)>()
+  for tick in 0..course.path.size {
+    ms = tick * 5
+    if course.hits.first_where(it => it.tick == tick) is some(hit) {
+      (sway, bob) = (sway.faded(ms - bumped_ms), bob.faded(ms - bumped_ms))
+      before = sway.whole_crest() + bob.whole_crest()
+      kick = hit.impact.isqrt() * 3 / 2
+      (sway, bob) = (sway.kicked(ms, kick - kick * 3 / 10), bob.kicked(ms, kick * 3 / 10))
+      after = sway.whole_crest() + bob.whole_crest()
+
+      var lost = 0
+      while lost < height and after > recipe.strength + lost * 10 { lost += 1 }
+      if after > recipe.strength {
+        sway.resize(F64(sway.whole_crest() * recipe.strength / after))
+        bob.resize(F64(recipe.strength - sway.whole_crest()))
+      }
+
+      bumps.push((before, after, lost))
+      height -= lost
+      bumped_ms = ms
+    }
+
+    expect slide.height_at(tick) == height
+    expect_same_swing(slide.wobble_at(tick).sway, sway.faded(ms - bumped_ms), ms)
+    expect_same_swing(slide.wobble_at(tick).bob, bob.faded(ms - bumped_ms), ms)
+  }
+
+  expect slide.bumps.map(bump => (Int(bump.before), Int(bump.after), Int(bump.lost))) == bumps
+}
+
+fn expect_same_swing(swing: Swing, waves: Waves, ms: Int) {
+  expect swing.size == waves.whole_crest()
+  expect swing.offset().is_near(waves.offset(F64(ms)), 0.000001)
+}
+
+test "at every tick to the stop, the wobble is the sum of every bump's waves" (
+  table: Table,
+  recipe: Recipe,
+  shot: Shot,
+) {
+  expect_sum_of_waves(table.counter(), table.recipe, shot)
+  expect_sum_of_waves(bare, recipe, shot)
+}
+
+test "the waves still add up after a soufflé has sunk, and after it's flat" {
+  (table, direction) = each((Table.zigzag, 90), (Table.butter, -51), (Table.waltz, -140))
+  shot = Shot { direction, push: 100 }
+  slide = Slide(table.counter(), table.recipe, shot)
+  expect slide.bumps.any(bump => slide.height_at(bump.tick - 1) == 0)
+  expect_sum_of_waves(table.counter(), table.recipe, shot)
+}
+
+// The wobble that each bump would bring if nothing were ever rounded.
+fn unrounded_wobbles(slide: Slide) -> List<F64> {
+  var sway = Waves { period_ms: slide.recipe.sway_ms }
+  var bob = Waves { period_ms: slide.recipe.bob_ms }
+  var bumped_ms = 0, wobbles = List<F64>()
+  for bump in slide.bumps {
+    start_ms = bump.tick * 5
+    borne = min(1.0, F64(slide.recipe.strength) / (wobbles.last() else 1.0))
+    left = borne * 8000.0 / F64(8000 + start_ms - bumped_ms)
+    sway.resize(sway.crest() * left)
+    bob.resize(bob.crest() * left)
+    sway.all.push(Wave { start_ms, size: F64(bump.kick) * 0.7 })
+    bob.all.push(Wave { start_ms, size: F64(bump.kick) * 0.3 })
+    wobbles.push(sway.crest() + bob.crest())
+    bumped_ms = start_ms
+  }
+
+  wobbles
+}
+
+// The exact test shares the rules' rounding, so this checks that the rounding does no harm. Over
+// every shot at every table, it comes to 8.06 at most.
+test "rounding never adds up to a centimeter's worth of wobble" (
+  table: Table,
+  recipe: Recipe,
+  shot: Shot,
+) {
+  for slide in [Slide(table.counter(), table.recipe, shot), Slide(bare, recipe, shot)] {
+    for i, expected in unrounded_wobbles(slide) {
+      expect (F64(slide.bumps[i].after) - expected).abs() <= min(4.0 * F64(i) + 0.001, 8.1)
+    }
   }
 }
 
