@@ -6,7 +6,13 @@ pub data Badge { key index: Size, bump: Bump }
 
 // The bumps' numbers in the order in which they're drawn, from the bottom of the pile to the top.
 pub fn stacked(bumps: [Bump], blamed: Size?) -> List<Badge> {
+  // Each bump is in the pile just once, under its own number.
   claim result.size == bumps.size
+  claim every badge in result {
+    badge.index < bumps.size and identical(badge.bump, bumps[badge.index])
+  }
+
+  claim every index in 0..bumps.size { result.count(badge => badge.index == index) == 1 }
 
   // The blamed number is on top, and no other harmless one lies over one that cost height.
   claim every above in 0..result.size {
