@@ -74,6 +74,15 @@ pub data LossLabel { key tick: Size, text: Text, width: F64, area: Area }
 pub fn loss_labels(slide: Slide, scale: F64) -> List<LossLabel> {
   claim result.size == slide.bumps.count(bump => bump.lost > 0)
 
+  // Each loss has its own label, which names its bump and its size, and appears at its tick.
+  claim every i, bump in slide.bumps {
+    if bump.lost > 0 {
+      any label in result {
+        label.tick == bump.tick and label.text == "{i + 1}: −{bump.lost} cm"
+      }
+    }
+  }
+
   // Each is inside the picture, and clear of the stopped dish, every number and every other label.
   claim every label in result { label.area.is_inside(picture) }
   claim every label in result { label.area.is_clear_of(dish_area(slide.course.stop())) }
