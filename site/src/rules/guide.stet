@@ -32,6 +32,19 @@ pub data Bead { position: Vector, effect: Effect? }
 pub data Guide { bumps: List<Bump>, last_tick: Size, beads: List<Bead> }
 
 pub fn Guide.new(slide: Slide, most_bumps: Size) -> Guide {
+  // The forecast is the slide's own first bumps, and the guide passes no bump without showing it.
+  claim identical(result.bumps, slide.bumps[..min(most_bumps, slide.bumps.size)])
+  claim every i, bump in slide.bumps { (bump.tick <= result.last_tick) == (i < most_bumps) }
+
+  // The beads lie along the dish's real route, and each has the effect for its own spot.
+  claim result.last_tick <= slide.course.last_tick()
+  claim result.beads.size == result.last_tick.ceil_div(ticks_between_beads)
+  claim every i, bead in result.beads {
+    tick = i * ticks_between_beads
+    identical(bead.position, slide.course.path[tick])
+      and bead.effect == effect_at(slide, result.bumps, tick)
+  }
+
   bumps = slide.bumps[..min(most_bumps, slide.bumps.size)]
   last_tick = horizon(slide, most_bumps)
   var beads = List<Bead>()
@@ -53,6 +66,9 @@ fn horizon(slide: Slide, most_bumps: Size) -> Size {
 }
 
 fn effect_at(slide: Slide, bumps: [Bump], tick: Size) -> Effect? {
+  // A bead is colored exactly when there's a bump behind it, and another to come.
+  claim (result is not none) == (bumps.any(bump => bump.tick > tick) and bumps[0].tick <= tick)
+
   // A bead warns of a loss exactly when the next bump, if it came here, would be more than the
   // soufflé bears, and there's still height to lose.
   claim if result is some(effect) and bumps.first_where(bump => bump.tick > tick) is some(coming) {
