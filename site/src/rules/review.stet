@@ -17,6 +17,11 @@ pub fn Review.new(counter: Counter, slide: Slide) -> Review {
   spec end = slide.course.path[slide.course.path.size - 1]
   claim result.is_served == (end.distance_to(counter.place) + plate_radius <= place_radius)
 
+  // That's within 75 mm of the mat's center, by a measure that shares nothing with the code.
+  spec across = end.x - counter.place.x
+  spec down = end.y - counter.place.y
+  claim result.is_served == ((across * across + down * down).sqrt() + 30.0 <= 105.0)
+
   // The diner receives whatever height remains.
   claim result.height == full_height - slide.bumps.sum(bump => bump.lost)
 
