@@ -49,6 +49,19 @@ pub data Counter { start: Vector, place: Vector, rails: List<Rail>, spills: List
 // in that side. Otherwise they come in the order in which they're listed.
 pub fn Counter.rail_at(self, plate: Vector) -> Rail? {
   claim (result is none) == @is_clear(plate)
+  claim every i, rail in @rails {
+    is_first = rail.blocks(plate) and every j, other in @rails {
+      if other.blocks(plate) {
+        if other.is_round_toward(plate) == rail.is_round_toward(plate) {
+          i <= j
+        } else {
+          other.is_round_toward(plate)
+        }
+      }
+    }
+
+    if is_first { identical(result, some(rail)) }
+  }
 
   @rails.filter(rail => rail.blocks(plate)).min_by(rail => rail.is_round_toward(plate))
 }

@@ -87,6 +87,18 @@ test "two rails that are touched at once give two bumps, in the order in which t
   expect (course.stop() - at(964, 36)).degrees().is_near(-135.0, 0.01)
 }
 
+test "in the other corners too, the edges come in the order far, left, right and near" {
+  (start, direction, first, second) = each(
+    (at(100, 100), 135, at(36, 6), at(6, 36)),
+    (at(100, 360), -135, at(6, 424), at(36, 454)),
+    (at(900, 360), -45, at(994, 424), at(964, 454)),
+  )
+  hits =
+    Course(Counter { start, place: at(500, 115), rails: edges }, Shot { direction, push: 30 }).hits
+  expect hits.size == 2
+  expect hits[0].point.distance_to(first) < 0.01 and hits[1].point.distance_to(second) < 0.01
+}
+
 test "a head-on hit is harder than a glancing one" {
   // After 74 mm, a speed of 2200 has fallen to about 2060. After 148 mm it's about 1910, of which
   // half is toward the rail.

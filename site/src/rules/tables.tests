@@ -20,6 +20,10 @@ test "every dish starts clear of the rails, and outside the place" {
   expect counter.is_clear(counter.start) and not counter.is_within_place(counter.start)
 }
 
+test "every table lists the edges first, so that they win a tie" {
+  expect each(Table.all).counter().rails[..4] == edges
+}
+
 test "no table can be reached in a straight line" {
   counter = each(Table.all).counter()
   for direction in -179..=180 {
