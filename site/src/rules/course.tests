@@ -99,6 +99,13 @@ test "in the other corners too, the edges come in the order far, left, right and
   expect hits[0].point.distance_to(first) < 0.01 and hits[1].point.distance_to(second) < 0.01
 }
 
+test "two touches are a tie only within 0.005 mm of travel" {
+  // These reach the right edge 0.0042 mm and 0.0057 mm before the far one.
+  (x, first) = each((900.003, at(964, 6)), (900.004, at(994, 36)))
+  course = Course(Counter { ..bare, start: at(x, 100) }, Shot { direction: 45, push: 30 })
+  expect course.hits[0].point.distance_to(first) < 0.01
+}
+
 test "a head-on hit is harder than a glancing one" {
   // After 74 mm, a speed of 2200 has fallen to about 2060. After 148 mm it's about 1910, of which
   // half is toward the rail.
