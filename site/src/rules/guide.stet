@@ -12,10 +12,17 @@ const ticks_past_last_bump = 48
 
 pub type Effect = stills | calms | stirs | sinks
 
+// Green means that the wobble goes down, and big green that it goes down to stillness.
+spec fn is_right_about_calm(effect: Effect, before: Int, after: Int) -> Bool {
+  (effect == :calms) == (still_wobble < after < before)
+    and (effect == :stills) == (after < before and after <= still_wobble)
+}
+
 pub fn effect_for(bump: Bump) -> Effect {
   // A bump is marked as costing height exactly when height is lost at it.
   claim (result == :sinks) == (bump.lost > 0)
   claim if bump.lost == 0 and bump.after > bump.before { result == :stirs }
+  claim if bump.lost == 0 { is_right_about_calm(result, bump.before, bump.after) }
 
   effect_of(bump.before, bump.after, bump.lost)
 }
@@ -74,6 +81,12 @@ fn effect_at(slide: Slide, bumps: [Bump], tick: Size) -> Effect? {
   claim if result is some(effect) and bumps.first_where(bump => bump.tick > tick) is some(coming) {
     is_too_much = slide.wobble_at(tick).kicked(coming.kick).combined() > slide.recipe.strength
     (effect == :sinks) == (is_too_much and slide.height_at(tick) > 0)
+  }
+
+  // It promises calm exactly when that bump would bring it.
+  claim if result is some(effect) and bumps.first_where(bump => bump.tick > tick) is some(coming) {
+    met = slide.wobble_at(tick)
+    is_right_about_calm(effect, met.combined(), met.kicked(coming.kick).combined())
   }
 
   next = try bumps.find_where(bump => bump.tick > tick)

@@ -20,6 +20,10 @@ test "the guide stops soon after the last bump that it may show" {
   expect (Guide(zigzag(), 2).bumps.size, Guide(zigzag(), 2).last_tick) == (2, 249 + 48)
 }
 
+test "the guide runs to the stop if the dish has fewer bumps than it may show" {
+  expect Guide(zigzag(), 3).last_tick == zigzag().course.last_tick()
+}
+
 test "the guide warns of every bump that it passes, if that costs height" (
   table: Table,
   shot: Shot,
