@@ -11,3 +11,24 @@ test "there's room for every loss, and its label names its bump" (table: Table, 
 
   expect loss_labels(slide, each(1.0, 1.6)).map(label => label.text) == expected
 }
+
+test "each label stands as near its own bump as there's room" (table: Table, shot: Shot) {
+  (slide, scale) = (Slide(table.counter(), table.recipe, shot), each(1.0, 1.6))
+  labels = loss_labels(slide, scale)
+  for i, bump in slide.bumps.filter(it => it.lost > 0) {
+    // Nearness is measured from a third of the way to the plate's center.
+    best = (bump.point * 2.0 + slide.course.path[bump.tick]) / 3.0
+    area = labels[i].area
+    reach = at(area.right, area.bottom) - area.center()
+    for row in 0..100 {
+      for column in 0..100 {
+        spot = at(-20.0 + 10.4 * F64(column), -160.0 + 6.4 * F64(row))
+
+        // The margins keep rounding from deciding a tie, or an exact fit.
+        if spot.distance_to(best) < area.center().distance_to(best) - 0.000001 {
+          expect not is_free(Area.around(spot, reach * 1.000001), slide, scale, labels[..i])
+        }
+      }
+    }
+  }
+}
