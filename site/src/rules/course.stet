@@ -65,7 +65,11 @@ pub fn Course.new(counter: Counter, shot: Shot) -> Course {
   while speed > 0 {
     invariant path.size > 0 and path.size - 1 + max(speed, 0) <= most_ticks
     invariant every hit in hits { hit.tick < path.size }
+
+    // `speed` is what the path and the hits so far have left,
     invariant speed == speed_left(counter, shot, path, hits, path.size - 1)
+
+    // and the dish was still moving at each tick before this one.
     invariant every tick in 0..path.size - 1 { speed_left(counter, shot, path, hits, tick) > 0 }
 
     ahead = position + heading * (F64(speed) / 1000.0)
