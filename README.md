@@ -19,7 +19,7 @@ A table gives one star for serving the dish, a second for its full height, and a
 
 - A dish bounces only off a rail or pot that its plate is touching, whichever it touches first, and leaves at the angle at which it came. If it then meets another, that's another bump.
 - If it touches two at the same moment, which is within 0.005 mm of travel, they come in this order: the far, left, right and near edges, then the sides of other rails, and then round ends and pots, each as listed in site/src/rules/tables.stet.
-- Each bump starts a sway and a bob, at the recipe's own rhythms, on top of any that are already going. What it does depends on how hard it is and when it comes, and not on which side it comes from. The *wobble* is the size of the sway plus the size of the bob, and it fades slowly.
+- Each bump starts a sway and a bob, at the recipe's own rhythms, on top of any that are already going. What it does depends on how hard it is and when it comes, and not on which side it comes from. The *wobble* is the size of the sway plus the size of the bob, and it fades slowly. Those sizes are whole numbers, rounded down as they fade and to the nearest at a bump.
 - A soufflé starts 10 cm tall. When its wobble exceeds its strength (what it "bears"), it loses 1 cm for each 10 too many, or part of 10. Sinking soaks up that excess. Height never returns.
 - The review blames the bump that added the most wobble, or the earliest of a tie. That needn't be a bump at which height was lost, so the trace marks both.
 - A bump is marked in red, as "costs height", exactly when height is lost at it. One that adds wobble to a flat soufflé is marked "adds wobble". The same goes for the forecast and the beads.
@@ -29,23 +29,45 @@ A table gives one star for serving the dish, a second for its full height, and a
 
 ## What's proved
 
-These hold for every shot on any counter. The claims are in site/src/rules, and are about calls that don't panic.
+These hold for every shot on any counter. The claims are in site/src/rules, and are about calls that don't panic. None is about the page itself.
 
-- Height goes in whole steps, only at a bump whose wobble is beyond the soufflé's strength, and never returns. Unless the soufflé ends up flat, each bump costs exactly what the rule above says.
+**The course**
+
+- A dish begins at the start, and stops at the first tick at which the surfaces that it has crossed and the rails that it has hit have taken all of its push. That's within 27.5 seconds. Which surface it's on, and that it moves at that speed, are only tested.
+- If it starts clear of the rails, it's clear of them at every tick. Of several rails in a plate's way, flat sides come before round ends, and otherwise they come as listed. A rail's shape, and which rails count as touched at the same moment, are only tested.
+
+**The soufflé**
+
+- Each hit on a rail gives exactly one bump, at its time and place, with a kick that goes by how hard it was. They come in order of time.
+- The soufflé is still until its first bump. From then on, its wobble is what the latest bump left, faded by the time since, and the next bump adds to just that. What a bump leaves is never more than the soufflé bears, and fading never makes that larger. The sums for fading a swing and kicking it, and for sharing a sinking between the sway and the bob, are only tested.
+- It sets out at its full height. Height goes in whole steps, at the very tick of a bump whose wobble is beyond its strength, and never returns. Every bump costs exactly what the rule above says, or all the height that's left if that's less.
 - A bump that calms the soufflé never costs height, and is never blamed for a fall.
-- A bump counts as "costs height" exactly when height is lost at it. A colored bead does exactly when the next bump, if it came there, would be too much for a soufflé that still has height. Drawing those in red, and which beads are colored, are only tested.
-- The review blames the earliest of the bumps that added the most wobble, and gives the height that's left after them all.
-- A dish is served exactly when it stops close enough to the mat's center for its plate to fit. Measuring that distance is only tested.
-- Stars follow from the review as described, and recording them never lowers any table's best.
-- Every dish comes to a stop.
-- The bumps' numbers are put in order with the blamed one last, and those that cost height just before it. Drawing them in that order is only tested.
-- There are as many labels as losses. The room kept for each is inside the picture, and clear of that kept for other labels, the bumps' numbers and the stopped dish. That's checked as each label is placed, by a search that panics if there's no room. That there always is room, what the labels say, and that the drawings fit their room are only tested.
+
+**The review**
+
+- It blames the earliest of the bumps that added the most wobble, and gives the height that's left after them all.
+- Its wobble, which decides the third star, is the sway plus the bob at the stop.
+- A dish is served exactly when it stops within 75 mm of the mat's center, so that its plate fits.
+- Stars follow from the review as described, and recording them never lowers any table's best. That the page records them, for the table that was played, is only tested.
+
+**The guide and the marks.** Drawing any of these is only tested.
+
+- The forecast is the slide's own first bumps, and the guide passes no bump without showing it. Its beads lie on the dish's route, and are colored from the first bump up to the last one shown. How far it goes beyond that is only tested.
+- A bump counts as "costs height" exactly when height is lost at it. A colored bead does exactly when the next bump, if it came there, would be too much for a soufflé that still has height. Either counts as calming exactly when the wobble goes down, or as stilling if it goes down to 20 or less.
+- Each bump is in the pile of numbers once, under its own number. The blamed one is last, and those that cost height are just before it.
+- Each loss has one label, which names its bump and its size, and there are no other labels.
+
+## What's checked as it runs
+
+The room kept for each label is inside the picture, and clear of that kept for other labels, the bumps' numbers and the stopped dish. That's checked as each label is placed, by a search that panics if there's no room, and it's proved that no label gets past the check. That there always is room, that the nearest is taken, and that the drawings fit their room are only tested.
 
 ## What's only tested
 
-- The physics that feeds those rules: where a dish goes, that it bounces only off what it's touching and at the angle at which it came, that it never gets through a rail, how hard each bump is, and how the swings add up, which is compared with a plain sum of waves.
+- Where a dish goes. A plain model follows it tick by tick, to see that it moves at its speed, bounces only off what it's touching and at the angle at which it came, and hits as hard as it was moving toward the rail. Other tests see that it never gets through a rail.
+- How the swings add up. At every tick to the stop, through any sinking, the sway, the bob and the height have to equal those from a plain sum of waves that rounds as the rules do. Against waves that are never rounded, a bump's wobble may be out by 4 for each earlier bump, and never by more than 8.1.
 - That each table can give three stars in the chef's direction, and that none can be reached in a straight line.
-- The aiming guide and the page itself: its figures and drawings, dragging, touch, keys, interrupted slides and saved stars.
+- That no shot makes the rules panic.
+- The page itself: its figures and drawings, dragging, touch, keys, interrupted slides and saved stars.
 
 The sounds are neither proved nor tested, apart from the button's setting being saved.
 
