@@ -58,6 +58,12 @@ test "changing the push doesn't change the way round the hairpin" {
   expect review.is_served
 }
 
+test "changing the push doesn't change the way among the pots, even after many bounces" {
+  (slide, review) = play(:pots, -129, each(90..=100))
+  expect not review.is_served
+  expect slide.bumps[7].point.distance_to(at(631.2, 202.5)) < 0.1
+}
+
 test "a dish bounces off a rail's flat side, and not off the end of the one that joins it" {
   (slide, review) = play(:corner, -145, 93)
   expect wobbles(slide) == ["0 → 96", "65 → 86", "66 → 57", "54 → 70", "65 → 62"]
