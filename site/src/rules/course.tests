@@ -80,6 +80,74 @@ test "the hardest push bounces true in every direction" {
   for direction in -179..=180 { expect_true_course(counter, Shot { direction, push: 100 }) }
 }
 
+// A plate meets a rail after going this far, and is pushed away along `normal`.
+data Touch { distance: F64, normal: Vector }
+
+fn touch_on_side(rail: Rail, plate: Vector, heading: Vector) -> Touch? {
+  if rail.from == rail.to { return none }
+  length = rail.from.distance_to(rail.to)
+  along = (rail.to - rail.from) / length
+  across = at(-along.y, along.x)
+  normal = if (plate - rail.from).dot(across) > 0.0 { across } else { across * -1.0 }
+  if heading.dot(normal) >= 0.0 { return none }
+  distance = ((plate - rail.from).dot(normal) - rail.radius - 30.0) / -heading.dot(normal)
+  how_far_along = (plate + heading * distance - rail.from).dot(along)
+
+  // A plate that's already touching may seem to be a hair past that point.
+  if distance < -0.000001 or not (0.0 <= how_far_along <= length) { return none }
+  Touch { distance, normal }
+}
+
+fn touch_on_end(end: Vector, radius: F64, plate: Vector, heading: Vector) -> Touch? {
+  (reach, to_nearest) = (radius + 30.0, (end - plate).dot(heading))
+  miss = end.distance_to(plate + heading * to_nearest)
+  if to_nearest <= 0.0 or miss >= reach { return none }
+  distance = to_nearest - (reach * reach - miss * miss).sqrt()
+  away = plate + heading * distance - end
+  Touch { distance, normal: away / away.length() }
+}
+
+// Works out a whole route from its direction, with no ticks and no speed. It takes nothing from the
+// course, so it sees a small error that later bounces magnify, and a rail that's clipped between
+// two ticks.
+fn expect_exact_route(counter: Counter, shot: Shot) {
+  course = Course(counter, shot)
+  var plate = counter.start, heading = Vector.toward(F64(shot.direction))
+  for leg in 0..=course.hits.size {
+    // These are in the order that settles a tie.
+    var touches = counter.rails.filter_map(rail => touch_on_side(rail, plate, heading))
+    for rail in counter.rails {
+      ends = [rail.from, rail.to]
+      touches.append(ends.filter_map(end => touch_on_end(end, rail.radius, plate, heading)))
+    }
+
+    distance = touches.map(it => it.distance).min() else panic("a counter has edges")
+    touch = touches.first_where(it => it.distance < distance + 0.005) else panic("one is nearest")
+    if course.hits.get(leg) is some(hit) {
+      plate += heading * distance
+      heading -= touch.normal * (2.0 * heading.dot(touch.normal))
+      expect hit.point.distance_to(plate - touch.normal * 30.0) < 0.001
+    } else {
+      last_leg = plate.distance_to(course.stop())
+      expect last_leg < distance + 0.001
+      expect course.stop().distance_to(plate + heading * last_leg) < 0.001
+    }
+  }
+}
+
+test "a dish keeps to the exact route for its direction, whatever the push" (
+  table: Table,
+  shot: Shot,
+) {
+  expect_exact_route(table.counter(), shot)
+}
+
+// The longest routes magnify an error most, and the longest steps are likeliest to clip a rail.
+test "the hardest push keeps to the exact route in every direction" {
+  counter = each(Table.all).counter()
+  for direction in -179..=180 { expect_exact_route(counter, Shot { direction, push: 100 }) }
+}
+
 test "two rails that are touched at once give two bumps, in the order in which they're listed" {
   course = Course(Counter { ..bare, start: at(900, 100) }, Shot { direction: 45, push: 30 })
   [first, second] = course.hits else panic("there should be two hits")
