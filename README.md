@@ -63,8 +63,8 @@ The room kept for each label is inside the picture, and clear of that kept for o
 
 ## What's only tested
 
-- Where a dish goes. A plain model follows it tick by tick, to see that it moves at its speed, bounces only off what it's touching and at the angle at which it came, and hits as hard as it was moving toward the rail. Other tests see that it never gets through a rail.
-- How the swings add up. At every tick to the stop, through any sinking, the sway, the bob and the height have to equal those from a plain sum of waves that rounds as the rules do. Against waves that are never rounded, a bump's wobble may be out by 4 for each earlier bump, and never by more than 8.1.
+- Where a dish goes. A plain model follows it tick by tick, to see that it moves at its speed, bounces only off what it's touching and at the angle at which it came, and hits as hard as it was moving toward the rail. Another works out the exact route for its direction, and the dish has to keep within 0.001 mm of that, so it can't clip a rail between two ticks.
+- How the swings add up. At every tick to the stop, through any sinking, the sway, the bob and the height have to equal those from a plain sum of waves that rounds as the rules do. Against waves that are never rounded, a bump's wobble may be out by 4 for each earlier bump, and never by more than 8.6.
 - That each table can give three stars in the chef's direction, and that none can be reached in a straight line.
 - That no shot makes the rules panic.
 - The page itself: its figures and drawings, dragging, touch, keys, interrupted slides and saved stars.

@@ -76,8 +76,7 @@ test "once the soufflé is flat, no bump is red on the counter or on the chart" 
   expect tab.has_text(css(".blame"), "It lost 10 cm, at bumps 1, 2, 3 and 5.")
   for part in [".impact", ".marker"] {
     expect tab.texts(css("{part} .bump.sinks")).sorted() == ["1", "2", "3", "5"]
-    stirring = tab.texts(css("{part} .bump.stirs"))
-    expect [6, 13, 14, 15, 16].all(number => stirring.has("{number}"))
+    expect tab.texts(css("{part} .bump.stirs")) == ["6", "10", "13", "14", "15"]
   }
 }
 

@@ -16,8 +16,12 @@ pub const most_ticks = 5500
 const head_on_loss_percent = 8
 
 // Rails that a plate would reach within this many millimeters are touched at the same moment. It's
-// a few times what last_clear can be out by, so that rounding doesn't decide a tie.
+// far more than last_clear can be out by, so that rounding doesn't decide a tie.
 const touching_distance = 0.005
+
+// A few bounces off pots can magnify an error a million times, so a touch is found far more exactly
+// than anyone could see. This many halvings leave less than a ten-billionth of a millimeter.
+const halvings = 36
 
 // The dish touches a rail at `point`, while moving straight at it with the speed `impact`.
 pub data Hit { tick: Size, point: Vector, impact: Size }
@@ -102,7 +106,7 @@ fn last_clear(counter: Counter, from: Vector, to: Vector) -> Vector {
   claim if counter.is_clear(from) { counter.is_clear(result) }
 
   var clear = from, blocked = to
-  for _ in 0..12 {
+  for _ in 0..halvings {
     middle = (clear + blocked) / 2.0
     if counter.is_clear(middle) { clear = middle } else { blocked = middle }
   }
