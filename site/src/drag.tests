@@ -29,6 +29,14 @@ test "a drag is called off by Escape, or by letting go on the dish" {
   expect shown_shot(tab) == "45° 70%" and tab.is_visible("Slide")
 }
 
+test "letting go on the top of the soufflé calls a drag off too" {
+  tab = open_game()
+  drag_out(tab)
+  tab.point_at(scene(), 100, 305)
+  tab.pointer_up()
+  expect shown_shot(tab) == "45° 70%" and tab.is_visible("Slide")
+}
+
 test "a click aims without sliding, and a pointer that isn't pressed does nothing" {
   tab = open_game()
   tab.point_at(scene(), 250, 350)
