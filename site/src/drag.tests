@@ -1,5 +1,7 @@
 import test_tabs { BrowserTab, css, open_blank_tab, wait }
 import ./helpers { open_game, placement, play_shot, shown_shot }
+import ./rules/marks { picture_corner, picture_size }
+import ./rules/vector { Vector, at }
 
 with test_tabs
 
@@ -35,6 +37,43 @@ test "letting go on the top of the soufflé calls a drag off too" {
   tab.point_at(scene(), 100, 305)
   tab.pointer_up()
   expect shown_shot(tab) == "45° 70%" and tab.is_visible("Slide")
+}
+
+// The middle of each side of what the browser drew, moved outward by `margin` millimeters.
+fn sides_of(tab: BrowserTab, selector: Str, margin: F64) -> List<Vector> {
+  (picture, part) = (tab.bounding_box(scene()), tab.bounding_box(css(selector)))
+  scale = picture_size.x / picture.width
+  half = at(part.width, part.height) * (scale / 2.0)
+  center = picture_corner + at(part.x - picture.x, part.y - picture.y) * scale + half
+  (across, down) = (at(half.x + margin, 0), at(0, half.y + margin))
+  [center - across, center + across, center - down, center + down]
+}
+
+test "letting go or clicking on any part of the dish keeps the shot" {
+  set_time_limit(120s)
+  tab = open_game()
+  for part in [".plate", ".ramekin", ".sides", ".crust"] {
+    for point in sides_of(tab, ".dessert {part}", -1.0) {
+      drag_out(tab)
+      tab.point_at(scene(), point.x, point.y)
+      tab.pointer_up()
+      expect shown_shot(tab) == "45° 70%" and tab.is_visible("Slide")
+      tab.pointer_down()
+      tab.pointer_up()
+      expect shown_shot(tab) == "45° 70%"
+    }
+  }
+}
+
+test "letting go just beside the dish slides it" {
+  tab = open_game()
+  for point in sides_of(tab, ".dessert", 10.0) {
+    drag_out(tab)
+    tab.point_at(scene(), point.x, point.y)
+    tab.pointer_up()
+    expect tab.is_visible("Sliding…")
+    tab.press("escape")
+  }
 }
 
 test "a click aims without sliding, and a pointer that isn't pressed does nothing" {
