@@ -2,10 +2,13 @@
 import ./game
 import ./rules/counter { plate_radius }
 import ./rules/shot { Shot }
-import ./rules/vector { Vector }
+import ./rules/vector { Vector, at }
 
 // A press that strays less than this is a tap, which never slides the dish.
 const tap_slack = 14.0
+
+// The soufflé is drawn this much farther up the screen than its plate.
+const souffle_rise = 32.0
 
 type Grip { pointer: Int, began_at: Vector, shot_before: Shot, has_moved: Bool = false }
 
@@ -27,7 +30,7 @@ pub fn move(pointer: Int, point: Vector) {
 
 pub fn release(pointer: Int, point: Vector) {
   held = grip_of(pointer) else return
-  if held.has_moved and is_on_start(point) { return cancel() }
+  if held.has_moved and is_on_dish(point) { return cancel() }
   @grip = none
   if held.has_moved { game.launch() } else { tap(point) }
 }
@@ -48,7 +51,7 @@ task cancel_on_blur {
 fn tap(point: Vector) {
   if game.phase == :reviewing {
     game.try_again()
-  } else if game.phase == :aiming and not is_on_start(point) {
+  } else if game.phase == :aiming and not is_on_dish(point) {
     aim_at(point)
   }
 }
@@ -58,4 +61,9 @@ fn grip_of(pointer: Int) -> Grip? {
 }
 
 fn aim_at(point: Vector) { game.aim(Shot.from_arrow(point - game.counter.start)) }
-fn is_on_start(point: Vector) -> Bool { point.distance_to(game.counter.start) <= plate_radius }
+
+// Whether a point is on the dish as it waits at the start, which takes in the soufflé.
+fn is_on_dish(point: Vector) -> Bool {
+  offset = point - game.counter.start
+  offset.distance_to(at(0, offset.y.clamp(-souffle_rise, 0.0))) <= plate_radius
+}
