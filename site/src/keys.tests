@@ -1,5 +1,5 @@
 import test_tabs { css, wait }
-import ./helpers { open_game, shown_shot }
+import ./helpers { go_to_table, open_game, shown_shot }
 
 with test_tabs
 
@@ -38,6 +38,13 @@ test "Escape calls a slide off" {
 test "an arrow on a slider moves only that slider" {
   tab = open_game()
   tab.press_in("Push strength", "right")
+  expect shown_shot(tab) == "45° 71%"
+}
+
+test "the up arrow still pushes harder once a table has been chosen" {
+  tab = open_game()
+  go_to_table(tab, 2)
+  tab.press("up")
   expect shown_shot(tab) == "45° 71%"
 }
 
