@@ -1,4 +1,4 @@
-import test_tabs { css, wait }
+import test_tabs { BrowserTab, css, wait }
 import ./helpers { go_to_table, open_game, shown_shot }
 
 with test_tabs
@@ -46,6 +46,20 @@ test "the up arrow still pushes harder once a table has been chosen" {
   go_to_table(tab, 2)
   tab.press("up")
   expect shown_shot(tab) == "45° 71%"
+}
+
+fn choices(tab: BrowserTab) -> List<Text> { tab.texts(css(".dial .reading, .ticket .heading")) }
+
+test "wherever the focus is, an arrow changes just one of the direction, the push and the table" {
+  set_time_limit(120s)
+  tab = open_game()
+
+  // That's enough presses to go round every control.
+  for _ in 0..each(0..16) { tab.press("tab") }
+  before = choices(tab)
+  tab.press(each("left", "right", "up", "down"))
+  after = choices(tab)
+  expect [0, 1, 2].count(i => after[i] != before[i]) == 1
 }
 
 test "a slide that's called off and begun again at once starts from the beginning" {
