@@ -31,7 +31,7 @@ pub fn press(event: KeyEvent) {
   }
 }
 
-// A control that has its own use for the arrow keys calls this, so that they don't also aim.
+// A slider has its own use for all four arrows, and calls this so that they don't also aim.
 pub fn keep_arrows(event: KeyEvent) {
   if event.key.starts_with("Arrow") { event.stop_propagation() }
 }

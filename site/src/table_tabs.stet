@@ -2,12 +2,16 @@
 import widgets/tabs
 import ./drag
 import ./game
-import ./keys
 import ./rules/review { Stars }
 import ./rules/tables { Table }
 
 pub view TableTabs() {
-  <nav class="tables" on.keydown={keys.keep_arrows(event)}>
+  // Left and right choose a table here, so they don't also aim.
+  <nav
+    class="tables"
+    on.keydown.left={event.stop_propagation()}
+    on.keydown.right={event.stop_propagation()}
+  >
     <tabs.Tabs
       id="tables"
       aria-label="Tables"
