@@ -54,12 +54,17 @@ test "wherever the focus is, an arrow changes just one of the direction, the pus
   set_time_limit(120s)
   tab = open_game()
 
-  // That's enough presses to go round every control.
-  for _ in 0..each(0..16) { tab.press("tab") }
-  before = choices(tab)
-  tab.press(each("left", "right", "up", "down"))
-  after = choices(tab)
-  expect [0, 1, 2].count(i => after[i] != before[i]) == 1
+  // That's enough presses of Tab to go round every control.
+  for _ in 0..16 {
+    for key in ["left", "right", "up", "down"] {
+      before = choices(tab)
+      tab.press(key)
+      after = choices(tab)
+      expect [0, 1, 2].count(i => after[i] != before[i]) == 1
+    }
+
+    tab.press("tab")
+  }
 }
 
 test "a slide that's called off and begun again at once starts from the beginning" {
