@@ -88,6 +88,13 @@ test "the page fits a phone, with the counter and its button on one screen" {
   expect not tab.overflows_horizontally(css("html"))
 }
 
+test "the instructions open at their top on a phone that's held sideways" {
+  tab = open_game()
+  tab.resize(844, 390)
+  tab.click("How to play")
+  expect tab.bounding_box(css("dialog h2")).y >= tab.bounding_box(css("dialog")).y
+}
+
 test "sound that's turned off stays off after a reload" {
   tab = open_game()
   expect tab.attribute("Sound", "aria-pressed") == "true"
