@@ -95,6 +95,20 @@ test "the instructions open at their top on a phone that's held sideways" {
   expect tab.bounding_box(css("dialog h2")).y >= tab.bounding_box(css("dialog")).y
 }
 
+test "every dialog opens at its first line, however short the screen" {
+  set_time_limit(120s)
+  tab = open_game()
+  opener = each("How to play", "★ 0 of 21")
+  for (width, height) in [(320, 480), (360, 560), (844, 390), (568, 320), (1280, 800)] {
+    tab.resize(width, height)
+    tab.click(opener)
+    top = tab.bounding_box(css("dialog")).y
+    expect tab.bounding_boxes(css("dialog :is(h2, p)")).all(line => line.y >= top)
+    tab.press("escape")
+    expect tab.is_focused(opener)
+  }
+}
+
 test "sound that's turned off stays off after a reload" {
   tab = open_game()
   expect tab.attribute("Sound", "aria-pressed") == "true"
