@@ -8,7 +8,8 @@ import ./rules/souffle { wobble_per_step }
 pub view Help(on.close) {
   <dialog.Dialog class="sheet-of-paper light" aria-label="Instructions" on.close={on.close()}>
     <div class="stack">
-      <h2>"How to slide a soufflé"</h2>
+      // If the focus began on the button, a short screen would scroll down to it.
+      <h2 tabindex="-1" autofocus>"How to slide a soufflé"</h2>
       <p>
         <b>"Aim. "</b>
         "Drag the arrow, and let go. A longer arrow is a harder push. The mat slows the dish, which is served only if its whole plate stops there."

@@ -32,7 +32,9 @@ pub view Paper(on.close) {
   <dialog.Dialog class="sheet-of-paper light" aria-label="The morning paper" on.close={on.close()}>
     <div class="front-page">
       <p class="masthead">"The Morning Ramekin"</p>
-      <h2>{headline()}</h2>
+
+      // If the focus began on a button, a short screen would scroll down to it.
+      <h2 tabindex="-1" autofocus>{headline()}</h2>
       <p class="standfirst">
         "{@served} of {Table.all.size} tables served, for {@total} of {most_stars} stars."
       </p>
@@ -47,7 +49,7 @@ pub view Paper(on.close) {
           />
         }
       </div>
-      <button autofocus on.click={on.close()}>"Back to the counter"</button>
+      <button on.click={on.close()}>"Back to the counter"</button>
     </div>
   </dialog.Dialog>
 }
