@@ -9,9 +9,18 @@ It's a web page of HTML and SVG, written in Stet. Stet's pages are experimental,
     stet prove          # proves the claims
     stet release        # writes the site to site/dist
 
+## Open questions
+
+The figures are from playing all 229,320 shots.
+
+- **Should the blame skip bumps that came after the damage?** It goes to the bump that added the most wobble, as the spec says. Of the shots that lose height, 38% blame a bump that cost none, and 161 blame one that came after the last loss. At table 4, −140° and 94%, the soufflé is flat after bump 3, and bump 4 is blamed.
+- **Should wobble be kept unrounded?** Whole numbers make the figures on the page add up, but they mostly favor the player. Unrounded, 9% of shots would end at another height, by up to 4 cm, and 71 would get other stars. Table 1 at 53° and 73% has three stars with a wobble of 18, which would be 21.
+- **Should a bump that leaves the wobble the same have its own mark?** It's marked "adds wobble", on 3% of shots.
+- **Should a tap be measured in pixels?** A press becomes a drag once it strays 14 mm on the counter. That's 5 pixels on a small phone, so an unsteady tap there can change the shot and slide it.
+
 ## How to play
 
-Drag on the counter to aim, and let go to slide. You can also use the sliders, or the arrow keys and S. The beads along the route show what a bump would do at each spot, so change the push until the big green ones reach the rail. Afterward the trace shows what each bump did, and dragging along it replays the slide. If you're stuck, the chef will give you a direction.
+Drag on the counter to aim, and let go to slide, or let go on the dish to cancel. You can also use the sliders, or the arrow keys and S. The beads along the route show what a bump would do at each spot, so change the push until the big green ones reach the rail. Afterward the trace shows what each bump did, and dragging along it replays the slide. If you're stuck, the chef will give you a direction.
 
 A table gives one star for serving the dish, a second for its full height, and a third if it also stops with a wobble of 20 or less. Your best stars are kept in the browser.
 
@@ -20,7 +29,7 @@ A table gives one star for serving the dish, a second for its full height, and a
 - A dish bounces only off a rail or pot that its plate is touching, whichever it touches first, and leaves at the angle at which it came. If it then meets another, that's another bump.
 - If it touches two at the same moment, which is within 0.005 mm of travel, they come in this order: the far, left, right and near edges, then the sides of other rails, and then round ends and pots, each as listed in site/src/rules/tables.stet.
 - Each bump starts a sway and a bob, at the recipe's own rhythms, on top of any that are already going. What it does depends on how hard it is and when it comes, and not on which side it comes from. The *wobble* is the size of the sway plus the size of the bob, and it fades slowly. Those sizes are whole numbers, rounded down as they fade and to the nearest at a bump.
-- A soufflé starts 10 cm tall. When its wobble exceeds its strength (what it "bears"), it loses 1 cm for each 10 too many, or part of 10. Sinking soaks up that excess. Height never returns.
+- A soufflé starts 10 cm tall. When its wobble exceeds its strength (what it "bears"), it loses 1 cm for each 10 too many, or part of 10. Sinking soaks up that excess, and so does a soufflé that's already flat. Height never returns.
 - The review blames the bump that added the most wobble, or the earliest of a tie. That needn't be a bump at which height was lost, so the trace marks both.
 - A bump is marked in red, as "costs height", exactly when height is lost at it. One that adds wobble to a flat soufflé is marked "adds wobble". The same goes for the forecast and the beads.
 - Where bumps' numbers overlap, on the counter or the chart, the blamed one is on top, and then those that cost height.
@@ -34,7 +43,8 @@ These hold for every shot on any counter. The claims are in site/src/rules, and 
 **The course**
 
 - A dish begins at the start, and stops at the first tick at which the surfaces that it has crossed and the rails that it has hit have taken all of its push. That's within 27.5 seconds. Which surface it's on, and that it moves at that speed, are only tested.
-- If it starts clear of the rails, it's clear of them at every tick. Of several rails in a plate's way, flat sides come before round ends, and otherwise they come as listed. A rail's shape, and which rails count as touched at the same moment, are only tested.
+- If it starts clear of the rails, it's clear of them at every tick. Between two ticks it could clip a pot or a rail's end by a tenth of a millimeter, with no bump, and it's only tested that none does on these tables.
+- Of several rails in a plate's way, flat sides come before round ends, and otherwise they come as listed. A rail's shape, and which rails count as touched at the same moment, are only tested.
 
 **The soufflé**
 
@@ -63,11 +73,11 @@ The room kept for each label is inside the picture, and clear of that kept for o
 
 ## What's only tested
 
-- Where a dish goes. A plain model follows it tick by tick, to see that it moves at its speed, bounces only off what it's touching and at the angle at which it came, and hits as hard as it was moving toward the rail. Another works out the exact route for its direction, and the dish has to keep within 0.001 mm of that, so it can't clip a rail between two ticks.
-- How the swings add up. At every tick to the stop, through any sinking, the sway, the bob and the height have to equal those from a plain sum of waves that rounds as the rules do. Against waves that are never rounded, a bump's wobble may be out by 4 for each earlier bump, and never by more than 8.6.
+- Where a dish goes. A plain model follows it tick by tick, to see that it moves at its speed, bounces only off what it's touching and at the angle at which it came, and hits as hard as it was moving toward the rail. Another works out the exact route for its direction, and the dish has to keep within 0.001 mm of that. Both try drawn shots, and the hardest push in every direction.
+- How the swings add up. At every tick to the stop, through any sinking, the sway, the bob and the height have to equal those from a plain sum of waves that rounds as the rules do. Against waves that are never rounded, a bump's wobble may be out by 4 for each earlier bump, and never by more than 8.6. That's for each bump, so the final height can differ by more than a step.
 - That each table can give three stars in the chef's direction, and that none can be reached in a straight line.
 - That no shot makes the rules panic.
-- The page itself: its figures and drawings, dragging, touch, keys, interrupted slides and saved stars.
+- The page itself: its figures and drawings, dragging, touch, keys, dialogs, interrupted slides and saved stars.
 
 The sounds are neither proved nor tested, apart from the button's setting being saved.
 
