@@ -43,7 +43,7 @@ These hold for every shot on any counter. The claims are in site/src/rules, and 
 **The course**
 
 - A dish begins at the start, and stops at the first tick at which the surfaces that it has crossed and the rails that it has hit have taken all of its push. That's within 27.5 seconds. Which surface it's on, and that it moves at that speed, are only tested.
-- If it starts clear of the rails, it's clear of them at every tick. Between two ticks it could clip a pot or a rail's end by a tenth of a millimeter, with no bump, and it's only tested that none does on these tables.
+- If it starts clear of the rails, it's clear of them at every tick. Between two ticks it could clip a pot or a rail's end by up to about 0.1 mm, with no bump, and it's only tested that none does on these tables.
 - Of several rails in a plate's way, flat sides come before round ends, and otherwise they come as listed. A rail's shape, and which rails count as touched at the same moment, are only tested.
 
 **The soufflé**
