@@ -1,5 +1,5 @@
 import test_tabs { BrowserTab, css, open_blank_tab, wait }
-import ./helpers { open_game, placement, play_shot, shown_shot }
+import ./helpers { Pointer, open_game, open_game_for, placement, play_shot, shown_shot }
 import ./rules/marks { picture_corner, picture_size }
 import ./rules/vector { Vector, at }
 
@@ -93,6 +93,43 @@ test "a click after a review keeps the shot, and shows where it stopped" {
   tab.click("Harder")
   expect placement(tab, ".last-try") == "translate(251.8 350.0)"
   expect tab.texts(css(".last-try text")) == ["0°", "20%"]
+}
+
+// This has the same top left corner as the scene, but its points are in pixels.
+fn stage() -> Text { css(".stage") }
+
+fn middle_of_scene(tab: BrowserTab) -> Vector {
+  picture = tab.bounding_box(scene())
+  at((picture.width / 2.0).round(), (picture.height / 2.0).round())
+}
+
+test "a tap that strays 8 pixels after a review keeps the shot, and slides nothing" {
+  (pointer, width, height) = each((Pointer.finger, 360, 740), (Pointer.mouse, 1280, 800))
+  tab = open_game_for(pointer, width, height)
+  play_shot(tab, 53, 76)
+  middle = middle_of_scene(tab)
+  pointer.press(tab, stage(), middle)
+  pointer.move(tab, stage(), middle + at(8, 0))
+  pointer.lift(tab)
+  expect shown_shot(tab) == "53° 76%" and tab.is_visible("Slide")
+}
+
+test "a finger that goes 16 pixels aims and slides, even if it comes back" {
+  tab = open_game_for(:finger, 360, 740)
+  play_shot(tab, 53, 76)
+  middle = middle_of_scene(tab)
+  tab.finger_down(stage(), middle.x, middle.y)
+  tab.finger_move(stage(), middle.x + 16.0, middle.y)
+
+  // The middle is 400 mm across from the dish and 190 mm up, and 16 pixels is another 48 mm.
+  expect shown_shot(tab) == "23° 100%" and tab.is_visible("Slide")
+  if each(false, true) {
+    tab.finger_move(stage(), middle.x, middle.y)
+    expect shown_shot(tab) == "25° 100%"
+  }
+
+  tab.finger_up()
+  expect tab.is_visible("Sliding…")
 }
 
 test "a second finger is ignored, and a touch that's interrupted slides nothing" {

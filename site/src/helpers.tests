@@ -1,10 +1,38 @@
-import test_tabs { BrowserTab, css, open_tab, wait }
+import test_tabs { BrowserTab, css, open_blank_tab, open_tab, wait }
+import ./rules/vector { Vector }
 
 // Few frames make a test quick, and a slide ends the same way at any rate.
 pub fn open_game() -> BrowserTab {
   tab = open_tab("/")
   tab.set_frame_rate(20)
   tab
+}
+
+pub type Pointer = finger | mouse
+
+pub fn open_game_for(pointer: Pointer, width: Int, height: Int) -> BrowserTab {
+  tab = open_blank_tab()
+  if pointer == :finger { tab.add_touch_screen() }
+  tab.resize(width, height)
+  tab.visit("/")
+  tab.set_frame_rate(20)
+  tab
+}
+
+// For any target but an <svg>, the point is in pixels from its top left corner.
+pub fn Pointer.press(self, tab: BrowserTab, target: Str, point: Vector) {
+  if self == :finger { return tab.finger_down(target, point.x, point.y) }
+  tab.point_at(target, point.x, point.y)
+  tab.pointer_down()
+}
+
+pub fn Pointer.move(self, tab: BrowserTab, target: Str, point: Vector) {
+  if self == :finger { return tab.finger_move(target, point.x, point.y) }
+  tab.point_at(target, point.x, point.y)
+}
+
+pub fn Pointer.lift(self, tab: BrowserTab) {
+  if self == :finger { tab.finger_up() } else { tab.pointer_up() }
 }
 
 pub fn set_shot(tab: BrowserTab, direction: Int, push: Int) {
