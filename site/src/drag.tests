@@ -132,6 +132,26 @@ test "a finger that goes 16 pixels aims and slides, even if it comes back" {
   expect tab.is_visible("Sliding…")
 }
 
+test "on any screen, a press slides the dish exactly when it has been 12 pixels from its start" {
+  set_time_limit(120s)
+  pointer = each(Pointer.all)
+  tab = open_game_for(pointer, 1280, 800)
+  for (width, height) in [(320, 568), (844, 390), (1280, 800), (2560, 1440)] {
+    tab.resize(width, height)
+    middle = middle_of_scene(tab)
+    for stray in [at(11, 0), at(0, -11), at(-8, 8), at(-12, 0), at(0, 12), at(9, -9)] {
+      pointer.press(tab, stage(), middle)
+      pointer.move(tab, stage(), middle + stray)
+
+      // Two strays of 11 pixels don't add up to a drag, and coming back doesn't undo one.
+      pointer.move(tab, stage(), middle)
+      pointer.lift(tab)
+      expect tab.is_visible("Sliding…") == (stray.length() >= 12.0)
+      tab.press("escape")
+    }
+  }
+}
+
 test "a second finger is ignored, and a touch that's interrupted slides nothing" {
   tab = open_blank_tab()
   tab.add_touch_screen()
