@@ -16,7 +16,6 @@ The figures are from playing all 229,320 shots.
 - **Should the blame skip bumps that came after the damage?** It goes to the bump that added the most wobble, as the spec says. Of the shots that lose height, 38% blame a bump that cost none, and 161 blame one that came after the last loss. At table 4, −140° and 94%, the soufflé is flat after bump 3, and bump 4 is blamed.
 - **Should wobble be kept unrounded?** Whole numbers make the figures on the page add up, but they mostly favor the player. Unrounded, 9% of shots would end at another height, by up to 4 cm, and 71 would get other stars. Table 1 at 53° and 73% has three stars with a wobble of 18, which would be 21.
 - **Should a bump that leaves the wobble the same have its own mark?** It's marked "adds wobble", on 3% of shots.
-- **Should a tap be measured in pixels?** A press becomes a drag once it strays 14 mm on the counter. That's 5 pixels on a small phone, so an unsteady tap there can change the shot and slide it.
 
 ## How to play
 
@@ -35,6 +34,7 @@ A table gives one star for serving the dish, a second for its full height, and a
 - Where bumps' numbers overlap, on the counter or the chart, the blamed one is on top, and then those that cost height.
 - Each loss on the counter names its bump, as in "2: −5 cm", and stands as near it as there's room. Once the dish has stopped, each of these labels is inside the picture, and no other label, no bump's number and no dish covers it.
 - A dish is served only if it stops with its whole plate on the diner's mat. The diner gets whatever height is left, even none.
+- A press on the counter becomes a drag once it's been 12 CSS pixels or more from where it began, at any size of window, by finger or mouse. It then stays a drag, even if it comes back. Anything less is a tap, which never slides the dish.
 
 ## What's proved
 

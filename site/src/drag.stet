@@ -1,29 +1,31 @@
-// Aiming with a mouse or a finger. Every point here is in the counter's coordinates.
+// Aiming with a mouse or a finger. A `point` is in the counter's coordinates, and a `pixel` is in
+// the window's.
 import ./game
 import ./rules/counter { plate_radius }
 import ./rules/shot { Shot }
 import ./rules/vector { Vector, at }
 
-// A press that strays less than this is a tap, which never slides the dish.
-const tap_slack = 14.0
+// A press that strays less than this is a tap, which never slides the dish. It's measured on the
+// screen, since a finger is just as unsteady however small the counter is drawn.
+const tap_slack_pixels = 12.0
 
 // The soufflé is drawn this much farther up the screen than its plate.
 const souffle_rise = 32.0
 
-type Grip { pointer: Int, began_at: Vector, shot_before: Shot, has_moved: Bool = false }
+type Grip { pointer: Int, first_pixel: Vector, shot_before: Shot, has_moved: Bool = false }
 
 var grip: Grip? = none
 
 pub live is_dragging = @grip?.has_moved else false
 
-pub fn begin(pointer: Int, point: Vector) {
+pub fn begin(pointer: Int, pixel: Vector) {
   if @grip is some(grip) and grip.pointer != pointer { return }
-  @grip = Grip { pointer, began_at: point, shot_before: game.shot }
+  @grip = Grip { pointer, first_pixel: pixel, shot_before: game.shot }
 }
 
-pub fn move(pointer: Int, point: Vector) {
+pub fn move(pointer: Int, pixel: Vector, point: Vector) {
   held = grip_of(pointer) else return
-  if not held.has_moved and point.distance_to(held.began_at) < tap_slack { return }
+  if not held.has_moved and pixel.distance_to(held.first_pixel) < tap_slack_pixels { return }
   @grip = Grip { ..held, has_moved: true }
   aim_at(point)
 }

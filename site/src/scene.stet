@@ -31,8 +31,8 @@ view Restaurant() {
     style.--mark-scale={route.mark_scale}
     role="img"
     aria-label="The counter"
-    on.pointerdown={if event.button == 0 { drag.begin(event.id, on_counter(event)) }}
-    on.pointermove={drag.move(event.id, on_counter(event))}
+    on.pointerdown={if event.button == 0 { drag.begin(event.id, on_screen(event)) }}
+    on.pointermove={drag.move(event.id, on_screen(event), on_counter(event))}
     on.pointerup={drag.release(event.id, on_counter(event))}
     on.pointercancel={drag.cancel()}
     on.contextmenu={if not event.touch { drag.cancel() }}
@@ -45,6 +45,8 @@ view Restaurant() {
     if game.phase != :aiming { <Losses/> }
   </svg>
 }
+
+fn on_screen(event: PointerEvent) -> Vector { at(event.client_x, event.client_y) }
 
 fn on_counter(event: PointerEvent) -> Vector {
   picture_corner + at(event.x, event.y) * (picture_size.x / event.width)
