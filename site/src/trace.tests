@@ -1,5 +1,8 @@
 import test_tabs { BrowserTab, css, wait }
-import ./helpers { drawn, open_game, placement, play_shot, set_shot }
+import ./helpers {
+  Pointer, drawn, go_to_table, open_game, open_game_for, placement, play_shot, set_shot,
+}
+import ./rules/vector { Vector, at }
 
 with test_tabs
 
@@ -55,4 +58,46 @@ test "looking back through a slide doesn't change what the diner got" {
   expect placement(tab, ".dessert") == "translate(100.0 350.0)"
   wait(7s)
   expect tab.is_visible("Served, 2 cm tall") and entries(tab).size == 4
+}
+
+fn plot() -> Text { css(".plot") }
+
+// Where a moment is drawn, going by where the browser put the "1 s" and "2 s" lines.
+fn spot_of(tab: BrowserTab, seconds: F64) -> Vector {
+  left = tab.bounding_box(plot()).x
+  lines = tab.bounding_boxes(css(".plot .second")).map(line => line.x + line.width / 2.0 - left)
+  at(lines[0] + (lines[1] - lines[0]) * (seconds - 1.0), 60)
+}
+
+fn replayed_ms(tab: BrowserTab) -> Int {
+  (tab.value("Replay").to_int() else panic("a slider holds a number")) * 5
+}
+
+fn press_at(tab: BrowserTab, pointer: Pointer, seconds: F64) {
+  pointer.press(tab, plot(), spot_of(tab, seconds))
+  pointer.lift(tab)
+}
+
+test "on a phone, a press on the chart goes to its moment, and a drag holds at either end" {
+  tab = open_game_for(:finger, 360, 740)
+  play_shot(tab, 53, 76)
+  press_at(tab, :finger, 0.525)
+  expect 500 <= replayed_ms(tab) <= 550 and tab.texts(css(".closeup .main dd"))[1] == "80"
+  press_at(tab, :finger, 2.0)
+  expect 1975 <= replayed_ms(tab) <= 2025
+  tab.finger_down(plot(), 100, 60)
+  tab.finger_move(plot(), tab.bounding_box(plot()).width + 15.0, 60)
+  expect tab.attribute("Replay", "aria-valuetext") == "2.18 seconds"
+  tab.finger_move(plot(), -40, 60)
+  expect replayed_ms(tab) == 0
+}
+
+test "on a wide screen, a press on the chart of a long slide goes to its moment" {
+  tab = open_game_for(:mouse, 1280, 800)
+  go_to_table(tab, 7)
+  play_shot(tab, -28, 95)
+  press_at(tab, :mouse, 0.1)
+  expect 85 <= replayed_ms(tab) <= 115
+  press_at(tab, :mouse, 4.0)
+  expect 3985 <= replayed_ms(tab) <= 4015
 }
