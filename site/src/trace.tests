@@ -101,3 +101,32 @@ test "on a wide screen, a press on the chart of a long slide goes to its moment"
   press_at(tab, :mouse, 4.0)
   expect 3985 <= replayed_ms(tab) <= 4015
 }
+
+// A gentle push fills less than half of the chart, and a hard one nearly all of a longer chart.
+test "at any width, the replay is within 2 pixels of a press or a drag, or else at the nearer end" {
+  set_time_limit(120s)
+  (pointer, push) = each((Pointer.finger, 20), (Pointer.mouse, 20), (Pointer.mouse, 100))
+  tab = open_game_for(pointer, 1280, 800)
+  play_shot(tab, 20, push)
+  stop = F64(replayed_ms(tab)) / 1000.0
+  for (width, height) in [(320, 1400), (900, 700), (2560, 1440)] {
+    tab.resize(width, height)
+    (start_x, stop_x) = (spot_of(tab, 0.0).x, spot_of(tab, stop).x)
+    chart_width = tab.bounding_box(plot()).width
+    for (from, to) in [(0.01, 0.37), (0.99, 0.13), (0.29, 1.02), (0.61, -0.02)] {
+      for share in [from, to] {
+        spot = at(chart_width * share, 60)
+        if share == from {
+          pointer.press(tab, plot(), spot)
+        } else {
+          pointer.move(tab, plot(), spot)
+        }
+
+        shown = spot_of(tab, F64(replayed_ms(tab)) / 1000.0)
+        expect shown.x.is_near(spot.x.clamp(start_x, stop_x), 2.0)
+      }
+
+      pointer.lift(tab)
+    }
+  }
+}
