@@ -80,8 +80,9 @@ pub fn go_on() {
   if @phase == :reviewing { try_again() } else { launch() }
 }
 
+// Staying at the stop mustn't shake a soufflé that has settled there.
 pub fn look_back(to: Size) {
-  if @phase == :reviewing { move_to(to) }
+  if @phase == :reviewing and to != @tick { move_to(to) }
 }
 
 fn move_to(new_tick: Size) {

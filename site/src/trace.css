@@ -20,7 +20,8 @@ text { fill: currentColor; font-size: 12px; dominant-baseline: middle }
 .cursor { fill: var(--cream); stroke: var(--cream); stroke-width: 1.5 }
 
 .plot { position: relative }
-.plot input { position: absolute; inset: 0; height: 100%; margin: 0; opacity: 0; cursor: ew-resize }
+.replay { position: absolute; inset: 0; cursor: ew-resize; touch-action: pan-y pinch-zoom }
+.replay input { width: 100%; height: 100%; margin: 0; opacity: 0; pointer-events: none }
 .plot:has(:focus-visible) .cursor { stroke: var(--brass); stroke-width: 4 }
 
 .account { display: flex; flex-wrap: wrap; gap: 0.25rem 0.4rem; align-items: center; min-height: 1.6rem; font-size: 0.8rem }

@@ -2,6 +2,7 @@
 //
 // Distances across the chart are percentages and heights are pixels, so that it can stretch to any
 // width without stretching its lettering.
+import browser
 import ./game
 import ./keys
 import ./route { BumpBadge }
@@ -35,6 +36,11 @@ live most_wobble = max(110, @bumps.map(bump => bump.after).max() else 0)
 
 fn percent_across(tick: Int) -> F64 { F64(tick) * 100.0 / F64(@seconds * ticks_per_second) }
 fn x_of(tick: Int) -> Text { percent_across(tick).to_fixed(2) }
+
+// Past either end of the slide, this is that end.
+fn tick_under(event: PointerEvent) -> Size {
+  (event.x / event.width * F64(@seconds * ticks_per_second)).round().to_int_clamped(0, @last_tick)
+}
 
 fn y_of(wobble: Int) -> Text {
   (floor_y - chart_height * F64(wobble) / F64(@most_wobble)).to_fixed(1)
@@ -125,19 +131,38 @@ fn wave(swing_of: fn(Wobble) -> Swing) -> Text {
   points.join(" ")
 }
 
-// This lies unseen over the chart, and the chart's cursor stands in for its thumb.
+// This lies unseen over the chart, and the chart's cursor stands in for its thumb. The slider is
+// only for the keys and screen readers, since a browser lays its track out to suit its own thumb.
 view ReplaySlider() {
-  <input
-    type="range"
-    aria-label="Replay"
-    aria-valuetext="{(F64(game.tick) / F64(ticks_per_second)).to_fixed(2)} seconds"
-    min="0"
-    max={@last_tick}
-    style.width="{percent_across(@last_tick)}%"
-    value={game.tick}
-    on.input={game.look_back(value)}
-    on.keydown={keys.keep_arrows(event)}
-  />
+  var slider: HTMLElement? = none
+  var held_pointer: Int? = none
+
+  fn follow(event: PointerEvent) {
+    if @held_pointer == event.id { game.look_back(tick_under(event)) }
+  }
+
+  <div
+    class="replay"
+    on.pointerdown={
+      if event.button == 0 and @held_pointer is none { @held_pointer = event.id }
+      follow(event)
+    }
+    on.pointermove={follow(event)}
+    on.lostpointercapture={if @held_pointer == event.id { @held_pointer = none }}
+    on.mousedown.prevent={if @slider is some(slider) { slider.focus(prevent_scroll: true) }}
+  >
+    <input
+      type="range"
+      aria-label="Replay"
+      aria-valuetext="{(F64(game.tick) / F64(ticks_per_second)).to_fixed(2)} seconds"
+      min="0"
+      max={@last_tick}
+      value={game.tick}
+      on.mount={@slider = element}
+      on.input={game.look_back(value)}
+      on.keydown={keys.keep_arrows(event)}
+    />
+  </div>
 }
 
 view Entry(index: Size, bump: Bump) {

@@ -130,3 +130,55 @@ test "at any width, the replay is within 2 pixels of a press or a drag, or else 
     }
   }
 }
+
+test "the keys go on from where the chart was pressed, and a pointer that's let go does nothing" {
+  tab = open_game()
+  play_shot(tab, 53, 76)
+  press_at(tab, :mouse, 1.0)
+  tab.point_at(plot(), 20, 60)
+  tab.press("right")
+  tab.press("right")
+  expect tab.attribute("Replay", "aria-valuetext") == "1.01 seconds"
+  tab.press("end")
+  expect replayed_ms(tab) == 2180
+  tab.press("home")
+  expect replayed_ms(tab) == 0
+}
+
+test "a press on a chart that's partly out of sight doesn't scroll the page" {
+  tab = open_game_for(:mouse, 1280, 560)
+  tab.press("s")
+  wait(7s)
+  chart = tab.bounding_box(plot())
+  expect chart.y < 540.0 and chart.y + chart.height > 560.0
+  Pointer.mouse.press(tab, css("main"), at(300, 540))
+  expect tab.is_focused("Replay") and tab.bounding_box(plot()).y == chart.y
+}
+
+test "a second finger on the chart is ignored, and one that goes up it still scrolls the page" {
+  tab = open_game_for(:finger, 360, 740)
+  play_shot(tab, 53, 76)
+  tab.finger_down(plot(), 60, 60)
+  held = replayed_ms(tab)
+  tab.finger_down(plot(), 120, 60, finger: 2)
+  tab.finger_up(finger: 2)
+  expect replayed_ms(tab) == held
+  tab.finger_up()
+  top = tab.bounding_box(plot()).y
+  tab.finger_down(plot(), 60, 100)
+  tab.finger_move(plot(), 60, 10)
+  tab.finger_up()
+  expect tab.bounding_box(plot()).y < top - 50.0
+  press_at(tab, :finger, 2.0)
+  expect 1975 <= replayed_ms(tab) <= 2025
+}
+
+test "a press past the stop leaves a soufflé that has settled as it is" {
+  tab = open_game()
+  play_shot(tab, 53, 68)
+  wait(3s)
+  settled = placement(tab, ".closeup .crown")
+  press_at(tab, :mouse, 2.9)
+  wait(1s)
+  expect placement(tab, ".closeup .crown") == settled
+}
