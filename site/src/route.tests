@@ -98,6 +98,45 @@ test "the guide and the forecast show no red after the bump that flattens the so
   expect tab.count(css(".guide > g:nth-child(n + {32 / 6 + 2}) .bead.sinks")) == 0
 }
 
+fn marked(tab: BrowserTab, part: Str, effect: Str) -> List<Text> {
+  tab.texts(css("{part} .bump.{effect}"))
+}
+
+test "a bump that leaves the wobble the same is marked as no change, before and after the slide" {
+  tab = open_game()
+  set_shot(tab, 51, 68)
+  expect tab.texts(css(".account li")) == ["Bump 1: 0 → 75", "Bump 2: 66 → 66"]
+  for part in [".guide", ".marker"] {
+    expect marked(tab, part, "stirs") == ["1"] and marked(tab, part, "keeps") == ["2"]
+  }
+
+  expect tab.count(css(".contact.keeps")) == 1
+  play_shot(tab, 51, 68)
+  for part in [".impact", ".marker"] {
+    expect marked(tab, part, "stirs") == ["1"] and marked(tab, part, "keeps") == ["2"]
+    expect tab.texts(css("{part} .blamed")) == ["1"]
+  }
+
+  expect tab.is_visible("Served, 10 cm tall") and tab.count(css(".earned")) == 2
+}
+
+test "a wobble that stays at 20 is no change, but one that rises by 1 or when flat adds wobble" {
+  tab = open_game()
+  play_shot(tab, 134, 56)
+  expect tab.texts(css(".account li"))[1..3] == ["Bump 2: 61 → 26", "Bump 3: 20 → 20"]
+  for part in [".impact", ".marker"] {
+    expect marked(tab, part, "calms").has("2") and marked(tab, part, "keeps") == ["3"]
+  }
+
+  go_to_table(tab, 7)
+  play_shot(tab, -28, 95)
+  entries = tab.texts(css(".account li"))
+  expect entries[6] == "Bump 7: 95 → 96" and entries[9] == "Bump 10: 91 → 113"
+  for part in [".impact", ".marker"] {
+    expect marked(tab, part, "stirs").has("7") and marked(tab, part, "stirs").has("10")
+  }
+}
+
 test "each loss names its bump, even where the dish hits one spot again and again" {
   tab = open_game()
   play_shot(tab, 90, 100)
