@@ -12,17 +12,19 @@ const ticks_past_last_bump = 48
 
 pub type Effect = stills | calms | stirs | sinks
 
-// Green means that the wobble goes down, and big green that it goes down to stillness.
-spec fn is_right_about_calm(effect: Effect, before: Int, after: Int) -> Bool {
+// Green means that the wobble goes down, and big green that it goes down to stillness. The two
+// warnings mean that it goes up.
+spec fn is_right_about_wobble(effect: Effect, before: Int, after: Int) -> Bool {
   (effect == :calms) == (still_wobble < after < before)
     and (effect == :stills) == (after < before and after <= still_wobble)
+    and (effect == :stirs or effect == :sinks) == (after > before)
 }
 
 pub fn effect_for(bump: Bump) -> Effect {
   // A bump is marked as costing height exactly when height is lost at it.
   claim (result == :sinks) == (bump.lost > 0)
-  claim if bump.lost == 0 and bump.after > bump.before { result == :stirs }
-  claim if bump.lost == 0 { is_right_about_calm(result, bump.before, bump.after) }
+  claim (result == :stirs) == (bump.lost == 0 and bump.after > bump.before)
+  claim if bump.lost == 0 { is_right_about_wobble(result, bump.before, bump.after) }
 
   effect_of(bump.before, bump.after, bump.lost)
 }
@@ -83,10 +85,10 @@ fn effect_at(slide: Slide, bumps: [Bump], tick: Size) -> Effect? {
     (effect == :sinks) == (is_too_much and slide.height_at(tick) > 0)
   }
 
-  // It promises calm exactly when that bump would bring it.
+  // It's true to what that bump would do to the wobble.
   claim if result is some(effect) and bumps.first_where(bump => bump.tick > tick) is some(coming) {
     met = slide.wobble_at(tick)
-    is_right_about_calm(effect, met.combined(), met.kicked(coming.kick).combined())
+    is_right_about_wobble(effect, met.combined(), met.kicked(coming.kick).combined())
   }
 
   next = try bumps.find_where(bump => bump.tick > tick)
