@@ -15,7 +15,6 @@ The figures are from playing all 229,320 shots.
 
 - **Should the blame skip bumps that came after the damage?** It goes to the bump that added the most wobble, as the spec says. Of the shots that lose height, 38% blame a bump that cost none, and 161 blame one that came after the last loss. At table 4, −140° and 94%, the soufflé is flat after bump 3, and bump 4 is blamed.
 - **Should wobble be kept unrounded?** Whole numbers make the figures on the page add up, but they mostly favor the player. Unrounded, 9% of shots would end at another height, by up to 4 cm, and 71 would get other stars. Table 1 at 53° and 73% has three stars with a wobble of 18, which would be 21.
-- **Should a bump that leaves the wobble the same have its own mark?** It's marked "adds wobble", on 3% of shots.
 
 ## How to play
 
@@ -30,7 +29,7 @@ A table gives one star for serving the dish, a second for its full height, and a
 - Each bump starts a sway and a bob, at the recipe's own rhythms, on top of any that are already going. What it does depends on how hard it is and when it comes, and not on which side it comes from. The *wobble* is the size of the sway plus the size of the bob, and it fades slowly. Those sizes are whole numbers, rounded down as they fade and to the nearest at a bump.
 - A soufflé starts 10 cm tall. When its wobble exceeds its strength (what it "bears"), it loses 1 cm for each 10 too many, or part of 10. Sinking soaks up that excess, and so does a soufflé that's already flat. Height never returns.
 - The review blames the bump that added the most wobble, or the earliest of a tie. That needn't be a bump at which height was lost, so the trace marks both.
-- A bump is marked in red, as "costs height", exactly when height is lost at it. One that adds wobble to a flat soufflé is marked "adds wobble". The same goes for the forecast and the beads.
+- A bump is marked in red, as "costs height", exactly when height is lost at it. It's marked "adds wobble" exactly when the wobble goes up and no height is lost, as on a soufflé that's already flat. One that leaves the wobble's figure the same is marked "no change", with a gray square, even if that figure is 20 or less. The same goes for the forecast and the beads.
 - Where bumps' numbers overlap, on the counter or the chart, the blamed one is on top, and then those that cost height.
 - Each loss on the counter names its bump, as in "2: −5 cm", and stands as near it as there's room. Once the dish has stopped, each of these labels is inside the picture, and no other label, no bump's number and no dish covers it.
 - A dish is served only if it stops with its whole plate on the diner's mat. The diner gets whatever height is left, even none.
@@ -64,7 +63,7 @@ These hold for every shot on any counter. The claims are in site/src/rules, and 
 **The guide and the marks.** Drawing any of these is only tested.
 
 - The forecast is the slide's own first bumps, and the guide passes no bump without showing it. Its beads lie on the dish's route, and are colored from the first bump up to the last one shown. How far it goes beyond that is only tested.
-- A bump counts as "costs height" exactly when height is lost at it. A colored bead does exactly when the next bump, if it came there, would be too much for a soufflé that still has height. Either counts as calming exactly when the wobble goes down, or as stilling if it goes down to 20 or less.
+- A bump counts as "costs height" exactly when height is lost at it. A colored bead does exactly when the next bump, if it came there, would be too much for a soufflé that still has height. Either counts as "adds wobble" exactly when the wobble goes up at no cost in height, as "no change" exactly when it stays the same, and as calming exactly when it goes down, or as stilling if it goes down to 20 or less.
 - Each bump is in the pile of numbers once, under its own number. The blamed one is last, and those that cost height are just before it.
 - Each loss has one label, which names its bump and its size, and there are no other labels.
 

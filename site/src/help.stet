@@ -16,7 +16,7 @@ pub view Help(on.close) {
       </p>
       <p>
         <b>"Time the bumps. "</b>
-        "Each bump sets the soufflé swaying and bobbing. A later one doubles that motion if it comes in step, and cancels it if it comes half a swing out. Change the push until the big green beads reach the rail."
+        "Each bump sets the soufflé swaying and bobbing. A later one doubles that motion if it comes in step, and cancels it if it comes half a swing out. Change the push until the big green beads reach the rail. A gray square is a bump that makes no change to the wobble."
       </p>
       <GuideKey/>
       <p>

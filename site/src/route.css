@@ -1,9 +1,11 @@
 .stills { --effect: #12824e }
 .calms { --effect: #2c9161 }
+.keeps { --effect: #5f646b }
 .stirs { --effect: #b96d06 }
 .sinks { --effect: #cb2f2a }
 
 .bead { fill: var(--effect, #74644e) }
+.bead.keeps { fill: #fffaf0; stroke: var(--effect); stroke-width: 2.5 }
 .bead.sinks { stroke: var(--effect); stroke-width: 3; stroke-linecap: round }
 .contact { fill: var(--effect); fill-opacity: 0.12; stroke: var(--effect); stroke-width: 2 }
 
@@ -24,9 +26,9 @@ text { fill: #fff; font-size: 16px; font-weight: 700; text-anchor: middle }
   display: flex;
   flex-wrap: wrap;
   justify-content: center;
-  gap: 0.1rem 0.8rem;
+  gap: 0.1rem 0.5rem;
   margin: 0;
-  padding: 0.15rem 0.8rem;
+  padding: 0.15rem 0.6rem;
   border-radius: 0.8rem;
   background: #ebe3d3;
   color: #3a2a1c;

@@ -56,6 +56,7 @@ view BeadShape(effect: Effect?) {
     none => <circle class="bead" r="2.6"/>
     some(:stills) => <circle class="bead stills" r="8"/>
     some(:calms) => <circle class="bead calms" r="4.5"/>
+    some(:keeps) => <rect class="bead keeps" x="-5" y="-5" width="10" height="10"/>
     some(:stirs) => <path class="bead stirs" d="M 0 -6 L 6 5 H -6 Z"/>
     some(:sinks) => <path class="bead sinks" d="M -4 -4 L 4 4 M 4 -4 L -4 4"/>
   }
@@ -64,6 +65,7 @@ view BeadShape(effect: Effect?) {
 table meaning(effect: Effect) -> Str {
   :stills => "stills it"
   :calms  => "calms it"
+  :keeps  => "no change"
   :stirs  => "adds wobble"
   :sinks  => "costs height"
 }
@@ -82,10 +84,16 @@ pub view GuideKey() {
 
 pub view BumpBadge(badge: Badge) {
   live is_blamed = game.blamed == badge.index
+  live effect = effect_for(badge.bump)
 
-  <g class="bump {effect_for(badge.bump).name}" class.blamed={@is_blamed}>
+  <g class="bump {@effect.name}" class.blamed={@is_blamed}>
     if @is_blamed { <circle class="halo" r="20"/> }
-    <circle class="disc" r="13"/>
+    // Gray is easily taken for green, so this number is square, as its bead is.
+    if @effect == :keeps {
+      <rect class="disc" x="-12" y="-12" width="24" height="24" rx="2"/>
+    } else {
+      <circle class="disc" r="13"/>
+    }
     <text y="5.5">"{badge.index + 1}"</text>
   </g>
 }

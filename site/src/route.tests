@@ -137,6 +137,37 @@ test "a wobble that stays at 20 is no change, but one that rises by 1 or when fl
   }
 }
 
+test "a bead that foretells no change is a square, between those that add wobble and calm it" {
+  tab = open_game()
+  set_shot(tab, 51, 73)
+  for (place, bead) in [(37, "path.stirs"), (38, "rect.keeps"), (39, "circle.calms")] {
+    expect tab.count(css(".guide > g:nth-child({place}) {bead}")) == 1
+  }
+}
+
+test "the key names all five marks, under the counter and in the instructions" {
+  tab = open_game()
+  tab.click("How to play")
+  for part in [".apron", "dialog"] {
+    expect tab.texts(css("{part} .guide-key span:has(.bead)"))
+      == ["stills it", "calms it", "no change", "adds wobble", "costs height"]
+    expect tab.texts(css("{part} .guide-key span:has(.keeps)")) == ["no change"]
+  }
+}
+
+test "the key shares a line with the prompt at 1280 by 800, and fits a phone" {
+  tab = open_game()
+  tab.resize(1280, 800)
+  expect tab.bounding_box(css(".apron")).height < 32.0
+  for width in [320, 360] {
+    tab.resize(width, 740)
+    stage = tab.bounding_box(css(".stage"))
+    for entry in tab.bounding_boxes(css(".guide-key span")) {
+      expect stage.x <= entry.x and entry.x + entry.width <= stage.x + stage.width
+    }
+  }
+}
+
 test "each loss names its bump, even where the dish hits one spot again and again" {
   tab = open_game()
   play_shot(tab, 90, 100)

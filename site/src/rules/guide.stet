@@ -10,13 +10,14 @@ const ticks_between_beads = 6
 // Past the last bump that it shows, the guide only points the way. Judging the rest is the game.
 const ticks_past_last_bump = 48
 
-pub type Effect = stills | calms | stirs | sinks
+pub type Effect = stills | calms | keeps | stirs | sinks
 
 // Green means that the wobble goes down, and big green that it goes down to stillness. The two
-// warnings mean that it goes up.
+// warnings mean that it goes up, and gray that it stays the same, however small it is.
 spec fn is_right_about_wobble(effect: Effect, before: Int, after: Int) -> Bool {
   (effect == :calms) == (still_wobble < after < before)
     and (effect == :stills) == (after < before and after <= still_wobble)
+    and (effect == :keeps) == (after == before)
     and (effect == :stirs or effect == :sinks) == (after > before)
 }
 
@@ -31,7 +32,8 @@ pub fn effect_for(bump: Bump) -> Effect {
 
 fn effect_of(before: Size, after: Size, lost: Height) -> Effect {
   if lost > 0 { return :sinks }
-  if after >= before { return :stirs }
+  if after > before { return :stirs }
+  if after == before { return :keeps }
   if after > still_wobble { :calms } else { :stills }
 }
 

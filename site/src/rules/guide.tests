@@ -38,7 +38,10 @@ test "the guide warns of every bump that it passes, if that costs height" (
 
 test "the effects change just at their limits" {
   expect effect_of(70, 20, 0) == :stills and effect_of(70, 21, 0) == :calms
-  expect effect_of(70, 69, 0) == :calms and effect_of(70, 70, 0) == :stirs
+  expect effect_of(70, 69, 0) == :calms and effect_of(70, 70, 0) == :keeps
+  expect effect_of(70, 71, 0) == :stirs
+  expect effect_of(20, 19, 0) == :stills and effect_of(20, 20, 0) == :keeps
+  expect effect_of(0, 0, 0) == :keeps and effect_of(0, 1, 0) == :stirs
   expect effect_of(70, 85, steps_lost(10, 85, 85)) == :stirs
   expect effect_of(70, 86, steps_lost(10, 86, 85)) == :sinks
   expect effect_of(70, 86, steps_lost(0, 86, 85)) == :stirs
