@@ -73,6 +73,18 @@ test "a saved score that's impossible counts for nothing" {
   expect total(tab) == "★ 0 of 21"
 }
 
+test "one impossible saved score costs the other tables nothing, even after the next dish" {
+  tab = open_game()
+  impossible = each("9", "-1", `"three"`)
+  tab.store(:local, "scores", `{"best":{"zigzag":3,"corner":` + impossible + `,"pots":2}}`)
+  tab.reload()
+  expect stars(tab) == "★★★ ☆☆☆ ☆☆☆" and total(tab) == "★ 5 of 21"
+  go_to_table(tab, 3)
+  play_shot(tab, 0, 71)
+  tab.reload()
+  expect stars(tab) == "★★★ ☆☆☆ ★★☆" and total(tab) == "★ 7 of 21"
+}
+
 test "choosing the table that's already laid keeps the shot" {
   tab = open_game()
   set_shot(tab, 53, 76)
