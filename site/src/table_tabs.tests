@@ -1,5 +1,8 @@
+import json
 import test_tabs { BrowserTab, css, wait }
 import ./helpers { go_to_table, open_game, placement, play_shot, set_shot, shown_shot }
+import ./rules/review { Stars }
+import ./rules/tables { Table }
 
 with test_tabs
 
@@ -83,6 +86,34 @@ test "one impossible saved score costs the other tables nothing, even after the 
   play_shot(tab, 0, 71)
   tab.reload()
   expect stars(tab) == "★★★ ☆☆☆ ★★☆" and total(tab) == "★ 7 of 21"
+}
+
+type Saved = nothing | earned(Stars) | anything(json.Sample)
+
+fn worth(saved: Saved) -> Int {
+  match saved {
+    :earned(count) => count
+    :anything(:int(count)) if 0 <= count <= 3 => count
+    :anything(:float(number)) => [0.0, 1.0, 2.0, 3.0].find(number) else 0
+    else => 0
+  }
+}
+
+test "each table shows its own saved score, whatever is saved for the others" (scores: [Saved; 7]) {
+  var members = List<Text>()
+  for i, table in Table.all {
+    match scores[i] {
+      :nothing => {}
+      :earned(count) => members.push("\"{table.name}\":{count}")
+      :anything(sample) => members.push("\"{table.name}\":{sample.tree().json()}")
+    }
+  }
+
+  tab = open_game()
+  tab.store(:local, "scores", `{"best":{` + members.join(",") + "}}")
+  tab.reload()
+  expect tab.texts(css(".tables .star-row"))
+    == scores.map(saved => "★".repeat(worth(saved)) + "☆".repeat(3 - worth(saved)))
 }
 
 test "choosing the table that's already laid keeps the shot" {
