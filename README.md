@@ -35,6 +35,7 @@ A table gives one star for serving the dish, a second for its full height, and a
 - A dish is served only if it stops with its whole plate on the diner's mat. The diner gets whatever height is left, even none.
 - A press on the counter becomes a drag once it's been 12 CSS pixels or more from where it began, at any size of window, by finger or mouse. It then stays a drag, even if it comes back. Anything less is a tap, which never slides the dish.
 - Once the dish has stopped, a press or a drag on the chart puts the replay at the moment that's drawn under the pointer, to within 2 pixels. Past either end of the slide, it holds at that end.
+- A table's saved score that isn't a whole number from 0 to 3 counts as none, and the other tables keep theirs. If what's saved can't be read at all, there are no stars.
 
 ## What's proved
 

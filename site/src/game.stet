@@ -29,7 +29,7 @@ pub var last_try: Try? = none
 pub var has_asked_chef = false
 var ms_since_stop: Size = 0
 
-pub live scores = storage.slot("scores", Scores {})
+pub live scores = storage.slot("scores", Scores {}, from_text: Scores.from_saved)
 
 pub live counter = @table.counter()
 pub live slide = Slide(@counter, @table.recipe, @shot)

@@ -88,6 +88,16 @@ test "one impossible saved score costs the other tables nothing, even after the 
   expect stars(tab) == "★★★ ☆☆☆ ★★☆" and total(tab) == "★ 7 of 21"
 }
 
+test "if what's saved can't be read at all, there are no stars, and new ones are kept" {
+  tab = open_game()
+  tab.store(:local, "scores", `{"best":{"hairpin":2`)
+  tab.reload()
+  expect total(tab) == "★ 0 of 21"
+  play_shot(tab, 53, 76)
+  tab.reload()
+  expect total(tab) == "★ 3 of 21"
+}
+
 type Saved = nothing | earned(Stars) | anything(json.Sample)
 
 fn worth(saved: Saved) -> Int {

@@ -9,6 +9,21 @@ pub const most_stars = Table.all.size * 3
 pub data Scores { best: Map<Text, Stars> = Map() }
 pub Scores is Json
 
+pub fn Scores.from_saved(text: Str) -> Scores? { json.try_decode<Scores>(text) else salvaged(text) }
+
+// Reads each score by itself, so that an impossible one costs the other tables nothing.
+fn salvaged(text: Str) -> Scores? {
+  options = json.Options { allow_duplicates: true, keep_deeper_raw: true }
+  saved = json.parse_with(text, options) catch _ { return none }
+  var scores = Scores {}
+  for member in try saved.at("best").as_object() {
+    stars = member.value.decode<Stars>() catch _ { continue }
+    scores.best[member.name] = stars
+  }
+
+  scores
+}
+
 pub fn Scores.stars(self, table: Table) -> Stars { @best.get(table.name) else 0 }
 pub fn Scores.total(self) -> Int { Table.all.sum(table => @stars(table)) }
 
