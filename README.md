@@ -9,13 +9,6 @@ It's a web page of HTML and SVG, written in Stet. Stet's pages are experimental,
     stet prove          # proves the claims
     stet release        # writes the site to site/dist
 
-## Open questions
-
-The figures are from playing all 229,320 shots.
-
-- **Should the blame skip bumps that came after the damage?** It goes to the bump that added the most wobble, as the spec says. Of the shots that lose height, 38% blame a bump that cost none, and 161 blame one that came after the last loss. At table 4, −140° and 94%, the soufflé is flat after bump 3, and bump 4 is blamed.
-- **Should wobble be kept unrounded?** Whole numbers make the figures on the page add up, but they mostly favor the player. Unrounded, 9% of shots would end at another height, by up to 4 cm, and 71 would get other stars. Table 1 at 53° and 73% has three stars with a wobble of 18, which would be 21.
-
 ## How to play
 
 Drag on the counter to aim, and let go to slide, or let go on the dish to cancel. You can also use the sliders, or the arrow keys and S. The beads along the route show what a bump would do at each spot, so change the push until the big green ones reach the rail. Afterward the trace shows what each bump did, and dragging along it replays the slide. If you're stuck, the chef will give you a direction.
@@ -27,8 +20,9 @@ A table gives one star for serving the dish, a second for its full height, and a
 - A dish bounces only off a rail or pot that its plate is touching, whichever it touches first, and leaves at the angle at which it came. If it then meets another, that's another bump.
 - If it touches two at the same moment, which is within 0.005 mm of travel, they come in this order: the far, left, right and near edges, then the sides of other rails, and then round ends and pots, each as listed in site/src/rules/tables.stet.
 - Each bump starts a sway and a bob, at the recipe's own rhythms, on top of any that are already going. What it does depends on how hard it is and when it comes, and not on which side it comes from. The *wobble* is the size of the sway plus the size of the bob, and it fades slowly. Those sizes are whole numbers, rounded down as they fade and to the nearest at a bump.
+- Wobble is kept in whole numbers so that the figures on the page add up, and that mostly favors the player. Unrounded, 9% of all 229,320 shots would end at another height, by up to 4 cm, and 71 would get other stars.
 - A soufflé starts 10 cm tall. When its wobble exceeds its strength (what it "bears"), it loses 1 cm for each 10 too many, or part of 10. Sinking soaks up that excess, and so does a soufflé that's already flat. Height never returns.
-- The review blames the bump that added the most wobble, or the earliest of a tie. That needn't be a bump at which height was lost, so the trace marks both.
+- The review blames the bump that added the most wobble, or the earliest of a tie. That needn't be a bump at which height was lost, and may even come after the last loss, so the trace marks both.
 - A bump is marked in red, as "costs height", exactly when height is lost at it. It's marked "adds wobble" exactly when the wobble goes up and no height is lost, as on a soufflé that's already flat. One that leaves the wobble's figure the same is marked "no change", with a gray square, even if that figure is 20 or less. The same goes for the forecast and the beads.
 - Where bumps' numbers overlap, on the counter or the chart, the blamed one is on top, and then those that cost height.
 - Each loss on the counter names its bump, as in "2: −5 cm", and stands as near it as there's room. Once the dish has stopped, each of these labels is inside the picture, and no other label, no bump's number and no dish covers it.
@@ -59,7 +53,7 @@ These hold for every shot on any counter. The claims are in site/src/rules, and 
 - It blames the earliest of the bumps that added the most wobble, and gives the height that's left after them all.
 - Its wobble, which decides the third star, is the sway plus the bob at the stop.
 - A dish is served exactly when it stops within 75 mm of the mat's center, so that its plate fits.
-- Stars follow from the review as described, and recording them never lowers any table's best. That the page records them, for the table that was played, is only tested.
+- Stars follow from the review as described, and recording them never lowers any table's best. That the page records them, for the table that was played, and reads each table's back whatever is saved for the others, is only tested.
 
 **The guide and the marks.** Drawing any of these is only tested.
 
@@ -78,7 +72,7 @@ The room kept for each label is inside the picture, and clear of that kept for o
 - How the swings add up. At every tick to the stop, through any sinking, the sway, the bob and the height have to equal those from a plain sum of waves that rounds as the rules do. Against waves that are never rounded, a bump's wobble may be out by 4 for each earlier bump, and never by more than 8.6. That's for each bump, so the final height can differ by more than a step.
 - That each table can give three stars in the chef's direction, and that none can be reached in a straight line.
 - That no shot makes the rules panic.
-- The page itself: its figures and drawings, dragging, touch, keys, dialogs, interrupted slides and saved stars.
+- The page itself: its figures and drawings, taps and drags, where a press puts the replay, keys, dialogs, interrupted slides and saved stars.
 
 The sounds are neither proved nor tested, apart from the button's setting being saved.
 

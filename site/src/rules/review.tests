@@ -1,5 +1,6 @@
 import ./counter { edges }
-import ./shot { Push, Shot }
+import ./shot { Direction, Push, Shot }
+import ./tables { Table }
 import ./vector { at }
 import ./wobble { Wobble }
 
@@ -26,4 +27,21 @@ test "a dish that stops short, or only passes through the place, isn't served" {
   expect straight_at_place(20).stars() == 0
   expect straight_at_place(50) == Review { is_served: true, height: 10, wobble: 0, blamed: none }
   expect straight_at_place(72).stars() == 0
+}
+
+fn slide_at(table: Table, direction: Direction, push: Push) -> Slide {
+  Slide(table.counter(), table.recipe, Shot { direction, push })
+}
+
+test "a bump that comes after the last loss can still be blamed" {
+  slide = slide_at(:pots, -140, 94)
+  expect slide.height_at(slide.bumps[2].tick) == 0
+  expect (slide.bumps[3].before, slide.bumps[3].after) == (88, 175)
+  expect Review(Table.pots.counter(), slide).blamed == some(3)
+}
+
+// Unrounded, this wobble would be 21.
+test "the third star goes by the wobble in whole numbers" {
+  review = Review(Table.zigzag.counter(), slide_at(:zigzag, 53, 73))
+  expect review.wobble == 18 and review.stars() == 3
 }
