@@ -22,7 +22,7 @@ A table gives one star for serving the dish, a second for its full height, and a
 - Each bump starts a sway and a bob, at the recipe's own rhythms, on top of any that are already going. What it does depends on how hard it is and when it comes, and not on which side it comes from. The *wobble* is the size of the sway plus the size of the bob, and it fades slowly. Those sizes are whole numbers, rounded down as they fade and to the nearest at a bump.
 - Wobble is kept in whole numbers so that the figures on the page add up, and that mostly favors the player. Unrounded, 9% of all 229,320 shots would end at another height, by up to 4 cm, and 71 would get other stars.
 - A soufflé starts 10 cm tall. When its wobble exceeds its strength (what it "bears"), it loses 1 cm for each 10 too many, or part of 10. Sinking soaks up that excess, and so does a soufflé that's already flat. Height never returns.
-- The review blames the bump that added the most wobble, or the earliest of a tie. That needn't be a bump at which height was lost, and may even come after the last loss, so the trace marks both.
+- The review blames the bump that added the most wobble, or the earliest of a tie. That needn't be a bump at which height was lost, so the trace marks both. It may even come after the last loss.
 - A bump is marked in red, as "costs height", exactly when height is lost at it. It's marked "adds wobble" exactly when the wobble goes up and no height is lost, as on a soufflé that's already flat. One that leaves the wobble's figure the same is marked "no change", with a gray square, even if that figure is 20 or less. The same goes for the forecast and the beads.
 - Where bumps' numbers overlap, on the counter or the chart, the blamed one is on top, and then those that cost height.
 - Each loss on the counter names its bump, as in "2: −5 cm", and stands as near it as there's room. Once the dish has stopped, each of these labels is inside the picture, and no other label, no bump's number and no dish covers it.
