@@ -31,6 +31,28 @@ A table gives one star for serving the dish, a second for its full height, and a
 - Once the dish has stopped, a press or a drag on the chart puts the replay at the moment that's drawn under the pointer, to within 2 pixels. Past either end of the slide, it holds at that end.
 - A table's saved score that isn't a whole number from 0 to 3 counts as none, and the other tables keep theirs. If what's saved can't be read at all, there are no stars.
 
+## Dinner service
+
+The game above is Practice. In Dinner service you serve tables 1 to 7 in order, with one soufflé and three pushes each, for tips. You can switch at any time, and a reload returns to the one that you were in.
+
+These must always hold:
+
+- In service, a push is never taken back or played twice, and lost height never returns, whatever is pressed, and even after a reload.
+- The rules above for height, blame, serving and marks hold over a whole journey, as they do over one slide.
+- Service never changes the stars, and Practice never changes the evening.
+
+Its other rules:
+
+- Evenings are numbered from 1. On evening N, each table gets the recipe that Practice gives the table N places further on, counting round from 7 to 1. There's no chef, and no advice.
+- A dish that stops unserved stays where it lies, and is pushed again from there. A table ends when its dish is served, or when its third push stops. Then it can only be replayed, or left for the next.
+- A table's pushes make one journey. The soufflé keeps its height and its wobble, its clock stands still between pushes, and a push adds no wobble. Bumps are numbered on, and blamed among them all. The trail, the chart, the list and the replay cover the whole journey, and show where each push began.
+- The forecast has the coming push's first bumps, as many as in Practice. If there's been a bump already, the beads are colored from the dish up to the last bump forecast.
+- A dish served by the first push earns €4 for each cm, and €20 more if it's at full height and still. The second push earns half of that, and the third a quarter. An unserved dish earns nothing.
+- A push counts from the moment that the dish sets off. Nothing calls it off, and aiming does nothing while it slides. After a reload or a visit to Practice, the dish is at its stop, with its review and any tip.
+- The sliders keep their settings until the next table.
+- After table 7, the paper gives each diner's height, pushes and tip, the total and the best total, and begins the next evening.
+- The evening and the best total are kept in the browser. If the saved evening is impossible or can't be read, service begins again at evening 1, and the stars and the best total are kept.
+
 ## What's proved
 
 These hold for every shot on any counter. The claims are in site/src/rules, and are about calls that don't panic. None is about the page itself.
