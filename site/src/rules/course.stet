@@ -9,8 +9,11 @@ pub const tick_ms = 5
 // Speeds are in thousandths of a millimeter for each tick.
 const speed_per_push = 55
 
-// No slide lasts longer than this, even the hardest push on nothing but butter.
-pub const most_ticks = 5500
+// No push lasts longer than this, even the hardest on nothing but butter.
+const most_ticks_per_push = 5500
+
+pub const most_pushes = 3
+pub const most_ticks = most_pushes * most_ticks_per_push
 
 // A head-on hit costs this much of the dish's speed, and a glancing one costs less.
 const head_on_loss_percent = 8
@@ -26,11 +29,18 @@ const halvings = 36
 // The dish touches a rail at `point`, while moving straight at it with the speed `impact`.
 pub data Hit { tick: Size, point: Vector, impact: Size }
 
-// The path has the dish's position at every tick, from the push until it stands still.
-pub type Course { pub readonly path: List<Vector>, pub readonly hits: List<Hit> }
-  claim 0 < @path.size <= most_ticks + 1
+// The path has the dish's position at every tick, from the first push until the last one stops.
+// No ticks pass between pushes, so each of `push_ticks` is also that of the stop before it.
+pub type Course {
+  pub readonly path: List<Vector>,
+  pub readonly hits: List<Hit>,
+  pub readonly push_ticks: List<Size>,
+}
+  claim @push_ticks.size <= most_pushes
+  claim 0 < @path.size <= @push_ticks.size * most_ticks_per_push + 1
+  claim every tick in @push_ticks { tick < @path.size }
   claim every hit in @hits { hit.tick < @path.size }
-  // The hits come after the push, in order of time, and no two share a tick.
+  // The hits come after the first push, in order of time, and no two share a tick.
   claim every hit in @hits { hit.tick > 0 }
   claim every later, hit in @hits {
     every earlier in 0..later { @hits[earlier].tick < hit.tick }
@@ -39,6 +49,44 @@ pub type Course { pub readonly path: List<Vector>, pub readonly hits: List<Hit> 
 pub fn Course.last_tick(self) -> Size { @path.size - 1 }
 pub fn Course.position_at(self, tick: Size) -> Vector { @path[min(tick, @last_tick())] }
 pub fn Course.stop(self) -> Vector { @path[@last_tick()] }
+pub fn Course.latest_push_tick(self) -> Size { @push_ticks.last() else 0 }
+
+// The course of a dish that hasn't been pushed yet.
+pub fn Course.waiting(counter: Counter) -> Course {
+  Course { path: [counter.start], hits: [], push_ticks: [] }
+}
+
+pub fn Course.pushed(self, counter: Counter, shot: Shot) -> Course {
+  require @push_ticks.size < most_pushes
+
+  // What has happened stays as it was, and the push comes at the very tick of the stop.
+  claim identical(result.path[..@path.size], @path[..])
+  claim identical(result.hits[..@hits.size], @hits[..])
+  claim result.push_ticks == @push_ticks + [@last_tick()]
+
+  // From there, the dish goes just as one would that had started where this one lies.
+  spec fresh = Course(Counter { ..counter, start: @stop() }, shot)
+  claim result.path.size == @last_tick() + fresh.path.size
+  claim every tick, plate in fresh.path { identical(result.path[@last_tick() + tick], plate) }
+  claim result.hits.size == @hits.size + fresh.hits.size
+  claim every i, hit in fresh.hits {
+    same = result.hits[@hits.size + i]
+    same.tick == @last_tick() + hit.tick
+      and identical(same.point, hit.point)
+      and same.impact == hit.impact
+  }
+
+  claim if every plate in @path { counter.is_clear(plate) } {
+    every plate in result.path { counter.is_clear(plate) }
+  }
+
+  onward = Course(Counter { ..counter, start: @stop() }, shot)
+  Course {
+    path: @path + onward.path[1..],
+    hits: @hits + onward.hits.map(hit => Hit { ..hit, tick: @last_tick() + hit.tick }),
+    push_ticks: @push_ticks + [@last_tick()],
+  }
+}
 
 // What's left of a push at a tick, once each surface crossed and each rail hit has had its share.
 spec fn speed_left(counter: Counter, shot: Shot, path: [Vector], hits: [Hit], tick: Int) -> Int {
@@ -52,6 +100,7 @@ spec fn speed_left(counter: Counter, shot: Shot, path: [Vector], hits: [Hit], ti
 pub fn Course.new(counter: Counter, shot: Shot) -> Course {
   // Every dish comes to a stop, and is never inside a rail on the way.
   claim terminates
+  claim result.push_ticks == [0] and result.last_tick() <= most_ticks_per_push
   claim if counter.is_clear(counter.start) {
     every plate in result.path { counter.is_clear(plate) }
   }
@@ -67,7 +116,7 @@ pub fn Course.new(counter: Counter, shot: Shot) -> Course {
   var speed: Int = shot.push * speed_per_push
   var path: List<Vector> = [position], hits = List<Hit>()
   while speed > 0 {
-    invariant path.size > 0 and path.size - 1 + max(speed, 0) <= most_ticks
+    invariant path.size > 0 and path.size - 1 + max(speed, 0) <= most_ticks_per_push
     invariant every hit in hits { hit.tick < path.size }
 
     // `speed` is what the path and the hits so far have left,
@@ -98,7 +147,7 @@ pub fn Course.new(counter: Counter, shot: Shot) -> Course {
     speed -= counter.surface_at(position).drag
   }
 
-  Course { path, hits }
+  Course { path, hits, push_ticks: [0] }
 }
 
 // Finds where a plate first touches a rail, by halving the gap between two of its positions.

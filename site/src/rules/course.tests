@@ -89,7 +89,9 @@ fn touch_on_side(rail: Rail, plate: Vector, heading: Vector) -> Touch? {
   along = (rail.to - rail.from) / length
   across = at(-along.y, along.x)
   normal = if (plate - rail.from).dot(across) > 0.0 { across } else { across * -1.0 }
-  if heading.dot(normal) >= 0.0 { return none }
+
+  // A plate that lies against a rail can go along it, though sin 180° isn't quite 0 in floats.
+  if heading.dot(normal) > -0.000000000001 { return none }
   distance = ((plate - rail.from).dot(normal) - rail.radius - 30.0) / -heading.dot(normal)
   how_far_along = (plate + heading * distance - rail.from).dot(along)
 
@@ -146,6 +148,55 @@ test "a dish keeps to the exact route for its direction, whatever the push" (
 test "the hardest push keeps to the exact route in every direction" {
   counter = each(Table.all).counter()
   for direction in -179..=180 { expect_exact_route(counter, Shot { direction, push: 100 }) }
+}
+
+// How far a plate cuts into a pot or a rail's end on its way from one tick to the next.
+fn deepest_clip(counter: Counter, course: Course) -> F64 {
+  var deepest = 0.0
+  for tick in 1..course.path.size {
+    step = Rail { from: course.path[tick - 1], to: course.path[tick] }
+    for rail in counter.rails {
+      for end in [rail.from, rail.to] {
+        deepest = max(deepest, rail.radius + 30.0 - end.distance_to(step.nearest(end)))
+      }
+    }
+  }
+
+  deepest
+}
+
+// A later push can begin anywhere, so a few do graze a curve between two ticks, with no bump. The
+// exact route would bounce there, and such a push is held to the depth that README.md gives.
+fn expect_true_later_push(counter: Counter, shot: Shot) {
+  expect_true_course(counter, shot)
+  clip = deepest_clip(counter, Course(counter, shot))
+  if clip < 0.000000001 { expect_exact_route(counter, shot) } else { expect clip < 0.106 }
+}
+
+test "a later push bounces true, and keeps to its exact route" (table: Table, shots: [Shot; 3]) {
+  counter = table.counter()
+  var course = Course(counter, shots[0])
+  for shot in shots[1..] {
+    expect_true_later_push(Counter { ..counter, start: course.stop() }, shot)
+    course = course.pushed(counter, shot)
+  }
+}
+
+// Of all the first pushes, only these stop at the very tick of a hit.
+test "a dish that has stopped against a rail can be pushed in any direction" {
+  (table, direction, push) = each(
+    (Table.hairpin, -121, 67),
+    (Table.hairpin, 121, 84),
+    (Table.pots, -129, 98),
+    (Table.butter, 20, 40),
+    (Table.waltz, -145, 54),
+  )
+  first = Course(table.counter(), Shot { direction, push })
+  expect first.hits.last()?.tick == first.last_tick()
+  for onward in -179..=180 {
+    counter = Counter { ..table.counter(), start: first.stop() }
+    expect_true_later_push(counter, Shot { direction: onward, push: 40 })
+  }
 }
 
 test "two rails that are touched at once give two bumps, in the order in which they're listed" {

@@ -1,6 +1,7 @@
-// What a course does to the soufflé that rides it.
+// What a course does to the soufflé that rides it. A slide is the whole journey, however many
+// pushes that takes.
 import ./counter { Counter }
-import ./course { Course, Hit, most_ticks, tick_ms }
+import ./course { Course, Hit, most_pushes, most_ticks, tick_ms }
 import ./shot { Shot }
 import ./souffle { Height, Recipe, full_height, steps_lost, wobble_per_step }
 import ./vector { Vector }
@@ -93,18 +94,45 @@ pub fn Slide.new(counter: Counter, recipe: Recipe, shot: Shot) -> Slide {
     }
   }
 
-  course = Course(counter, shot)
-  var bumps = List<Bump>(), height: Height = full_height
-  for hit in course.hits {
-    invariant height == full_height - bumps.sum(earlier => earlier.lost)
-    invariant every earlier in bumps { earlier.left.combined() <= recipe.strength }
+  Slide.waiting(counter, recipe).carried_along(Course(counter, shot))
+}
 
-    bump = take_hit(hit, wobble_from(bumps, hit.tick, recipe), height, recipe)
+pub fn Slide.waiting(counter: Counter, recipe: Recipe) -> Slide {
+  Slide { recipe, course: Course.waiting(counter), bumps: [] }
+}
+
+pub fn Slide.pushed(self, counter: Counter, shot: Shot) -> Slide {
+  require @course.push_ticks.size < most_pushes
+  claim result.recipe == @recipe and identical(result.course, @course.pushed(counter, shot))
+
+  // The earlier bumps keep their numbers and their figures, and the new ones come after the stop.
+  claim identical(result.bumps[..@bumps.size], @bumps[..])
+  claim every i, bump in result.bumps { (bump.tick <= @course.last_tick()) == (i < @bumps.size) }
+
+  // Another push never wins height back.
+  claim result.height_at(result.course.last_tick()) <= @height_at(@course.last_tick())
+
+  @carried_along(@course.pushed(counter, shot))
+}
+
+// Takes the soufflé on along a course that begins with its own.
+fn Slide.carried_along(self, course: Course) -> Slide {
+  proved require @bumps.size <= course.hits.size
+  proved require every i, bump in @bumps { comes_from(bump, course.hits[i]) }
+  claim result.recipe == @recipe and identical(result.course, course)
+  claim identical(result.bumps[..@bumps.size], @bumps[..])
+
+  var bumps = copy @bumps, height: Height = full_height - @bumps.sum(bump => bump.lost)
+  for hit in course.hits[@bumps.size..] {
+    invariant height == full_height - bumps.sum(earlier => earlier.lost)
+    invariant every earlier in bumps { earlier.left.combined() <= @recipe.strength }
+
+    bump = take_hit(hit, wobble_from(bumps, hit.tick, @recipe), height, @recipe)
     height -= bump.lost
     bumps.push(bump)
   }
 
-  Slide { recipe, course, bumps }
+  Slide { recipe: @recipe, course, bumps }
 }
 
 fn take_hit(hit: Hit, wobble: Wobble, height: Height, recipe: Recipe) -> Bump {

@@ -41,7 +41,11 @@ fn Waves.kicked(self, start_ms: Int, kick: Int) -> Waves {
 // Plays a whole slide from its course's hits alone. It rounds where the rules do, so every figure
 // has to be the same.
 fn expect_sum_of_waves(counter: Counter, recipe: Recipe, shot: Shot) {
-  (course, slide) = (Course(counter, shot), Slide(counter, recipe, shot))
+  expect_waves_along(Course(counter, shot), recipe, Slide(counter, recipe, shot))
+}
+
+// This knows nothing of pushes, so a pause or a push that changed the wobble would show.
+fn expect_waves_along(course: Course, recipe: Recipe, slide: Slide) {
   var sway = Waves { period_ms: recipe.sway_ms }, bob = Waves { period_ms: recipe.bob_ms }
   var height = 10, bumped_ms = 0, bumps = List<(Int, Int, Int)>()
   for tick in 0..course.path.size {
@@ -93,6 +97,34 @@ test "the waves still add up after a soufflé has sunk, and after it's flat" {
   slide = Slide(table.counter(), table.recipe, shot)
   expect slide.bumps.any(bump => slide.height_at(bump.tick - 1) == 0)
   expect_sum_of_waves(table.counter(), table.recipe, shot)
+}
+
+test "through three pushes, the waves add up as if there had been no pause" (
+  table: Table,
+  recipe: Recipe,
+  shots: [Shot; 3],
+) {
+  counter = table.counter()
+  var course = Course.waiting(counter), slide = Slide.waiting(counter, recipe)
+  for shot in shots {
+    (course, slide) = (course.pushed(counter, shot), slide.pushed(counter, shot))
+  }
+
+  expect_waves_along(course, recipe, slide)
+}
+
+test "a first push is just the slide that Practice gives" (table: Table, shot: Shot) {
+  (counter, recipe) = (table.counter(), table.recipe)
+  expect Slide.waiting(counter, recipe).pushed(counter, shot) == Slide(counter, recipe, shot)
+}
+
+test "a second push meets the wobble that the first one left" {
+  counter = Table.corner.counter()
+  first = Slide(counter, :raspberry, Shot { direction: 39, push: 42 })
+  both = first.pushed(counter, Shot { direction: -27, push: 66 })
+  expect both.course.push_ticks == [0, 552] and both.course.last_tick() == 850
+  expect both.wobble_at(552) == first.wobble_at(552) and both.wobble_at(552).combined() == 41
+  expect both.bumps.map(bump => "{bump.before} → {bump.after}") == ["0 → 54", "39 → 76", "71 → 17"]
 }
 
 // The wobble that each bump would bring if nothing were ever rounded.
