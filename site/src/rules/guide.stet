@@ -37,43 +37,52 @@ fn effect_of(before: Size, after: Size, lost: Height) -> Effect {
   if after > still_wobble { :calms } else { :stills }
 }
 
-// A bead has no effect before the first bump, or after the last one that the guide shows.
+// A bead has no effect before the journey's first bump, or after the last one that the guide shows.
 pub data Bead { position: Vector, effect: Effect? }
 
-pub data Guide { bumps: List<Bump>, last_tick: Size, beads: List<Bead> }
+// A guide to a slide's latest push. The first `behind` of its bumps came in earlier pushes, and the
+// rest are the forecast.
+pub data Guide { bumps: List<Bump>, behind: Size, last_tick: Size, beads: List<Bead> }
 
 pub fn Guide.new(slide: Slide, most_bumps: Size) -> Guide {
-  // The forecast is the slide's own first bumps, and the guide passes no bump without showing it.
-  claim identical(result.bumps, slide.bumps[..min(most_bumps, slide.bumps.size)])
-  claim every i, bump in slide.bumps { (bump.tick <= result.last_tick) == (i < most_bumps) }
+  spec pushed_at = slide.course.push_ticks.last() else 0
+  claim result.behind <= slide.bumps.size
+  claim every i, bump in slide.bumps { (bump.tick <= pushed_at) == (i < result.behind) }
+
+  // The forecast is the push's own first bumps, and the guide passes no bump without showing it.
+  spec shown = result.behind + most_bumps
+  claim identical(result.bumps, slide.bumps[..min(shown, slide.bumps.size)])
+  claim every i, bump in slide.bumps { (bump.tick <= result.last_tick) == (i < shown) }
 
   // The beads lie along the dish's real route, and each has the effect for its own spot.
-  claim result.last_tick <= slide.course.last_tick()
-  claim result.beads.size == result.last_tick.ceil_div(ticks_between_beads)
+  claim pushed_at <= result.last_tick <= slide.course.last_tick()
+  claim result.beads.size == (result.last_tick - pushed_at).ceil_div(ticks_between_beads)
   claim every i, bead in result.beads {
-    tick = i * ticks_between_beads
+    tick = pushed_at + i * ticks_between_beads
     identical(bead.position, slide.course.path[tick])
       and bead.effect == effect_at(slide, result.bumps, tick)
   }
 
-  bumps = slide.bumps[..min(most_bumps, slide.bumps.size)]
-  last_tick = horizon(slide, most_bumps)
+  first_tick = slide.course.latest_push_tick()
+  behind = slide.bumps.find_where(bump => bump.tick > first_tick) else slide.bumps.size
+  bumps = slide.bumps[..min(behind + most_bumps, slide.bumps.size)]
+  last_tick = horizon(slide, behind + most_bumps)
   var beads = List<Bead>()
-  for tick in 0..last_tick by ticks_between_beads {
+  for tick in first_tick..last_tick by ticks_between_beads {
     beads.push(Bead {
       position: slide.course.position_at(tick),
       effect: effect_at(slide, bumps, tick),
     })
   }
 
-  Guide { bumps, last_tick, beads }
+  Guide { bumps, behind, last_tick, beads }
 }
 
 // The guide ends just before the first bump that it doesn't show, if not sooner.
 fn horizon(slide: Slide, most_bumps: Size) -> Size {
   end = slide.bumps.get(most_bumps).map(hidden => hidden.tick - 1) else slide.course.last_tick()
   last_shown = slide.bumps.get(most_bumps - 1) else return end
-  min(last_shown.tick + ticks_past_last_bump, end)
+  min(max(last_shown.tick, slide.course.latest_push_tick()) + ticks_past_last_bump, end)
 }
 
 fn effect_at(slide: Slide, bumps: [Bump], tick: Size) -> Effect? {

@@ -1,4 +1,4 @@
-import ./shot { Shot }
+import ./shot { Direction, Push, Shot }
 import ./tables { Table }
 
 // The bumps come at ticks 99 and 249.
@@ -45,4 +45,36 @@ test "the effects change just at their limits" {
   expect effect_of(70, 85, steps_lost(10, 85, 85)) == :stirs
   expect effect_of(70, 86, steps_lost(10, 86, 85)) == :sinks
   expect effect_of(70, 86, steps_lost(0, 86, 85)) == :stirs
+}
+
+fn second_push_at_corner(direction: Direction, push: Push) -> Slide {
+  first = Slide(Table.corner.counter(), :raspberry, Shot { direction: 39, push: 42 })
+  first.pushed(Table.corner.counter(), Shot { direction, push })
+}
+
+test "after a bump, the next push's beads are colored from the dish to the last bump forecast" {
+  slide = second_push_at_corner(-27, 66)
+  guide = Guide(slide, 2)
+  expect guide.behind == 1 and guide.bumps.map(bump => bump.after) == [54, 76, 17]
+  expect guide.beads[0].position == slide.course.path[552]
+  for i, bead in guide.beads {
+    expect (bead.effect is not none) == (552 + i * 6 < guide.bumps[2].tick)
+  }
+}
+
+test "a later push that will touch no rail has no colored beads" {
+  guide = Guide(second_push_at_corner(180, 10), 2)
+  expect guide.bumps.size == guide.behind and not guide.beads.is_empty()
+  expect guide.beads.all(bead => bead.effect is none)
+}
+
+test "if there's been no bump, a later push's beads are plain until its first" {
+  counter = Table.zigzag.counter()
+  first = Slide(counter, :cheese, Shot { direction: 0, push: 10 })
+  guide = Guide(first.pushed(counter, Shot { direction: 90, push: 60 }), 2)
+  expect guide.behind == 0 and guide.bumps.size == 2
+  for i, bead in guide.beads {
+    tick = first.course.last_tick() + i * 6
+    expect (bead.effect is not none) == (guide.bumps[0].tick <= tick < guide.bumps[1].tick)
+  }
 }

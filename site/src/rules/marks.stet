@@ -71,7 +71,8 @@ pub data LossLabel { key tick: Size, text: Text, width: F64, area: Area }
 
 // A label for each loss of height, as near its bump as there's room. They're placed for the whole
 // slide at once, so that none has to move as it plays. Labels and numbers are drawn at `scale`.
-pub fn loss_labels(slide: Slide, scale: F64) -> List<LossLabel> {
+// `pushes` has the spots that are marked as where a push began.
+pub fn loss_labels(slide: Slide, scale: F64, pushes: [Vector] = []) -> List<LossLabel> {
   claim result.size == slide.bumps.count(bump => bump.lost > 0)
 
   // Each loss has its own label, which names its bump and its size, and appears at its tick.
@@ -87,7 +88,11 @@ pub fn loss_labels(slide: Slide, scale: F64) -> List<LossLabel> {
   claim every label in result { label.area.is_inside(picture) }
   claim every label in result { label.area.is_clear_of(dish_area(slide.course.stop())) }
   claim every label in result {
-    every bump in slide.bumps { label.area.is_clear_of(badge_area(bump, scale)) }
+    every bump in slide.bumps { label.area.is_clear_of(badge_area(bump.point, scale)) }
+  }
+
+  claim every label in result {
+    every spot in pushes { label.area.is_clear_of(badge_area(spot, scale)) }
   }
 
   claim every i, label in result {
@@ -105,15 +110,15 @@ pub fn loss_labels(slide: Slide, scale: F64) -> List<LossLabel> {
 
     // Leaning a little toward the plate keeps a label on the side from which the dish came.
     best = bump.point + (slide.course.position_at(bump.tick) - bump.point) / 3.0
-    area = nearest_room(best, reach, slide, scale, labels)
+    area = nearest_room(best, reach, slide, scale, labels, pushes)
     labels.push(LossLabel { tick: bump.tick, text, width, area })
   }
 
   labels
 }
 
-// This allows for the ring of blame.
-fn badge_area(bump: Bump, scale: F64) -> Area { Area.around(bump.point, at(23, 23) * scale) }
+// This allows for the ring of blame, and a push's mark is no larger.
+fn badge_area(center: Vector, scale: F64) -> Area { Area.around(center, at(23, 23) * scale) }
 
 // This takes in the plate, its shadow and a soufflé above it, which may still be swaying.
 fn dish_area(plate: Vector) -> Area { Area.around(plate - at(0, 24), at(58, 60)) }
@@ -125,15 +130,16 @@ fn nearest_room(
   slide: Slide,
   scale: F64,
   placed: [LossLabel],
+  pushes: [Vector],
 ) -> Area {
-  claim is_free(result, slide, scale, placed)
+  claim is_free(result, slide, scale, placed, pushes)
 
   var nearest: Area? = none, least_distance = F64.infinity()
   for row in 0..100 {
     for column in 0..100 {
       spot = picture_corner + at(picture_size.x * F64(column), picture_size.y * F64(row)) / 100.0
       (area, distance) = (Area.around(spot, reach), spot.distance_to(best))
-      if distance < least_distance and is_free(area, slide, scale, placed) {
+      if distance < least_distance and is_free(area, slide, scale, placed, pushes) {
         nearest = area
         least_distance = distance
       }
@@ -143,9 +149,16 @@ fn nearest_room(
   nearest else panic("the picture has room for far more marks than a slide makes")
 }
 
-fn is_free(area: Area, slide: Slide, scale: F64, placed: [LossLabel]) -> Bool {
+fn is_free(
+  area: Area,
+  slide: Slide,
+  scale: F64,
+  placed: [LossLabel],
+  pushes: [Vector] = [],
+) -> Bool {
   area.is_inside(picture)
     and area.is_clear_of(dish_area(slide.course.stop()))
-    and slide.bumps.all(bump => area.is_clear_of(badge_area(bump, scale)))
+    and slide.bumps.all(bump => area.is_clear_of(badge_area(bump.point, scale)))
+    and pushes.all(spot => area.is_clear_of(badge_area(spot, scale)))
     and placed.all(label => area.is_clear_of(label.area))
 }

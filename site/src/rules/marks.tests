@@ -1,4 +1,5 @@
 import ./shot { Shot }
+import ./souffle { Recipe }
 import ./tables { Table }
 
 test "there's room for every loss, and its label names its bump" (table: Table, shot: Shot) {
@@ -31,4 +32,16 @@ test "each label stands as near its own bump as there's room" (table: Table, sho
       }
     }
   }
+}
+
+test "there's room for every loss in a journey of three pushes" (
+  table: Table,
+  recipe: Recipe,
+  shots: [Shot; 3],
+) {
+  var slide = Slide.waiting(table.counter(), recipe)
+  for shot in shots { slide = slide.pushed(table.counter(), shot) }
+  pushes = slide.course.push_ticks.map(tick => slide.course.path[tick])
+  labels = loss_labels(slide, each(1.0, 1.6), pushes: pushes)
+  expect labels.size == slide.bumps.count(bump => bump.lost > 0)
 }
