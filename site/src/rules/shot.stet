@@ -1,4 +1,5 @@
 // What the player chooses.
+import json { Json }
 import ./vector { Vector }
 
 // A shot is drawn, and dragged, as an arrow that has this much length for each percent of push.
@@ -10,6 +11,7 @@ pub type Direction = Int where -179 <= it <= 180
 pub type Push = Int where 10 <= it <= 100
 
 pub data Shot { direction: Direction, push: Push }
+pub Shot is Json
 
 pub fn Shot.from_arrow(arrow: Vector) -> Shot {
   Shot {

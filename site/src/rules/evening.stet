@@ -1,0 +1,125 @@
+// An evening's service. All that's kept is the pushes that have been played, and the rest follows
+// from them, so nothing that's saved can disagree with the rules.
+import json { Json }
+import ./course { most_pushes }
+import ./review { Review }
+import ./shot { Shot }
+import ./slide { Slide }
+import ./souffle { Recipe }
+import ./tables { Table }
+import ./tip { Tip, tip_for }
+
+pub type EveningNumber = Int where it >= 1
+pub type Pushes = List<Shot> where it.size <= most_pushes
+
+pub fn recipe_on(evening: EveningNumber, table: Table) -> Recipe {
+  claim every other: Table {
+    if (table.number() + evening - other.number()) % 7 == 0 { result == other.recipe }
+  }
+
+  Table.all[(Int(table) + evening % Table.all.size) % Table.all.size].recipe
+}
+
+// One table's soufflé, and the pushes that it has had.
+pub data Serving { table: Table, recipe: Recipe, pushes: Pushes }
+
+pub fn Serving.journey(self) -> Slide {
+  claim result.recipe == @recipe and result.course.push_ticks.size == @pushes.size
+
+  counter = @table.counter()
+  var slide = Slide.waiting(counter, @recipe)
+  for shot in @pushes { slide = slide.pushed(counter, shot) }
+  slide
+}
+
+pub fn Serving.review(self) -> Review { Review(@table.counter(), @journey()) }
+
+pub fn Serving.is_over(self) -> Bool { @pushes.size == most_pushes or @review().is_served }
+
+pub fn Serving.tip(self) -> Tip? {
+  if @pushes.is_empty() { none } else { tip_for(@review(), @pushes.size) }
+}
+
+pub fn Serving.euros(self) -> Size { @tip().map(tip => tip.euros()) else 0 }
+
+// `earlier` has the pushes of each table that's been left, and `pushes` those of the one after.
+pub type Evening {
+  pub readonly number: EveningNumber,
+  pub readonly earlier: List<Pushes>,
+  pub readonly pushes: Pushes,
+}
+  claim @earlier.size < Table.all.size
+
+pub Evening is Json
+
+pub fn Evening.new(number: EveningNumber) -> Evening { Evening { number, earlier: [], pushes: [] } }
+
+fn Evening.serving_at(self, place: Int, pushes: Pushes) -> Serving {
+  table = Table.all[place]
+  Serving { table, recipe: recipe_on(@number, table), pushes }
+}
+
+pub fn Evening.current(self) -> Serving { @serving_at(@earlier.size, @pushes) }
+
+pub fn Evening.servings_behind(self) -> List<Serving> {
+  List.filled_by(@earlier.size, place => @serving_at(place, @earlier[place]))
+}
+
+pub fn Evening.is_over(self) -> Bool {
+  @earlier.size == Table.all.size - 1 and @current().is_over()
+}
+
+pub fn Evening.total(self) -> Int {
+  @servings_behind().sum(serving => serving.euros()) + @current().euros()
+}
+
+pub fn Evening.push(edit self, shot: Shot) -> Bool {
+  // A dish can be pushed until it's served or has had three pushes, and no push is ever changed.
+  spec was = old self
+  claim result == (was.pushes.size < 3 and not was.current().review().is_served)
+  claim @pushes == if result { was.pushes + [shot] } else { was.pushes }
+  claim @number == was.number and @earlier == was.earlier
+
+  if @current().is_over() { return false }
+  @pushes.push(shot)
+  true
+}
+
+// Goes on to the next table, or after the last to the next evening.
+pub fn Evening.go_on(edit self) -> Bool {
+  // No table is left before it has ended, and none is skipped or served again.
+  spec was = old self
+  claim result == (was.pushes.size == 3 or was.current().review().is_served)
+  claim if not result {
+    identical(self, was)
+  } else if was.earlier.size == 6 {
+    @number == was.number + 1 and @earlier.is_empty() and @pushes.is_empty()
+  } else {
+    @number == was.number and @earlier == was.earlier + [was.pushes] and @pushes.is_empty()
+  }
+
+  if not @current().is_over() { return false }
+  if @is_over() { self = Evening(@number + 1) } else { @earlier.push(replace(edit @pushes, [])) }
+
+  true
+}
+
+// A saved evening is possible only if playing its pushes in order would lead to it.
+pub fn Evening.from_saved(text: Str) -> Evening? {
+  claim if result is some(evening) {
+    json.try_decode<Evening>(text) is some(saved) and evening == saved
+  }
+
+  saved = try json.try_decode<Evening>(text)
+
+  // Nobody has played that many, and the next couldn't be numbered.
+  if saved.number == Int.max_value() { return none }
+  var evening = Evening(saved.number)
+  for pushes in saved.earlier {
+    for shot in pushes { _ = evening.push(shot) }
+    _ = evening.go_on()
+  }
+
+  for shot in saved.pushes { _ = evening.push(shot) }
+  if evening == saved { evening } else { none }
+}
