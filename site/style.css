@@ -25,9 +25,9 @@ h1, h2 { font-family: var(--font-heading) }
 }
 
 .bistro > header { display: flex; flex-wrap: wrap; gap: 0.5rem; align-items: center }
-.bistro hgroup { display: flex; flex: 1; flex-flow: row wrap; gap: 0 0.9rem; align-items: baseline }
-.bistro hgroup p { margin: 0; color: var(--faint); font: italic 1rem var(--font-heading) }
-.bistro h1 { margin: 0; white-space: nowrap; color: var(--brass); font-size: 1.9rem; font-style: italic }
+.bistro hgroup { display: flex; flex: 1; flex-direction: column; gap: 0 }
+.bistro hgroup p { margin: 0; color: var(--faint); font: italic 0.8rem / 1.1 var(--font-heading); white-space: nowrap }
+.bistro h1 { margin: 0; white-space: nowrap; color: var(--brass); font-size: 1.6rem; line-height: 1; font-style: italic }
 .service { display: grid; grid-template-columns: minmax(0, 1fr) 20.5rem; gap: 0.75rem; margin-top: 0.6rem; padding: 0 }
 .floor, .sideboard { display: flex; flex-direction: column; gap: 0.75rem; min-width: 0 }
 .panel { padding: 0.65rem 0.9rem; border-radius: 14px; background: var(--panel) }

@@ -6,6 +6,7 @@ import ./controls { Controls }
 import ./game
 import ./help { Help }
 import ./keys
+import ./modes { ModeSwitch }
 import ./paper { Paper }
 import ./rules/scores { most_stars }
 import ./scene { Scene }
@@ -20,20 +21,26 @@ var shows_help = false
 view Page() {
   <main class="bistro dark" on.keydown={keys.press(event)}>
     <Header/>
-    <tabs.Panel id="tables" class="service">
-      <div class="floor">
-        <Scene/>
-        <Trace/>
-      </div>
-      <div class="sideboard">
-        <Closeup/>
-        <Controls on.read_paper={@shows_paper = true}/>
-        <Ticket/>
-      </div>
-    </tabs.Panel>
+    if game.is_dinner {
+      <div class="service"><Service/></div>
+    } else {
+      <tabs.Panel id="tables" class="service"><Service/></tabs.Panel>
+    }
     if @shows_paper { <Paper on.close={@shows_paper = false}/> }
     if @shows_help { <Help on.close={@shows_help = false}/> }
   </main>
+}
+
+view Service() {
+  <div class="floor">
+    <Scene/>
+    <Trace/>
+  </div>
+  <div class="sideboard">
+    <Closeup/>
+    <Controls on.read_paper={@shows_paper = true}/>
+    <Ticket/>
+  </div>
 }
 
 view Header() {
@@ -42,10 +49,13 @@ view Header() {
       <h1>"Slide the Soufflé"</h1>
       <p>"The waiter has gone home. Dessert must go on."</p>
     </hgroup>
-    <TableTabs/>
-    <button class="total" aria-haspopup="dialog" on.click={@shows_paper = true}>
-      "★ {game.scores.value.total()} of {most_stars}"
-    </button>
+    <ModeSwitch/>
+    if not game.is_dinner {
+      <TableTabs/>
+      <button class="total" aria-haspopup="dialog" on.click={@shows_paper = true}>
+        "★ {game.scores.value.total()} of {most_stars}"
+      </button>
+    }
     <button
       class="icon"
       aria-label="Sound"

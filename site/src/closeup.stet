@@ -4,20 +4,18 @@ import ./pictures/dish { Dish, crown_y }
 import ./rules/souffle { full_height }
 
 pub view Closeup() {
-  live recipe = game.table.recipe
-
   <section class="closeup panel" aria-label="The soufflé">
     <svg viewBox="-52 -74 98 90" aria-hidden="true">
       <Ruler/>
       <ellipse class="saucer" cy="3" rx="32" ry="11"/>
-      <Dish recipe={@recipe} height={game.height} wobble={game.motion}/>
+      <Dish recipe={game.recipe} height={game.height} wobble={game.motion}/>
     </svg>
     <dl>
       <div class="main"><dt>"Height"</dt><dd>"{game.height} cm"</dd></div>
       <div class="main"><dt>"Wobble"</dt><dd>"{game.wobble.combined()}"</dd></div>
-      <div><dt>"Bears"</dt><dd>"{@recipe.strength}"</dd></div>
-      <div><dt>"Sway"</dt><dd>{in_seconds(@recipe.sway_ms)}</dd></div>
-      <div><dt>"Bob"</dt><dd>{in_seconds(@recipe.bob_ms)}</dd></div>
+      <div><dt>"Bears"</dt><dd>"{game.recipe.strength}"</dd></div>
+      <div><dt>"Sway"</dt><dd>{in_seconds(game.recipe.sway_ms)}</dd></div>
+      <div><dt>"Bob"</dt><dd>{in_seconds(game.recipe.bob_ms)}</dd></div>
     </dl>
   </section>
 }

@@ -5,3 +5,4 @@
 .dial input { width: 100%; min-width: 0; accent-color: var(--brass) }
 .actions { display: flex; gap: 0.5rem; margin-top: 0.25rem }
 .actions button { flex: 1; min-height: 2.6rem; font-size: 1rem; font-weight: 600 }
+.dial input[aria-disabled="true"] { opacity: 0.45; pointer-events: none }

@@ -5,45 +5,71 @@ import ./keys
 import ./rules/shot { Shot }
 import ./table_tabs
 
-live may_move_on = game.phase == :reviewing and game.review.is_served
+// In service, the main button moves on, since there's no trying again.
+live may_move_on = not game.is_dinner and game.phase == :reviewing and game.review.is_served
+
+// These controls aren't `disabled`, which would take the keyboard's focus away at each push.
+live is_locked = not game.may_aim
 
 pub view Controls(on.read_paper) {
   <section class="controls panel" aria-label="Your shot">
     <div class="dial">
       <label for="direction">"Direction"</label>
       <b class="reading">"{game.shot.direction}°"</b>
-      <button class="icon" aria-label="Turn right" on.click={game.aim(game.shot.turned(-1))}>
+      <button
+        class="icon"
+        aria-disabled={@is_locked}
+        aria-label="Turn right"
+        on.click={game.aim(game.shot.turned(-1))}
+      >
         <Icon name={icons.rotate_cw}/>
       </button>
       <input
         id="direction"
         type="range"
+        aria-disabled={@is_locked}
         min="-179"
         max="180"
         value={game.shot.direction}
         on.input={game.aim(Shot { ..game.shot, direction: value })}
         on.keydown={keys.keep_arrows(event)}
       />
-      <button class="icon" aria-label="Turn left" on.click={game.aim(game.shot.turned(1))}>
+      <button
+        class="icon"
+        aria-disabled={@is_locked}
+        aria-label="Turn left"
+        on.click={game.aim(game.shot.turned(1))}
+      >
         <Icon name={icons.rotate_ccw}/>
       </button>
     </div>
     <div class="dial">
       <label for="push">"Push strength"</label>
       <b class="reading">"{game.shot.push}%"</b>
-      <button class="icon" aria-label="Softer" on.click={game.aim(game.shot.harder(-1))}>
+      <button
+        class="icon"
+        aria-disabled={@is_locked}
+        aria-label="Softer"
+        on.click={game.aim(game.shot.harder(-1))}
+      >
         <Icon name={icons.minus}/>
       </button>
       <input
         id="push"
         type="range"
+        aria-disabled={@is_locked}
         min="10"
         max="100"
         value={game.shot.push}
         on.input={game.aim(Shot { ..game.shot, push: value })}
         on.keydown={keys.keep_arrows(event)}
       />
-      <button class="icon" aria-label="Harder" on.click={game.aim(game.shot.harder(1))}>
+      <button
+        class="icon"
+        aria-disabled={@is_locked}
+        aria-label="Harder"
+        on.click={game.aim(game.shot.harder(1))}
+      >
         <Icon name={icons.plus}/>
       </button>
     </div>
@@ -54,17 +80,21 @@ pub view Controls(on.read_paper) {
   </section>
 }
 
-// This stays one button through every phase, so that it keeps the keyboard's focus.
+// This stays one button through every phase, so that it keeps the keyboard's focus. In service, a
+// double click or a held key counts once, or it would play a push that nobody had aimed.
 view MainButton() {
   <button
     class.primary={not @may_move_on}
     aria-disabled={game.phase == :sliding}
-    on.click={game.go_on()}
+    on.click={if not game.is_dinner or event.click_count < 2 { game.go_on() }}
+    on.keydown.enter={if game.is_dinner and event.repeat { event.prevent_default() }}
   >
     match game.phase {
       :aiming => "Slide"
       :sliding => "Sliding…"
-      :reviewing => "Try again"
+      :reviewing if not game.is_dinner => "Try again"
+      :reviewing if game.may_aim => "Push again"
+      :reviewing => "Next table"
     }
   </button>
 }

@@ -19,6 +19,7 @@ var grip: Grip? = none
 pub live is_dragging = @grip?.has_moved else false
 
 pub fn begin(pointer: Int, pixel: Vector) {
+  if not game.may_aim { return }
   if @grip is some(grip) and grip.pointer != pointer { return }
   @grip = Grip { pointer, first_pixel: pixel, shot_before: game.shot }
 }
@@ -50,6 +51,13 @@ task cancel_on_blur {
   }
 }
 
+// If a key slides the dish in the middle of a drag, letting go later mustn't cost a second push.
+task let_go_in_service {
+  run while not game.may_aim
+
+  @grip = none
+}
+
 fn tap(point: Vector) {
   if game.phase == :reviewing {
     game.try_again()
@@ -62,10 +70,10 @@ fn grip_of(pointer: Int) -> Grip? {
   if @grip?.pointer == pointer { @grip } else { none }
 }
 
-fn aim_at(point: Vector) { game.aim(Shot.from_arrow(point - game.counter.start)) }
+fn aim_at(point: Vector) { game.aim(Shot.from_arrow(point - game.start)) }
 
-// Whether a point is on the dish as it waits at the start, which takes in the soufflé.
+// Whether a point is on the dish as it waits for its push, which takes in the soufflé.
 fn is_on_dish(point: Vector) -> Bool {
-  offset = point - game.counter.start
+  offset = point - game.start
   offset.distance_to(at(0, offset.y.clamp(-souffle_rise, 0.0))) <= plate_radius
 }

@@ -1,6 +1,8 @@
-// What's going on at the table. A slide follows from the shot alone, so playing one is only a
+// What's going on at the table. A slide follows from its shots alone, so playing one is only a
 // matter of moving `tick` along it.
+import json { Json }
 import storage
+import ./dinner
 import ./rules/course { tick_ms }
 import ./rules/guide { Guide }
 import ./rules/review { Review }
@@ -18,21 +20,50 @@ const longest_frame_ms = 100.0
 
 const settling_ms = 6000
 
+pub table Mode | title: Str {
+  practice     | "Practice"
+  dinner       | "Dinner service"
+}
+
+pub Mode is Json
+
 pub type Phase = aiming | sliding | reviewing
 pub data Try { shot: Shot, stop: Vector }
 
-pub var table = Table.zigzag
-pub var shot = opening_shot
-pub var phase = Phase.aiming
-pub var tick: Size = 0
+// Each window keeps its own mode, and a new one opens in that of the last.
+live window_mode = storage.slot("mode", Mode.practice, area: :session, shows_notice: false)
+live last_mode = storage.slot("mode", Mode.practice, shows_notice: false)
+
+pub var mode = @window_mode.found else @last_mode.value
+var practice_table = Table.zigzag
+var practice_shot = opening_shot
+var dinner_shot = last_dinner_shot()
+pub var phase = resting_phase()
+pub var tick = resting_tick()
 pub var last_try: Try? = none
 pub var has_asked_chef = false
 var ms_since_stop: Size = 0
 
 pub live scores = storage.slot("scores", Scores {}, from_text: Scores.from_saved)
 
+pub live is_dinner = @mode == :dinner
+pub live table = if @is_dinner { dinner.serving.table } else { @practice_table }
+pub live recipe = if @is_dinner { dinner.serving.recipe } else { @table.recipe }
+pub live shot = if @is_dinner { @dinner_shot } else { @practice_shot }
+pub live may_aim = not @is_dinner or (@phase != :sliding and not dinner.is_table_over)
+
 pub live counter = @table.counter()
-pub live slide = Slide(@counter, @table.recipe, @shot)
+
+// Where the dish lies for the next push.
+pub live start = if @is_dinner { dinner.journey.course.stop() } else { @counter.start }
+
+// While the player aims, this takes in the push that's being aimed.
+pub live slide = match @mode {
+  :practice => Slide(@counter, @recipe, @shot)
+  :dinner if @phase == :aiming and @may_aim => dinner.journey.pushed(@counter, @shot)
+  :dinner => dinner.journey
+}
+
 pub live guide = Guide(@slide, @table.par)
 pub live review = Review(@counter, @slide)
 pub live blamed: Size? = if @phase == :reviewing { @review.blamed } else { none }
@@ -44,13 +75,48 @@ pub live wobble = @slide.wobble_at(@tick)
 
 // The pictures go on wobbling for a while after the dish stops. That's only for show, since the
 // review has been written by then.
-pub live motion = @wobble.after(@ms_since_stop, @table.recipe)
+pub live motion = @wobble.after(@ms_since_stop, @recipe)
   .limited_to(@wobble.combined() * (settling_ms - @ms_since_stop) / settling_ms)
+
+task remember_mode {
+  restart on @mode
+
+  @window_mode.set(@mode)
+  @last_mode.set(@mode)
+}
+
+pub fn switch_to(new_mode: Mode) {
+  if new_mode == @mode { return }
+  @mode = new_mode
+  come_to_rest()
+}
+
+// Shows the evening as it's saved, after a change that wasn't a push in this window.
+pub fn catch_up() {
+  @dinner_shot = last_dinner_shot()
+  if @is_dinner { come_to_rest() }
+}
+
+fn come_to_rest() {
+  @phase = resting_phase()
+  move_to(resting_tick())
+}
+
+// A player who comes to a table in service finds its dish wherever the last push takes it.
+fn resting_phase() -> Phase {
+  if @mode == :dinner and not dinner.serving.pushes.is_empty() { :reviewing } else { :aiming }
+}
+
+fn resting_tick() -> Size {
+  if @mode == :dinner { dinner.journey.course.last_tick() } else { 0 }
+}
+
+fn last_dinner_shot() -> Shot { dinner.serving.pushes.last() else opening_shot }
 
 pub fn choose(new_table: Table) {
   if new_table == @table { return }
   aim(opening_shot)
-  @table = new_table
+  @practice_table = new_table
   @last_try = none
   @has_asked_chef = false
 }
@@ -60,24 +126,32 @@ pub fn ask_chef() {
   @has_asked_chef = true
 }
 
-// Aiming always starts from a fresh soufflé, even if one is on its way.
+// In Practice, aiming always starts from a fresh soufflé, even if one is on its way.
 pub fn aim(new_shot: Shot) {
+  if not @may_aim { return }
   try_again()
-  @shot = new_shot
+  if @is_dinner { @dinner_shot = new_shot } else { @practice_shot = new_shot }
 }
 
 pub fn try_again() {
+  if not @may_aim { return }
   @phase = :aiming
-  move_to(0)
+  move_to(resting_tick())
 }
 
 pub fn launch() {
   sound.wake()
-  if @phase == :aiming { @phase = :sliding }
+  if @phase != :aiming { return }
+  if not @is_dinner or dinner.push(@shot) { @phase = :sliding }
 }
 
 pub fn go_on() {
-  if @phase == :reviewing { try_again() } else { launch() }
+  if @phase != :reviewing { launch() } else if @may_aim { try_again() } else { next_dinner_table() }
+}
+
+pub fn next_dinner_table() {
+  dinner.go_on()
+  catch_up()
 }
 
 // Staying at the stop mustn't shake a soufflé that has settled there.
@@ -93,7 +167,7 @@ fn move_to(new_tick: Size) {
 task play {
   run while @phase == :sliding
 
-  var elapsed_ms = 0.0, last_frame = await Window.next_frame()
+  var elapsed_ms = F64(@tick * tick_ms), last_frame = await Window.next_frame()
   while @tick < @slide.course.last_tick() {
     now = await Window.next_frame()
     elapsed_ms += min(now - last_frame, longest_frame_ms)
@@ -108,14 +182,20 @@ task play {
 
 fn finish() {
   @phase = :reviewing
-  @last_try = Try { shot: @shot, stop: @slide.course.stop() }
   (played, stars) = (@table, @review.stars())
-  @scores.change(it => it.record(played, stars))
+  if not @is_dinner {
+    @last_try = Try { shot: @shot, stop: @slide.course.stop() }
+    @scores.change(it => it.record(played, stars))
+  }
+
   sound.play_verdict(stars)
 }
 
+// A soufflé that can be pushed again doesn't settle, since its clock stands still.
 task settle {
-  run while @phase == :reviewing and @tick == @slide.course.last_tick()
+  run while @phase == :reviewing
+    and @tick == @slide.course.last_tick()
+    and (not @is_dinner or dinner.is_table_over)
 
   stopped_at = await Window.next_frame()
   while @ms_since_stop < settling_ms {

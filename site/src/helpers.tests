@@ -57,3 +57,14 @@ pub fn placement(tab: BrowserTab, selector: Str) -> Text { drawn(tab, selector, 
 pub fn go_to_table(tab: BrowserTab, number: Int) {
   tab.click(css("[role=tab]:nth-child({number})"))
 }
+
+pub fn open_service() -> BrowserTab {
+  tab = open_game()
+  tab.click("Dinner service")
+  tab
+}
+
+// The height and the wobble.
+pub fn figures(tab: BrowserTab) -> List<Text> { tab.texts(css(".closeup .main dd")) }
+
+pub fn main_button(tab: BrowserTab) -> Text { tab.texts(css(".actions button")).join(", ") }

@@ -55,7 +55,7 @@ test "wherever the focus is, an arrow changes just one of the direction, the pus
   tab = open_game()
 
   // That's enough presses of Tab to go round every control.
-  for _ in 0..16 {
+  for _ in 0..18 {
     for key in ["left", "right", "up", "down"] {
       before = choices(tab)
       tab.press(key)

@@ -10,7 +10,7 @@ import ./rules/marks { Badge, loss_labels, stacked }
 pub live mark_scale = if viewport.width <= 576 { 1.6 } else { 1.0 }
 
 pub view AimingGuide() {
-  if game.last_try is some(last) { <LastTry last={last}/> }
+  if not game.is_dinner and game.last_try is some(last) { <LastTry last={last}/> }
   <Arrow/>
   <g class="guide">
     for i, bead in game.guide.beads key i {
@@ -36,7 +36,7 @@ view Arrow() {
 
   <path
     class="arrow"
-    transform="{moved_to(game.counter.start)} rotate({-game.shot.direction})"
+    transform="{moved_to(game.start)} rotate({-game.shot.direction})"
     d="M 0 -6 L {@tip - 26.0} -9 v -11 L {@tip + 6.0} 0 L {@tip - 26.0} 20 v -11 L 0 6 Z"
   />
 }

@@ -4,3 +4,4 @@
 .apron { display: flex; flex-wrap: wrap; gap: 0.3rem 1rem; align-items: center; justify-content: space-between; padding: 0 0.8rem 0.5rem }
 .plate { fill: #fff; stroke: #35589c; stroke-width: 3 }
 .plate-shadow { fill: #3a2410; opacity: 0.25 }
+.unsaved { margin: 0; padding: 0 0.8rem 0.3rem; color: #ff9186; font-weight: 600 }

@@ -1,4 +1,5 @@
 // The restaurant, with everything in it.
+import ./dinner
 import ./drag
 import ./game
 import ./pictures/diner { Diner, Mood }
@@ -13,6 +14,11 @@ import ./rules/vector { Vector, at }
 pub view Scene() {
   <div class="stage">
     <Restaurant/>
+    if game.is_dinner and dinner.could_not_save {
+      <p class="unsaved" role="alert">
+        "This browser couldn’t save that push, so it wasn’t played."
+      </p>
+    }
     <div class="apron"><p class="prompt">{prompt(game.phase, drag.is_dragging)}</p><GuideKey/></div>
   </div>
 }
@@ -75,7 +81,7 @@ view Plate() {
     <circle class="plate-shadow" cx="2" cy="4" r={plate_radius}/>
     <circle class="plate" r={plate_radius - 1.5}/>
     <g transform="translate(0 8)">
-      <Dish recipe={game.table.recipe} height={game.height} wobble={game.motion}/>
+      <Dish recipe={game.recipe} height={game.height} wobble={game.motion}/>
     </g>
   </g>
 }

@@ -14,7 +14,11 @@ pub view Ticket() {
 }
 
 view Order() {
-  <h2>"One {game.table.recipe.title} soufflé"</h2>
+  <h2>"One {game.recipe.title} soufflé"</h2>
+  if not game.is_dinner { <Advice/> }
+}
+
+view Advice() {
   <p>{words.advice(game.table)}</p>
   <Goals stars={0}/>
   if game.has_asked_chef {
@@ -28,8 +32,10 @@ view Verdict() {
   <h2>{words.headline(game.review)}</h2>
   <p class="remark">"“{words.remark(game.table, game.review)}”"</p>
   <p class="blame">{words.blame(game.review, game.slide.bumps)}</p>
-  <p class="sr-only">"{game.review.stars()} of 3 stars"</p>
-  <Goals stars={game.review.stars()}/>
+  if not game.is_dinner {
+    <p class="sr-only">"{game.review.stars()} of 3 stars"</p>
+    <Goals stars={game.review.stars()}/>
+  }
 }
 
 view Goals(stars: Stars) {

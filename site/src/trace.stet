@@ -68,7 +68,7 @@ pub view Trace() {
 }
 
 view Labels() {
-  live strength = game.table.recipe.strength
+  live strength = game.recipe.strength
 
   <svg class="labels" aria-hidden="true">
     <text class="wobble" y="10">"wobble"</text>
@@ -80,7 +80,7 @@ view Labels() {
 }
 
 view Plot() {
-  live limit_y = y_of(game.table.recipe.strength)
+  live limit_y = y_of(game.recipe.strength)
 
   <svg role="img" aria-label="A chart of the wobble through time">
     for second in 1..=@seconds {

@@ -82,9 +82,9 @@ pub fn Course.pushed(self, counter: Counter, shot: Shot) -> Course {
 
   onward = Course(Counter { ..counter, start: @stop() }, shot)
   Course {
-    path: @path + onward.path[1..],
-    hits: @hits + onward.hits.map(hit => Hit { ..hit, tick: @last_tick() + hit.tick }),
-    push_ticks: @push_ticks + [@last_tick()],
+    path: copy @path + onward.path[1..],
+    hits: copy @hits + onward.hits.map(hit => Hit { ..hit, tick: @last_tick() + hit.tick }),
+    push_ticks: copy @push_ticks + [@last_tick()],
   }
 }
 

@@ -1,0 +1,7 @@
+.modes { background: var(--panel) }
+.modes button { flex: 1; color: var(--faint); white-space: nowrap }
+.modes button[aria-pressed="true"] { background: var(--panel-line); color: var(--cream) }
+
+@media (max-width: 52rem) {
+  .modes { order: 1; width: 100% }
+}
