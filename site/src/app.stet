@@ -12,6 +12,7 @@ import ./rules/scores { most_stars }
 import ./scene { Scene }
 import ./sound
 import ./table_tabs { TableTabs }
+import ./tally { Tally, TipRow }
 import ./ticket { Ticket }
 import ./trace { Trace }
 
@@ -50,7 +51,10 @@ view Header() {
       <p>"The waiter has gone home. Dessert must go on."</p>
     </hgroup>
     <ModeSwitch/>
-    if not game.is_dinner {
+    if game.is_dinner {
+      <TipRow/>
+      <Tally/>
+    } else {
       <TableTabs/>
       <button class="total" aria-haspopup="dialog" on.click={@shows_paper = true}>
         "★ {game.scores.value.total()} of {most_stars}"

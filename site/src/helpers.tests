@@ -68,3 +68,9 @@ pub fn open_service() -> BrowserTab {
 pub fn figures(tab: BrowserTab) -> List<Text> { tab.texts(css(".closeup .main dd")) }
 
 pub fn main_button(tab: BrowserTab) -> Text { tab.texts(css(".actions button")).join(", ") }
+
+// The evening's number, the pushes left and the total.
+pub fn tally(tab: BrowserTab) -> List<Text> { tab.texts(css(".tally dd"))[..3] }
+
+pub fn tips(tab: BrowserTab) -> Text { tab.texts(css(".tip-row .euros")).join(" ") }
+pub fn bill(tab: BrowserTab) -> List<Text> { tab.texts(css(".bill dt, .bill dd")) }

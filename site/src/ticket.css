@@ -44,3 +44,9 @@ h2 { font-size: 1.45rem; line-height: 1.15 }
 @keyframes stamp {
   from { transform: scale(3); opacity: 0 }
 }
+
+.worth { font-weight: 600 }
+.bill { display: block; margin: 0; font-variant-numeric: tabular-nums }
+.bill div { display: flex; gap: 0.5rem; justify-content: space-between }
+.bill dt, .bill dd { margin: 0; color: inherit; font-size: inherit }
+.bill .sum { margin-top: 0.2rem; padding-top: 0.2rem; border-top: 1px dashed #b5a381; font-weight: 700 }

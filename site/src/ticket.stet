@@ -1,7 +1,9 @@
 // The paper ticket, which has the order before a slide and the review after it.
+import ./dinner
 import ./game
 import ./rules/review { Stars, still_wobble }
 import ./rules/souffle { full_height }
+import ./rules/tip { Share, Tip, euros_for_stillness, euros_per_cm }
 import ./words
 
 pub view Ticket() {
@@ -15,7 +17,19 @@ pub view Ticket() {
 
 view Order() {
   <h2>"One {game.recipe.title} soufflé"</h2>
-  if not game.is_dinner { <Advice/> }
+  if game.is_dinner { <Terms/> } else { <Advice/> }
+}
+
+// What the push that's being aimed or played can earn.
+view Terms() {
+  <p>
+    "The tip is €{euros_per_cm} for each cm, and €{euros_for_stillness} more if it’s served at its full {full_height} cm and still, with a wobble of {still_wobble} or less."
+  </p>
+  <Worth share={Share.all[game.slide.course.push_ticks.size - 1]}/>
+}
+
+view Worth(share: Share) {
+  <p class="worth">"Served by the {share.ordinal} push, it earns {share.title}."</p>
 }
 
 view Advice() {
@@ -35,7 +49,24 @@ view Verdict() {
   if not game.is_dinner {
     <p class="sr-only">"{game.review.stars()} of 3 stars"</p>
     <Goals stars={game.review.stars()}/>
+  } else if dinner.serving.tip() is some(tip) {
+    <Bill tip={tip}/>
+  } else if dinner.is_table_over {
+    <dl class="bill"><div class="sum"><dt>"Tip, with no pushes left"</dt><dd>"€0"</dd></div></dl>
+  } else {
+    <Worth share={Share.all[dinner.serving.pushes.size]}/>
   }
+}
+
+view Bill(tip: Tip) {
+  <dl class="bill">
+    <div>
+      <dt>"{game.review.height} cm at €{euros_per_cm} each"</dt><dd>"€{tip.for_height}"</dd>
+    </div>
+    <div><dt>{words.stillness(game.review)}</dt><dd>"€{tip.for_stillness}"</dd></div>
+    <div><dt>"Served by the {tip.share.ordinal} push"</dt><dd>{tip.share.factor}</dd></div>
+    <div class="sum"><dt>"Tip"</dt><dd>"€{tip.euros()}"</dd></div>
+  </dl>
 }
 
 view Goals(stars: Stars) {

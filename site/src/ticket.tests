@@ -1,5 +1,5 @@
 import test_tabs { BrowserTab, css }
-import ./helpers { open_game, play_shot }
+import ./helpers { bill, open_game, open_service, play_shot }
 
 with test_tabs
 
@@ -38,4 +38,31 @@ test "a perfect soufflé that stops short earns nothing" {
   play_shot(tab, 0, 20)
   expect verdict(tab) == ("Not served", 0)
   expect blame(tab) == "It touched no rail, so there’s no bump to blame."
+}
+
+test "in service, the review adds up the tip in place of stars" {
+  tab = open_service()
+  expect tab.is_visible("Served by the first push, it earns the whole tip.")
+  play_shot(tab, 53, 76)
+  expect bill(tab) == [
+    "8 cm at €4 each", "€32", "Still, but not at full height", "€0",
+    "Served by the first push", "× 1", "Tip", "€32",
+  ]
+  expect tab.count(css(".goals")) == 0 and not tab.has_text(css(".ticket"), "stars")
+}
+
+test "an unserved dish says what the next push can earn, and after the third that it's nothing" {
+  tab = open_service()
+  for worth in [
+    "second push, it earns half the tip.",
+    "third push, it earns a quarter of the tip.",
+  ] {
+    play_shot(tab, 0, 10)
+    expect tab.is_visible("Served by the {worth}") and bill(tab).is_empty()
+    tab.click("Push again")
+    expect tab.is_visible("Served by the {worth}")
+  }
+
+  play_shot(tab, 0, 10)
+  expect tab.is_visible("Not served") and bill(tab) == ["Tip, with no pushes left", "€0"]
 }

@@ -1,5 +1,5 @@
 // What the kitchen and the diners have to say.
-import ./rules/review { Review }
+import ./rules/review { Review, still_wobble }
 import ./rules/slide { Bump }
 import ./rules/souffle { full_height }
 import ./rules/tables { Table }
@@ -36,6 +36,16 @@ pub fn remark(table: Table, review: Review) -> Text {
     1 => "Lovely. Was it taller when it set out?"
     2 => "Magnificent. I’ll start once it stops moving."
     else => praise(table)
+  }
+}
+
+// Why a tip has its extra for stillness, or hasn't.
+pub fn stillness(review: Review) -> Text {
+  match (review.height == full_height, review.wobble <= still_wobble) {
+    (true, true) => "At full height, and still"
+    (true, false) => "At full height, but not still"
+    (false, true) => "Still, but not at full height"
+    (false, false) => "Not at full height, nor still"
   }
 }
 
