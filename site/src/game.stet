@@ -68,6 +68,9 @@ pub live guide = Guide(@slide, @table.par)
 pub live review = Review(@counter, @slide)
 pub live blamed: Size? = if @phase == :reviewing { @review.blamed } else { none }
 
+// The ticks at which pushes are marked as beginning. Practice has only the one, and no mark.
+pub live marked_pushes: List<Size> = if @is_dinner { @slide.course.push_ticks } else { [] }
+
 pub live position = @slide.course.position_at(@tick)
 pub live bumps_so_far = @slide.bumps.filter(bump => bump.tick <= @tick)
 pub live height = @slide.height_at(@tick)

@@ -1,4 +1,7 @@
+import json
 import test_tabs { BrowserTab, css, open_blank_tab, open_tab, wait }
+import ./rules/evening { Evening }
+import ./rules/shot { Shot }
 import ./rules/vector { Vector }
 
 // Few frames make a test quick, and a slide ends the same way at any rate.
@@ -74,3 +77,29 @@ pub fn tally(tab: BrowserTab) -> List<Text> { tab.texts(css(".tally dd"))[..3] }
 
 pub fn tips(tab: BrowserTab) -> Text { tab.texts(css(".tip-row .euros")).join(" ") }
 pub fn bill(tab: BrowserTab) -> List<Text> { tab.texts(css(".bill dt, .bill dd")) }
+
+// The pushes of the evening in the cases that came with dinner service. They earn €165.
+pub const first_evening: List<List<(Int, Int)>> = [
+  [(53, 76)],
+  [(39, 42), (-27, 66)],
+  [(1, 49), (169, 76), (2, 46)],
+  [(-41, 100), (79, 100), (124, 100)],
+  [(138, 54), (55, 40)],
+  [(46, 74)],
+  [(-159, 78)],
+]
+
+// Opens service on that evening at a table that has had these pushes.
+pub fn open_service_at(table_number: Int, pushes: [(Int, Int)]) -> BrowserTab {
+  var evening = Evening(1)
+  for played in first_evening[..table_number - 1] {
+    for (direction, push) in played { expect evening.push(Shot { direction, push }) }
+    expect evening.go_on()
+  }
+
+  for (direction, push) in pushes { expect evening.push(Shot { direction, push }) }
+  tab = open_game()
+  tab.store(:local, "evening", json.encode(evening))
+  tab.click("Dinner service")
+  tab
+}

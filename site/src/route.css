@@ -13,7 +13,9 @@
 .halo { fill: #fffaf0; stroke: var(--effect); stroke-width: 4 }
 text { fill: #fff; font-size: 16px; font-weight: 700; text-anchor: middle }
 .loss { fill: var(--effect); stroke: #fffaf0; stroke-width: 5; paint-order: stroke; font-size: 21px; dominant-baseline: central }
-.guide .bump, .impact .bump, .loss { scale: var(--mark-scale) }
+.push-mark rect { fill: #35589c; stroke: #fffaf0; stroke-width: 2 }
+.behind { opacity: 0.55 }
+.guide .bump, .impact .bump, .push-spot .push-mark, .loss { scale: var(--mark-scale) }
 
 .arrow { fill: #35589c40; stroke: #35589c; stroke-width: 2; stroke-linejoin: round; cursor: grab }
 .last-try circle { fill: #fffaf0b0; stroke: #35589c; stroke-width: 2; stroke-dasharray: 5 4 }

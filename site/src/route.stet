@@ -16,7 +16,7 @@ pub view AimingGuide() {
     for i, bead in game.guide.beads key i {
       <g transform={moved_to(bead.position)}><BeadShape effect={bead.effect}/></g>
     }
-    for i, bump in game.guide.bumps key i {
+    for i, bump in game.guide.bumps[game.guide.behind..] key i {
       contact = game.slide.course.position_at(bump.tick)
       <circle
         class="contact {effect_for(bump).name}"
@@ -26,7 +26,9 @@ pub view AimingGuide() {
       />
     }
     for badge in stacked(game.guide.bumps, game.blamed) {
-      <g transform={moved_to(badge.bump.point)}><BumpBadge badge={badge}/></g>
+      <g class.behind={badge.index < game.guide.behind} transform={moved_to(badge.bump.point)}>
+        <BumpBadge badge={badge}/>
+      </g>
     }
   </g>
 }
@@ -98,9 +100,18 @@ pub view BumpBadge(badge: Badge) {
   </g>
 }
 
+pub view PushBadge(index: Size) {
+  <g class="push-mark">
+    <rect x="-19" y="-13" width="38" height="26" rx="13"/>
+    <text y="5.5">"P{index + 1}"</text>
+  </g>
+}
+
 // Each leg of the trail is as wide as the wobble with which the soufflé set out on it.
 pub view Trail() {
-  live turns = [0] + game.bumps_so_far.map(bump => bump.tick) + [game.tick]
+  live pushes = game.marked_pushes.filter(tick => tick <= game.tick)
+  live bends = game.bumps_so_far.map(bump => bump.tick) + @pushes.filter(tick => tick > 0)
+  live turns = [0] + @bends.sorted() + [game.tick]
 
   <g class="trail">
     for i in 1..@turns.size {
@@ -110,11 +121,19 @@ pub view Trail() {
       <line x1={from.x} y1={from.y} x2={to.x} y2={to.y} stroke-width={3 + wobble / 3}/>
     }
   </g>
+  for index, tick in @pushes key index {
+    <g class="push-spot" transform={moved_to(game.slide.course.position_at(tick))}>
+      <PushBadge index={index}/>
+    </g>
+  }
 
   // The ripples aren't stacked with the numbers, since one that's moved would play again.
   for i, bump in game.bumps_so_far key i {
     <g transform={moved_to(bump.point)}><circle class="ripple {effect_for(bump).name}" r="60"/></g>
   }
+}
+
+pub view Impacts() {
   for badge in stacked(game.bumps_so_far, game.blamed) {
     <g class="impact" transform={moved_to(badge.bump.point)}><BumpBadge badge={badge}/></g>
   }
@@ -122,7 +141,8 @@ pub view Trail() {
 
 // These are drawn over the dish, so that it can't hide one wherever a replay leaves it.
 pub view Losses() {
-  live labels = loss_labels(game.slide, @mark_scale)
+  live pushes = game.marked_pushes.map(tick => game.slide.course.position_at(tick))
+  live labels = loss_labels(game.slide, @mark_scale, pushes: @pushes)
 
   for label in @labels.filter(it => it.tick <= game.tick) {
     <g transform={moved_to(label.area.center())}>

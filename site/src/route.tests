@@ -1,5 +1,7 @@
 import test_tabs { BrowserTab, css, wait }
-import ./helpers { drawn, go_to_table, open_game, placement, play_shot, set_shot }
+import ./helpers {
+  drawn, first_evening, go_to_table, open_game, open_service_at, placement, play_shot, set_shot,
+}
 import ./rules/shot { Direction }
 import ./rules/tables { Table }
 
@@ -187,7 +189,7 @@ test "the blamed bump's number is on top, and then those that cost height" {
 // This measures what the browser drew, on a wide screen and on a phone, where the marks are larger.
 fn expect_readable_losses(tab: BrowserTab) {
   var losses = List<Text>()
-  for i, entry in tab.texts(css(".account li")) {
+  for i, entry in tab.texts(css(".account li:not(.push)")) {
     for part in entry.split_text(", ") {
       if part.ends_with(" cm") { losses.push("{i + 1}: {part}") }
     }
@@ -198,7 +200,7 @@ fn expect_readable_losses(tab: BrowserTab) {
   for width in [1280, 360] {
     tab.resize(width, 800)
     picture = tab.bounding_box(css(".scene"))
-    others = tab.bounding_boxes(css(".scene .bump, .dessert"))
+    others = tab.bounding_boxes(css(".scene .bump, .push-spot, .dessert"))
     labels = tab.bounding_boxes(css(".loss"))
     for i, label in labels {
       expect picture.x <= label.x and label.x + label.width <= picture.x + picture.width
@@ -256,4 +258,37 @@ test "every loss can be read on the most crowded counters" {
   (table, direction, push) =
     each((Table.hairpin, 115, 67), (Table.hairpin, -109, 83), (Table.hairpin, 110, 89))
   expect_clear_marks(table, direction, push)
+}
+
+test "while a later push is aimed, the trail stays, and the beads are colored from the dish on" {
+  tab = open_service_at(2, [(39, 42)])
+  set_shot(tab, -27, 66)
+  expect tab.count(css(".trail line")) == 3 and tab.texts(css(".behind .bump")) == ["1"]
+  expect tab.texts(css(".guide > :not(.behind) > .bump")) == ["2", "3"]
+  expect tab.count(css(".contact")) == 2
+
+  // Bump 2 would take the wobble from 41 to 66 if it came just where the dish lies.
+  expect placement(tab, ".guide > g:first-child:has(.bead.stirs)") == placement(tab, ".dessert")
+}
+
+test "the trail turns where a later push began, and marks the spot" {
+  tab = open_service_at(1, [(0, 20), (90, 20)])
+  expect tab.texts(css(".push-spot")) == ["P1", "P2"]
+  expect placement(tab, ".trail + .push-spot") == "translate(100.0 350.0)"
+  expect placement(tab, ".push-spot + .push-spot") == "translate(251.8 350.0)"
+  for (name, expected) in [("x1", 251.8), ("y1", 350.0), ("x2", 251.8), ("y2", 198.2)] {
+    found = drawn(tab, ".trail line:nth-child(2)", name).to_float()
+    expect found is some(number) and number.is_near(expected, 0.1)
+  }
+
+  tab.click("Practice")
+  play_shot(tab, 0, 20)
+  expect tab.count(css(".push-mark")) == 0
+}
+
+test "every loss of a whole journey can be read, and no damage is hidden" {
+  set_time_limit(120s)
+  tab = open_service_at(4, each(first_evening[3], [(60, 91), (-129, 59), (55, 94)]))
+  expect_damage_on_top(tab)
+  expect_readable_losses(tab)
 }

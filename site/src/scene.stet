@@ -5,7 +5,7 @@ import ./game
 import ./pictures/diner { Diner, Mood }
 import ./pictures/dish { Dish }
 import ./pictures/room { Countertop, Wall, moved_to }
-import ./route { AimingGuide, GuideKey, Losses, Trail }
+import ./route { AimingGuide, GuideKey, Impacts, Losses, Trail }
 import ./rules/counter { plate_radius }
 import ./rules/marks { picture_corner, picture_size }
 import ./rules/review { still_wobble }
@@ -46,7 +46,8 @@ view Restaurant() {
     <Wall seat_x={game.counter.place.x}/>
     <WatchingDiner/>
     <Countertop counter={game.counter}/>
-    if game.phase == :aiming { <AimingGuide/> } else { <Trail/> }
+    if game.phase != :aiming or game.is_dinner { <Trail/> }
+    if game.phase == :aiming { <AimingGuide/> } else { <Impacts/> }
     <Plate/>
     if game.phase != :aiming { <Losses/> }
   </svg>

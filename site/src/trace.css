@@ -16,6 +16,7 @@ text { fill: currentColor; font-size: 12px; dominant-baseline: middle }
 .wave { fill: none; stroke: currentColor; stroke-width: 1.6; vector-effect: non-scaling-stroke }
 .level { stroke: currentColor; stroke-dasharray: 4 4; opacity: 0.8 }
 .moment { stroke: var(--cream); opacity: 0.3 }
+.push-moment > line { stroke: #8fb0f0; stroke-width: 1.5; stroke-dasharray: 3 2 }
 .excess { stroke: #ff5d50; stroke-width: 7 }
 .cursor { fill: var(--cream); stroke: var(--cream); stroke-width: 1.5 }
 
@@ -29,6 +30,7 @@ text { fill: currentColor; font-size: 12px; dominant-baseline: middle }
 .account p { margin: 0; color: var(--faint) }
 .account ol { display: contents; list-style: none }
 .account li { margin: 0; padding: 0.1rem 0.55rem; border: 1px solid var(--panel-line); border-radius: 1rem }
+.account .push { border-color: #35589c; background: #35589c; color: #fff; font-weight: 600 }
 .account .culprit { border-color: var(--cream) }
 
 @media (max-width: 52rem) {

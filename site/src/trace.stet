@@ -5,7 +5,7 @@
 import browser
 import ./game
 import ./keys
-import ./route { BumpBadge }
+import ./route { BumpBadge, PushBadge }
 import ./rules/course { tick_ms }
 import ./rules/marks { stacked }
 import ./rules/review { still_wobble }
@@ -15,7 +15,9 @@ import ./rules/wobble { Swing, Wobble }
 const ticks_per_second = 1000 / tick_ms
 const floor_y = 88.0
 const chart_height = 64.0
+const pushes_y = 32.0
 const waves_y = 110.0
+const most_times = 9
 
 // While the player aims, the trace sees as far ahead as the guide does.
 live last_tick: Size = match game.phase {
@@ -30,8 +32,14 @@ live bumps = match game.phase {
   :reviewing => game.slide.bumps
 }
 
+live pushes_played = game.slide.course.push_ticks.size - if game.phase == :aiming { 1 } else { 0 }
+
 live widest_tick = if game.phase == :aiming { @last_tick } else { game.slide.course.last_tick() }
 live seconds = max(3, @widest_tick.ceil_div(ticks_per_second))
+
+// A journey can last nearly half a minute, which leaves no room on a phone to name every second.
+live seconds_between_times = @seconds.ceil_div(most_times)
+
 live most_wobble = max(110, @bumps.map(bump => bump.after).max() else 0)
 
 fn percent_across(tick: Int) -> F64 { F64(tick) * 100.0 / F64(@seconds * ticks_per_second) }
@@ -55,16 +63,36 @@ pub view Trace() {
         if game.phase == :reviewing { <ReplaySlider/> }
       </div>
     </div>
-    <div class="account">
-      <h2>
-        if game.phase == :aiming { "Forecast" } else { "Trace" }
-      </h2>
-      if @bumps.is_empty() { <p>"No bumps, so no wobble."</p> }
-      <ol>
-        for i, bump in @bumps key i { <Entry index={i} bump={bump}/> }
-      </ol>
-    </div>
+    if game.phase == :aiming {
+      <Account title="Forecast" from={@pushes_played} to={@pushes_played + 1}/>
+    }
+    if @pushes_played > 0 { <Account title="Trace" from={0} to={@pushes_played}/> }
   </section>
+}
+
+// Counting from 0. A bump at the very tick of a stop belongs to the push that's ending.
+fn push_of(bump: Bump) -> Int {
+  game.slide.course.push_ticks.count(tick => tick < bump.tick) - 1
+}
+
+// Lists the bumps of the pushes in `from..to`.
+view Account(title: Str, from: Int, to: Int) {
+  <div class="account">
+    <h2>{title}</h2>
+    <ol>
+      for push in from..to {
+        if game.is_dinner { <li class="push">"Push {push + 1}"</li> }
+        for i, bump in @bumps key i {
+          if push_of(bump) == push { <Entry index={i} bump={bump}/> }
+        }
+      }
+    </ol>
+    if not @bumps.any(bump => push_of(bump) < to) {
+      <p>"No bumps, so no wobble."</p>
+    } else if not @bumps.any(bump => push_of(bump) >= from) {
+      <p>"No more bumps."</p>
+    }
+  </div>
 }
 
 view Labels() {
@@ -86,7 +114,9 @@ view Plot() {
     for second in 1..=@seconds {
       x = x_of(second * ticks_per_second)
       <line class="second" x1="{x}%" x2="{x}%" y2="100%"/>
-      <text class="time" x="{x}%" dx="-4" y="126">"{second} s"</text>
+      if second % @seconds_between_times == 0 {
+        <text class="time" x="{x}%" dx="-4" y="126">"{second} s"</text>
+      }
     }
     <svg viewBox="0 0 100 132" preserveAspectRatio="none">
       <path class="envelope" d={envelope()}/>
@@ -95,6 +125,12 @@ view Plot() {
     </svg>
     <line class="level limit" x2="100%" y1={@limit_y} y2={@limit_y}/>
     <line class="level still" x2="100%" y1={y_of(still_wobble)} y2={y_of(still_wobble)}/>
+    for index, tick in game.marked_pushes key index {
+      <svg class="push-moment" x="{x_of(tick)}%">
+        <line y2="100%"/>
+        <g transform="translate(0 {pushes_y}) scale(0.62)"><PushBadge index={index}/></g>
+      </svg>
+    }
     for badge in stacked(@bumps, game.blamed) {
       bump = badge.bump
       <svg class="marker" x="{x_of(bump.tick)}%">

@@ -1,6 +1,7 @@
 import test_tabs { BrowserTab, css, wait }
 import ./helpers {
-  Pointer, drawn, go_to_table, open_game, open_game_for, placement, play_shot, set_shot,
+  Pointer, drawn, go_to_table, open_game, open_game_for, open_service_at, placement, play_shot,
+  set_shot,
 }
 import ./rules/vector { Vector, at }
 
@@ -181,4 +182,49 @@ test "a press past the stop leaves a soufflé that has settled as it is" {
   press_at(tab, :mouse, 2.9)
   wait(1s)
   expect placement(tab, ".closeup .crown") == settled
+}
+
+test "the chart and the list cover a whole journey, and show where each push began" {
+  tab = open_service_at(2, [(39, 42)])
+  set_shot(tab, -27, 66)
+  expect tab.texts(css(".account h2")) == ["Forecast", "Trace"]
+  expect entries(tab)
+    == ["Push 2", "Bump 2: 39 → 76", "Bump 3: 71 → 17", "Push 1", "Bump 1: 0 → 54"]
+  play_shot(tab, -27, 66)
+  expect entries(tab)
+    == ["Push 1", "Bump 1: 0 → 54, added most", "Push 2", "Bump 2: 39 → 76", "Bump 3: 71 → 17"]
+  expect tab.texts(css(".marker .bump")) == ["2", "3", "1"]
+
+  // The second push comes at 2.76 s, on a chart of 5 s.
+  expect tab.texts(css(".push-moment")) == ["P1", "P2"]
+  expect tab.count(css(`.push-moment[x="0.00%"], .push-moment[x="55.20%"]`)) == 2
+  expect tab.attribute("Replay", "aria-valuetext") == "4.25 seconds"
+  tab.type("Replay", "0")
+  expect placement(tab, ".dessert") == "translate(100.0 120.0)"
+}
+
+test "a later push plays on from its own start" {
+  tab = open_service_at(2, [(39, 42)])
+  set_shot(tab, -27, 66)
+  tab.click("Slide")
+
+  // It takes 1.49 s.
+  wait(1400ms)
+  expect tab.is_visible("Sliding…")
+  wait(300ms)
+  expect tab.is_visible("Served, 10 cm tall")
+}
+
+test "a forecast with no bumps doesn't say that a wobbling soufflé is still" {
+  tab = open_service_at(2, [(39, 42)])
+  set_shot(tab, 180, 10)
+  expect tab.texts(css(".account p")) == ["No more bumps."]
+}
+
+test "the times under a very long journey don't run together on a phone" {
+  tab = open_service_at(5, [(-162, 100), (-53, 100), (-44, 100)])
+  tab.resize(360, 740)
+  expect tab.texts(css(".time")).last() == "24 s"
+  times = tab.bounding_boxes(css(".time"))
+  for i in 1..times.size { expect not times[i].overlaps(times[i - 1]) }
 }

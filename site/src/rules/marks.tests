@@ -34,14 +34,28 @@ test "each label stands as near its own bump as there's room" (table: Table, sho
   }
 }
 
+fn expect_room_in_journey(table: Table, recipe: Recipe, shots: [Shot]) {
+  var slide = Slide.waiting(table.counter(), recipe)
+  for shot in shots { slide = slide.pushed(table.counter(), shot) }
+  pushes = slide.course.push_ticks.map(tick => slide.course.path[tick])
+  labels = loss_labels(slide, 1.6, pushes: pushes)
+  expect labels.size == slide.bumps.count(bump => bump.lost > 0)
+}
+
 test "there's room for every loss in a journey of three pushes" (
   table: Table,
   recipe: Recipe,
   shots: [Shot; 3],
 ) {
-  var slide = Slide.waiting(table.counter(), recipe)
-  for shot in shots { slide = slide.pushed(table.counter(), shot) }
-  pushes = slide.course.push_ticks.map(tick => slide.course.path[tick])
-  labels = loss_labels(slide, each(1.0, 1.6), pushes: pushes)
-  expect labels.size == slide.bumps.count(bump => bump.lost > 0)
+  expect_room_in_journey(table, recipe, shots)
+}
+
+// Of a million drawn journeys, these had the most labels, the farthest one and the most bumps.
+test "there's room for every loss on the most crowded journeys" {
+  (table, recipe, shots) = each(
+    (Table.critic, Recipe.chocolate, [(-27, 98), (61, 76), (118, 65)]),
+    (Table.pots, Recipe.blueberry, [(60, 91), (-129, 59), (55, 94)]),
+    (Table.pots, Recipe.chocolate, [(-15, 99), (136, 100), (135, 100)]),
+  )
+  expect_room_in_journey(table, recipe, shots.map(((direction, push)) => Shot { direction, push }))
 }

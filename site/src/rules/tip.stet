@@ -7,10 +7,10 @@ pub const euros_per_cm = 4
 pub const euros_for_stillness = 20
 
 // The push that serves a dish earns one part in this many.
-pub table Share | parts: Size | ordinal: Str | title: Str | factor: Str {
-  whole | 1 | "first" | "the whole tip" | "× 1"
-  half | 2 | "second" | "half the tip" | "× ½"
-  quarter | 4 | "third" | "a quarter of the tip" | "× ¼"
+pub table Share | parts: Size | ordinal: Str | title: Str             | factor: Str {
+  whole         | 1           | "first"      | "the whole tip"        | "× 1"
+  half          | 2           | "second"     | "half the tip"         | "× ½"
+  quarter       | 4           | "third"      | "a quarter of the tip" | "× ¼"
 }
 
 pub data Tip { for_height: Size, for_stillness: Size, share: Share }
