@@ -16,7 +16,6 @@ import ./tally { Tally, TipRow }
 import ./ticket { Ticket }
 import ./trace { Trace }
 
-var shows_paper = false
 var shows_help = false
 
 view Page() {
@@ -27,7 +26,7 @@ view Page() {
     } else {
       <tabs.Panel id="tables" class="service"><Service/></tabs.Panel>
     }
-    if @shows_paper { <Paper on.close={@shows_paper = false}/> }
+    if game.shows_paper { <Paper on.close={game.close_paper()}/> }
     if @shows_help { <Help on.close={@shows_help = false}/> }
   </main>
 }
@@ -39,7 +38,7 @@ view Service() {
   </div>
   <div class="sideboard">
     <Closeup/>
-    <Controls on.read_paper={@shows_paper = true}/>
+    <Controls/>
     <Ticket/>
   </div>
 }
@@ -56,7 +55,7 @@ view Header() {
       <Tally/>
     } else {
       <TableTabs/>
-      <button class="total" aria-haspopup="dialog" on.click={@shows_paper = true}>
+      <button class="total" aria-haspopup="dialog" on.click={game.open_paper()}>
         "★ {game.scores.value.total()} of {most_stars}"
       </button>
     }

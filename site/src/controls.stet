@@ -1,5 +1,6 @@
 // The sliders that set a shot, and the button that plays it.
 import icons { Icon }
+import ./dinner
 import ./game
 import ./keys
 import ./rules/shot { Shot }
@@ -11,7 +12,7 @@ live may_move_on = not game.is_dinner and game.phase == :reviewing and game.revi
 // These controls aren't `disabled`, which would take the keyboard's focus away at each push.
 live is_locked = not game.may_aim
 
-pub view Controls(on.read_paper) {
+pub view Controls() {
   <section class="controls panel" aria-label="Your shot">
     <div class="dial">
       <label for="direction">"Direction"</label>
@@ -75,7 +76,7 @@ pub view Controls(on.read_paper) {
     </div>
     <div class="actions">
       <MainButton/>
-      if @may_move_on { <OnwardButton on.read_paper={on.read_paper()}/> }
+      if @may_move_on { <OnwardButton/> }
     </div>
   </section>
 }
@@ -94,15 +95,16 @@ view MainButton() {
       :sliding => "Sliding…"
       :reviewing if not game.is_dinner => "Try again"
       :reviewing if game.may_aim => "Push again"
+      :reviewing if dinner.is_evening_over => "Read the paper"
       :reviewing => "Next table"
     }
   </button>
 }
 
-view OnwardButton(on.read_paper) {
+view OnwardButton() {
   if game.table.next() is some(next) {
     <button class="primary" on.click={table_tabs.go_to(next)}>"Next table"</button>
   } else {
-    <button class="primary" on.click={on.read_paper()}>"Read the paper"</button>
+    <button class="primary" on.click={game.open_paper()}>"Read the paper"</button>
   }
 }

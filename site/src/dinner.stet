@@ -1,7 +1,7 @@
 // The evening that's kept in the browser, and shared by all its windows.
 import storage
 import ./game
-import ./rules/evening { Evening }
+import ./rules/evening { Evening, Total }
 import ./rules/shot { Shot }
 
 live saved = storage.slot(
@@ -11,25 +11,39 @@ live saved = storage.slot(
   on.outside_change: game.catch_up(),
 )
 
+// This is saved apart, so that it outlasts an evening that can't be read.
+live saved_best = storage.slot<Total>("best", 0)
+
 pub var could_not_save = false
+pub var best_before_push: Total = 0
 
 // These take in a push from the moment that it sets off.
 pub live evening = @saved.value
 pub live serving = @evening.current()
 pub live journey = @serving.journey()
 pub live is_table_over = @serving.is_over()
+pub live is_evening_over = @evening.is_over()
+pub live best = max(@saved_best.value, if @is_evening_over { @evening.total() } else { 0 })
 
 // Returns whether the push counts. It doesn't if another window has played since it was aimed, or
 // if it can't be saved, since a reload would then take it back.
 pub fn push(shot: Shot) -> Bool {
+  @best_before_push = @best
   seen = copy @evening
   if not @saved.change(it => it == seen and it.push(shot)) { return false }
   @could_not_save = @saved.has_failed
-  if @could_not_save { @saved.set(seen) }
+  if @could_not_save { @saved.set(seen) } else { keep_best() }
   not @could_not_save
 }
 
+fn keep_best() {
+  if not @is_evening_over { return }
+  total = @evening.total()
+  @saved_best.change(it => it = max(it, total))
+}
+
 pub fn go_on() {
+  keep_best()
   seen = copy @evening
   _ = @saved.change(it => it == seen and it.go_on())
 }

@@ -42,6 +42,7 @@ pub var phase = resting_phase()
 pub var tick = resting_tick()
 pub var last_try: Try? = none
 pub var has_asked_chef = false
+pub var shows_paper = false
 var ms_since_stop: Size = 0
 
 pub live scores = storage.slot("scores", Scores {}, from_text: Scores.from_saved)
@@ -101,6 +102,7 @@ pub fn catch_up() {
 }
 
 fn come_to_rest() {
+  @shows_paper = false
   @phase = resting_phase()
   move_to(resting_tick())
 }
@@ -149,9 +151,21 @@ pub fn launch() {
 }
 
 pub fn go_on() {
-  if @phase != :reviewing { launch() } else if @may_aim { try_again() } else { next_dinner_table() }
+  if @phase != :reviewing {
+    launch()
+  } else if @may_aim {
+    try_again()
+  } else if dinner.is_evening_over {
+    open_paper()
+  } else {
+    next_dinner_table()
+  }
 }
 
+pub fn open_paper() { @shows_paper = true }
+pub fn close_paper() { @shows_paper = false }
+
+// After the last table, that's the first of the next evening.
 pub fn next_dinner_table() {
   dinner.go_on()
   catch_up()

@@ -1,7 +1,9 @@
 // The morning paper, which sums up the evening.
 import widgets/dialog
+import ./dinner
 import ./game
 import ./pictures/diner { Diner, Mood }
+import ./rules/evening { Serving }
 import ./rules/review { Stars }
 import ./rules/scores { most_stars }
 import ./rules/tables { Table }
@@ -34,34 +36,83 @@ pub view Paper(on.close) {
       <p class="masthead">"The Morning Ramekin"</p>
 
       // If the focus began on a button, a short screen would scroll down to it.
-      <h2 tabindex="-1" autofocus>{headline()}</h2>
-      <p class="standfirst">
-        "{@served} of {Table.all.size} tables served, for {@total} of {most_stars} stars."
-      </p>
-      <div class="portraits">
-        for table in Table.all {
-          <Portrait
-            table={table}
-            on.choose={
-              go_to(table)
-              on.close()
-            }
-          />
-        }
-      </div>
+      <h2 tabindex="-1" autofocus>
+        if game.is_dinner { {dinner_headline()} } else { {headline()} }
+      </h2>
+      if game.is_dinner { <Takings/> } else { <Notices on.close={on.close()}/> }
       <button on.click={on.close()}>"Back to the counter"</button>
     </div>
   </dialog.Dialog>
+}
+
+view Notices(on.close) {
+  <p class="standfirst">
+    "{@served} of {Table.all.size} tables served, for {@total} of {most_stars} stars."
+  </p>
+  <div class="portraits">
+    for table in Table.all {
+      <Portrait
+        table={table}
+        on.choose={
+          go_to(table)
+          on.close()
+        }
+      />
+    }
+  </div>
 }
 
 view Portrait(table: Table, on.choose) {
   live stars = game.scores.value.stars(table)
 
   <button class="portrait plain" on.click={on.choose()}>
-    <svg viewBox="-90 -150 180 150" aria-hidden="true">
-      <Diner table={table} mood={mood_for(@stars)} gaze={at(0, 0)}/>
-    </svg>
+    <Likeness table={table} stars={@stars}/>
     <span>{table.diner}</span>
     <StarRow stars={@stars}/>
   </button>
+}
+
+view Likeness(table: Table, stars: Stars) {
+  <svg viewBox="-90 -150 180 150" aria-hidden="true">
+    <Diner table={table} mood={mood_for(stars)} gaze={at(0, 0)}/>
+  </svg>
+}
+
+fn dinner_headline() -> Text {
+  if dinner.evening.total() == 0 { return "Bistro’s tip jar found empty" }
+  if dinner.evening.total() == dinner.best {
+    "Bistro has never had a better night"
+  } else {
+    "Desserts slide on, but tips slip"
+  }
+}
+
+view Takings() {
+  live evening = dinner.evening
+
+  <p class="standfirst">
+    "Evening {@evening.number} brought a total of €{@evening.total()}. The best so far is €{dinner.best}."
+  </p>
+  <div class="portraits">
+    for serving in @evening.servings_behind() + [dinner.serving] key serving.table {
+      <Tipper serving={serving}/>
+    }
+  </div>
+  <button class="primary" on.click={game.next_dinner_table()}>
+    "Begin evening {@evening.number + 1}"
+  </button>
+}
+
+view Tipper(serving: Serving) {
+  live review = serving.review()
+
+  <div class="portrait">
+    <Likeness table={serving.table} stars={@review.stars()}/>
+    <span>{serving.table.diner}</span>
+    <span class="outcome">
+      "{@review.height} cm, {serving.pushes.size.with_noun("push", "pushes")}"
+      if not @review.is_served { ", not served" }
+    </span>
+    <b class="euros">"€{serving.euros()}"</b>
+  </div>
 }

@@ -1,5 +1,7 @@
-import test_tabs { BrowserTab, css }
-import ./helpers { go_to_table, open_game, play_shot }
+import test_tabs { BrowserTab, css, wait }
+import ./helpers {
+  first_evening, go_to_table, open_game, open_service_at, play_shot, set_shot, tally,
+}
 
 with test_tabs
 
@@ -39,4 +41,55 @@ test "the paper can be read at any time, and a portrait leads to its table" {
   expect front_page(tab)
     == ["Desserts seen moving on their own", "1 of 7 tables served, for 1 of 21 stars."]
   expect tab.texts(css(".portrait .star-row"))[..2] == ["★☆☆", "☆☆☆"]
+}
+
+fn best(tab: BrowserTab) -> Text { tab.texts(css(".tally dd"))[3] }
+
+test "after table 7, the paper gives each diner's height, pushes and tip, and begins the next evening" {
+  tab = open_service_at(7, first_evening[6])
+  tab.press("s")
+  expect front_page(tab) == [
+    "Bistro has never had a better night",
+    "Evening 1 brought a total of €165. The best so far is €165.",
+  ]
+  expect tab.texts(css(".portrait .outcome")) == [
+    "8 cm, 1 push", "10 cm, 2 pushes", "7 cm, 3 pushes", "0 cm, 3 pushes, not served",
+    "10 cm, 2 pushes", "10 cm, 1 push", "9 cm, 1 push",
+  ]
+  expect tab.texts(css(".portrait .euros")) == ["€32", "€30", "€7", "€0", "€20", "€40", "€36"]
+
+  // Closing it leaves the last table to be replayed.
+  tab.press("escape")
+  expect tab.is_visible("Served, 9 cm tall")
+  tab.click("Read the paper")
+  tab.click("Begin evening 2")
+  expect front_page(tab).is_empty() and tally(tab) == ["2", "3", "€0"] and best(tab) == "€165"
+}
+
+test "the best total is saved as the last push sets off, and shown once it stops" {
+  tab = open_service_at(7, [])
+  set_shot(tab, -159, 78)
+  tab.click("Slide")
+  wait(500ms)
+  expect best(tab) == "€0" and tab.stored(:local, "best") == "165"
+  wait(7s)
+  expect best(tab) == "€165"
+}
+
+test "a poorer evening leaves the best as it was, and an impossible best counts as none" {
+  (saved, expected) = each(("166", 166), ("164", 165), ("421", 165), ("-1", 165), ("lots", 165))
+  tab = open_service_at(7, first_evening[6])
+  tab.store(:local, "best", saved)
+  tab.click("Read the paper")
+  expect front_page(tab)[1] == "Evening 1 brought a total of €165. The best so far is €{expected}."
+  tab.click("Begin evening 2")
+  tab.reload()
+  expect best(tab) == "€{expected}"
+}
+
+test "two windows that have the paper open begin just one evening" {
+  (first, second) = (open_service_at(7, first_evening[6]), open_game())
+  for tab in [first, second] { tab.click("Read the paper") }
+  first.click("Begin evening 2")
+  expect front_page(second).is_empty() and tally(second) == ["2", "3", "€0"]
 }

@@ -8,6 +8,8 @@ live tips = dinner.evening.servings_behind().map(serving => serving.euros())
 live is_tip_in = dinner.is_table_over and game.phase != :sliding
 live shown_tips = if @is_tip_in { @tips + [dinner.serving.euros()] } else { @tips }
 
+live shown_best = if game.phase == :sliding { dinner.best_before_push } else { dinner.best }
+
 // A dish that's been served has no use for the rest.
 live pushes_left = if @is_tip_in { 0 } else { most_pushes - dinner.serving.pushes.size }
 
@@ -16,6 +18,7 @@ pub view Tally() {
     <div><dt>"Evening"</dt><dd>"{dinner.evening.number}"</dd></div>
     <div><dt>"Pushes left"</dt><dd>"{@pushes_left}"</dd></div>
     <div><dt>"Total"</dt><dd>"€{@shown_tips.sum()}"</dd></div>
+    <div><dt>"Best"</dt><dd>"€{@shown_best}"</dd></div>
   </dl>
 }
 

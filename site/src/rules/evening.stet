@@ -7,10 +7,12 @@ import ./shot { Shot }
 import ./slide { Slide }
 import ./souffle { Recipe }
 import ./tables { Table }
-import ./tip { Tip, tip_for }
+import ./tip { Tip, most_euros, tip_for }
 
 pub type EveningNumber = Int where it >= 1
 pub type Pushes = List<Shot> where it.size <= most_pushes
+
+pub type Total = Int where 0 <= it <= Table.all.size * most_euros
 
 pub fn recipe_on(evening: EveningNumber, table: Table) -> Recipe {
   claim every other: Table {
@@ -69,7 +71,7 @@ pub fn Evening.is_over(self) -> Bool {
   @earlier.size == Table.all.size - 1 and @current().is_over()
 }
 
-pub fn Evening.total(self) -> Int {
+pub fn Evening.total(self) -> Total {
   @servings_behind().sum(serving => serving.euros()) + @current().euros()
 }
 

@@ -5,6 +5,7 @@ import ./souffle { full_height }
 
 pub const euros_per_cm = 4
 pub const euros_for_stillness = 20
+pub const most_euros = full_height * euros_per_cm + euros_for_stillness
 
 // The push that serves a dish earns one part in this many.
 pub table Share | parts: Size | ordinal: Str | title: Str             | factor: Str {
