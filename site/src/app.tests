@@ -121,3 +121,15 @@ test "nothing that's pressed at random breaks the page" {
   set_time_limit(120s)
   open_game().run_random_steps(80)
 }
+
+test "the instructions explain the service, and what the keys do in it" {
+  tab = open_game()
+  tab.click("How to play")
+  expect tab.has_text(css("dialog"), "one soufflé and three pushes")
+  expect tab.has_text(css("dialog"), "€4 for each cm, and €20 more")
+  expect tab.is_visible("Call off a drag or a slide")
+  tab.press("escape")
+  tab.click("Dinner service")
+  tab.click("How to play")
+  expect tab.is_visible("Call off a drag") and not tab.is_visible("Call off a drag or a slide")
+}

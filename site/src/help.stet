@@ -3,7 +3,9 @@ import widgets/dialog
 import widgets/shortcuts
 import ./keys
 import ./route { GuideKey }
-import ./rules/souffle { wobble_per_step }
+import ./rules/review { still_wobble }
+import ./rules/souffle { full_height, wobble_per_step }
+import ./rules/tip { euros_for_stillness, euros_per_cm }
 
 pub view Help(on.close) {
   <dialog.Dialog class="sheet-of-paper light" aria-label="Instructions" on.close={on.close()}>
@@ -22,6 +24,14 @@ pub view Help(on.close) {
       <p>
         <b>"Mind its strength. "</b>
         "The wobble is the sway and the bob together. If that’s more than the soufflé bears, it sinks 1 cm for every {wobble_per_step} too many, or part of {wobble_per_step}, and never rises again. The review blames the bump that added the most wobble."
+      </p>
+      <p>
+        <b>"Dinner service. "</b>
+        "In Practice you play for stars, and a miss costs nothing. In Dinner service you serve tables 1 to 7 in order, with no chef, and the recipes move on by one table each evening. Each table has one soufflé and three pushes. A dish that stops unserved is pushed again from where it lies, with the height and the wobble that it has, since its clock stands still until you push. P1, P2 and P3 mark where the pushes began."
+      </p>
+      <p>
+        <b>"Every push counts. "</b>
+        "You can cancel a drag, but once the dish sets off nothing takes the push back, not even a reload. A dish served by the first push earns €{euros_per_cm} for each cm, and €{euros_for_stillness} more if it’s at its full {full_height} cm with a wobble of {still_wobble} or less. The second push earns half of that, the third a quarter, and an unserved dish nothing. After table 7, the morning paper adds up your tips. Your evening and your best total are kept in this browser."
       </p>
       <shortcuts.Sheet class="wide-only" commands={keys.commands}/>
       <button on.click={on.close()}>"Back to the counter"</button>
