@@ -29,9 +29,22 @@ pub fn Serving.journey(self) -> Slide {
   claim result.recipe == @recipe and result.course.push_ticks.size == @pushes.size
 
   counter = @table.counter()
-  var slide = Slide.waiting(counter, @recipe)
-  for shot in @pushes { slide = slide.pushed(counter, shot) }
-  slide
+  first = @pushes.first() else return Slide.waiting(counter, @recipe)
+  once = Slide.waiting(counter, @recipe).pushed(counter, first)
+  twice = once.pushed(counter, @pushes.get(1) else return once)
+  twice.pushed(counter, @pushes.get(2) else return twice)
+}
+
+// A journey is worked out afresh from its pushes, and another push changes nothing that's happened.
+pub proof fn lost_height_never_returns(before: Serving, after: Serving, shot: Shot) {
+  require after.table == before.table and after.recipe == before.recipe
+  require after.pushes == before.pushes + [shot]
+  claim if before.journey() returns so_far and after.journey() returns longer {
+    identical(longer.bumps[..so_far.bumps.size], so_far.bumps[..])
+      and longer.height_at(longer.course.last_tick()) <= so_far.height_at(so_far.course.last_tick())
+  } by {
+    cases before.pushes.size
+  }
 }
 
 pub fn Serving.review(self) -> Review { Review(@table.counter(), @journey()) }
