@@ -25,7 +25,7 @@ h1, h2 { font-family: var(--font-heading) }
 }
 
 .bistro > header { display: flex; flex-wrap: wrap; gap: 0.5rem; align-items: center }
-.bistro hgroup { display: flex; flex: 1; flex-direction: column; gap: 0 }
+.bistro hgroup { display: flex; flex: 1; flex-direction: column; gap: 0; min-width: min-content }
 .bistro hgroup p { margin: 0; color: var(--faint); font: italic 0.8rem / 1.1 var(--font-heading); white-space: nowrap }
 .bistro h1 { margin: 0; white-space: nowrap; color: var(--brass); font-size: 1.6rem; line-height: 1; font-style: italic }
 .service { display: grid; grid-template-columns: minmax(0, 1fr) 20.5rem; gap: 0.75rem; margin-top: 0.6rem; padding: 0 }
@@ -42,11 +42,14 @@ button { touch-action: manipulation }
   html { font-size: clamp(0.875rem, min(2vh, 1.25vw), 1.3rem) }
 }
 
+@media (max-width: 63rem) {
+  .bistro hgroup p { display: none }
+}
+
 @media (max-width: 52rem) {
   .bistro { padding-inline: 0.5rem }
   .service { grid-template-columns: minmax(0, 1fr) }
   .bistro > header { column-gap: 0.25rem }
   .bistro h1 { font-size: 1.35rem }
-  .bistro hgroup p { display: none }
   .floor, .sideboard { display: contents }
 }

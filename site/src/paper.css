@@ -29,3 +29,4 @@ h2 { font-size: clamp(1.5rem, 5vw, 2.1rem); line-height: 1.1 }
 button.portrait:hover svg { background: #3b7164 }
 .portrait :global(.star-row) { font-size: 1.05rem }
 .euros { font: 700 1.15rem / 1.1 var(--font-heading) }
+.outcome span { white-space: nowrap }

@@ -93,14 +93,16 @@ view Takings() {
   <p class="standfirst">
     "Evening {@evening.number} brought a total of €{@evening.total()}. The best so far is €{dinner.best}."
   </p>
+
+  // Below the portraits, this would be out of sight on a phone.
+  <button class="primary" on.click={game.next_dinner_table()}>
+    "Begin evening {@evening.number + 1}"
+  </button>
   <div class="portraits">
     for serving in @evening.servings_behind() + [dinner.serving] key serving.table {
       <Tipper serving={serving}/>
     }
   </div>
-  <button class="primary" on.click={game.next_dinner_table()}>
-    "Begin evening {@evening.number + 1}"
-  </button>
 }
 
 view Tipper(serving: Serving) {
@@ -110,8 +112,9 @@ view Tipper(serving: Serving) {
     <Likeness table={serving.table} stars={@review.stars()}/>
     <span>{serving.table.diner}</span>
     <span class="outcome">
-      "{@review.height} cm, {serving.pushes.size.with_noun("push", "pushes")}"
-      if not @review.is_served { ", not served" }
+      "{@review.height} cm, "
+      <span>{serving.pushes.size.with_noun("push", "pushes")}</span>
+      if not @review.is_served { ", " <span>"not served"</span> }
     </span>
     <b class="euros">"€{serving.euros()}"</b>
   </div>

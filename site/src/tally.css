@@ -7,7 +7,7 @@ dd { margin: 0; font: 700 1.25rem / 1.1 var(--font-heading) }
 li {
   display: grid;
   flex: 1;
-  min-width: 2.6rem;
+  min-width: 2.3rem;
   margin: 0;
   padding: 0.2rem 0;
   border: 1px solid transparent;

@@ -1,5 +1,5 @@
 import test_tabs { css, wait }
-import ./helpers { open_service, play_shot, set_shot, tally, tips }
+import ./helpers { first_evening, open_service, open_service_at, play_shot, set_shot, tally, tips }
 
 with test_tabs
 
@@ -43,4 +43,16 @@ test "the header is still one row at 1280 by 800, in either game" {
   tab.click(each("Practice", "Dinner service"))
   trace = tab.bounding_box(css(".trace"))
   expect tab.bounding_box(css("main > header")).height < 45.0 and trace.y + trace.height <= 800.0
+}
+
+test "at any width, no part of the header lies over another" {
+  set_time_limit(120s)
+  tab = open_service_at(7, first_evening[6])
+  tab.click(each("Practice", "Dinner service"))
+  for width in [320, 600, 840, 900, 1024] {
+    tab.resize(width, 700)
+    parts = tab.bounding_boxes(css("hgroup > *, main > header > :not(hgroup)"))
+    for i, part in parts { expect not parts[..i].any(other => other.overlaps(part)) }
+    expect not tab.overflows_horizontally(css("html"))
+  }
 }

@@ -126,9 +126,11 @@ view Plot() {
     <line class="level limit" x2="100%" y1={@limit_y} y2={@limit_y}/>
     <line class="level still" x2="100%" y1={y_of(still_wobble)} y2={y_of(still_wobble)}/>
     for index, tick in game.marked_pushes key index {
+      // The first is moved over, to keep clear of the chart's labels.
+      shift = if tick == 0 { 12 } else { 0 }
       <svg class="push-moment" x="{x_of(tick)}%">
         <line y2="100%"/>
-        <g transform="translate(0 {pushes_y}) scale(0.62)"><PushBadge index={index}/></g>
+        <g transform="translate({shift} {pushes_y}) scale(0.62)"><PushBadge index={index}/></g>
       </svg>
     }
     for badge in stacked(@bumps, game.blamed) {
