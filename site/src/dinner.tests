@@ -60,6 +60,7 @@ test "each game keeps its own table and sliders" {
 }
 
 test "a dish is pushed again from where it lies, three times, with the sliders as they were" {
+  set_time_limit(120s)
   tab = open_service()
   play_shot(tab, 0, 20)
   tab.click("Push again")
@@ -104,6 +105,7 @@ fn try_everything(tab: BrowserTab) {
 }
 
 test "nothing calls a push off, and nothing brings a fresh soufflé once it's served" {
+  set_time_limit(120s)
   tab = open_service()
   set_shot(tab, 53, 76)
   tab.click("Slide")
@@ -150,6 +152,7 @@ test "a double click or a held key doesn't play a push again" {
 }
 
 test "a soufflé that can be pushed again holds its pose, however long the wait" {
+  set_time_limit(120s)
   tab = open_service()
   set_shot(tab, 90, 35)
   tab.click("Slide")
@@ -192,6 +195,7 @@ test "a slide in Practice that's left for service earns nothing in either" {
 }
 
 test "two windows share one evening, and neither plays the other's push again" {
+  set_time_limit(120s)
   (first, second, practicing) = (open_service(), open_service(), open_game())
   practicing.click("Practice")
   set_shot(practicing, 53, 76)

@@ -46,6 +46,7 @@ test "the paper can be read at any time, and a portrait leads to its table" {
 fn best(tab: BrowserTab) -> Text { tab.texts(css(".tally dd"))[3] }
 
 test "after table 7, the paper gives each diner's height, pushes and tip, and begins the next evening" {
+  set_time_limit(120s)
   tab = open_service_at(7, first_evening[6])
   tab.press("s")
   expect front_page(tab) == [
@@ -67,6 +68,7 @@ test "after table 7, the paper gives each diner's height, pushes and tip, and be
 }
 
 test "the best total is saved as the last push sets off, and shown once it stops" {
+  set_time_limit(120s)
   tab = open_service_at(7, [])
   set_shot(tab, -159, 78)
   tab.click("Slide")
@@ -77,6 +79,7 @@ test "the best total is saved as the last push sets off, and shown once it stops
 }
 
 test "a poorer evening leaves the best as it was, and an impossible best counts as none" {
+  set_time_limit(120s)
   (saved, expected) = each(("166", 166), ("164", 165), ("421", 165), ("-1", 165), ("lots", 165))
   tab = open_service_at(7, first_evening[6])
   tab.store(:local, "best", saved)

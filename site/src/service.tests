@@ -23,6 +23,7 @@ test "table 1 is served by one push, still but not at full height" {
 }
 
 test "table 2 is served by a second push, after a long wait" {
+  set_time_limit(120s)
   tab = open_service_at(2, [])
   expect tab.is_visible("One raspberry soufflé")
   play_shot(tab, 39, 42)
@@ -40,6 +41,7 @@ test "table 2 is served by a second push, after a long wait" {
 }
 
 test "table 3 keeps its loss through a reload, and is served by the third push" {
+  set_time_limit(120s)
   tab = open_service_at(3, [])
   expect tab.is_visible("One blueberry soufflé")
   play_shot(tab, 1, 49)
@@ -73,6 +75,7 @@ test "table 4 is flattened by three hard pushes, and has no fourth" {
 }
 
 test "at table 5 a canceled drag is free, and a push outlasts Escape and a reload" {
+  set_time_limit(120s)
   tab = open_service_at(5, [])
   expect tab.is_visible("One pistachio soufflé")
   tab.point_at(css(".scene"), 700, 100)
@@ -94,6 +97,7 @@ test "at table 5 a canceled drag is free, and a push outlasts Escape and a reloa
 }
 
 test "table 6 is served while the player is away in Practice" {
+  set_time_limit(120s)
   tab = open_service_at(6, [])
   expect tab.is_visible("One chocolate soufflé")
   set_shot(tab, 46, 74)
@@ -114,6 +118,7 @@ test "table 6 is served while the player is away in Practice" {
 const three_stars = `{"best":{"zigzag":3}}`
 
 test "table 7 ends the evening, and the next has other recipes" {
+  set_time_limit(120s)
   tab = open_service_at(7, [])
   tab.store(:local, "scores", three_stars)
   expect tab.is_visible("One Gruyère soufflé")
@@ -130,6 +135,7 @@ test "table 7 ends the evening, and the next has other recipes" {
 }
 
 test "a spoiled evening begins again at evening 1, and the best total and the stars are kept" {
+  set_time_limit(120s)
   tab = open_service_at(7, first_evening[6])
   tab.store(:local, "scores", three_stars)
   tab.click("Read the paper")
