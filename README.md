@@ -1,6 +1,6 @@
 # Slide the Soufflé
 
-The waiter has gone home, so dessert has to be slid to its table. Bank a soufflé across the counter, and time its bumps so that the second cancels the wobble from the first. There are seven tables, each with its own diner, obstacles and recipe.
+The waiter has gone home, so dessert has to be slid to its table. Bank a soufflé across the counter, and time its bumps so that the second cancels the wobble from the first. There are seven tables, each with its own diner, obstacles and recipe. Play them for stars in Practice, or for tips in Dinner service.
 
 It's a web page of HTML and SVG, written in Stet. Stet's pages are experimental, and this one has been tried only in Chromium.
 
@@ -9,11 +9,19 @@ It's a web page of HTML and SVG, written in Stet. Stet's pages are experimental,
     stet prove          # proves the claims
     stet release        # writes the site to site/dist
 
+## Open questions
+
+The ticket for dinner service left these open, and the page does as follows.
+
+- **What if the browser can't save a push?** It isn't played, and the page says so, since a reload would take it back. So service can't be played with storage full or blocked. Practice still can.
+- **Do the sliders outlast a reload?** They go back to the table's last push. Settings that were never played outlast a visit to Practice, but not a reload.
+- **Does an unfinished evening count toward the best total?** No. It counts once table 7's last push sets off.
+
 ## How to play
 
 Drag on the counter to aim, and let go to slide, or let go on the dish to cancel. You can also use the sliders, or the arrow keys and S. The beads along the route show what a bump would do at each spot, so change the push until the big green ones reach the rail. Afterward the trace shows what each bump did, and dragging along it replays the slide. If you're stuck, the chef will give you a direction.
 
-A table gives one star for serving the dish, a second for its full height, and a third if it also stops with a wobble of 20 or less. Your best stars are kept in the browser.
+In Practice, a table gives one star for serving the dish, a second for its full height, and a third if it also stops with a wobble of 20 or less. Your best stars are kept in the browser.
 
 ## The rules
 
@@ -48,19 +56,23 @@ Its other rules:
 - A table's pushes make one journey. The soufflé keeps its height and its wobble, its clock stands still between pushes, and a push adds no wobble. Bumps are numbered on, and blamed among them all. The trail, the chart, the list and the replay cover the whole journey, and show where each push began.
 - The forecast has the coming push's first bumps, as many as in Practice. If there's been a bump already, the beads are colored from the dish up to the last bump forecast.
 - A dish served by the first push earns €4 for each cm, and €20 more if it's at full height and still. The second push earns half of that, and the third a quarter. An unserved dish earns nothing.
+- The tip and the totals show only once the dish has stopped. A table that has ended has no pushes left.
 - A push counts from the moment that the dish sets off. Nothing calls it off, and aiming does nothing while it slides. After a reload or a visit to Practice, the dish is at its stop, with its review and any tip.
-- The sliders keep their settings until the next table.
+- A press on the counter that's held while the dish slides does nothing afterward. A double click on the main button, or Enter held down on it, counts once.
+- The sliders keep their settings until the next table. Practice keeps its own table and sliders meanwhile, and a slide there that's left for service is called off.
 - After table 7, the paper gives each diner's height, pushes and tip, the total and the best total, and begins the next evening.
-- The evening and the best total are kept in the browser. If the saved evening is impossible or can't be read, service begins again at evening 1, and the stars and the best total are kept.
+- The evening and the best total are kept in the browser. If the saved evening is impossible or can't be read, service begins again at evening 1, and the stars and the best total are kept. A saved best that isn't a whole number from 0 to 420 counts as none.
+- All of a browser's windows share the one evening, and each keeps its own choice of game. A push that was aimed before another window played is refused. The browser has no lock on its storage, so one of two pushes made within a few milliseconds can be lost, and so can the last minute's if the browser is killed.
 
 ## What's proved
 
-These hold for every shot on any counter. The claims are in site/src/rules, and are about calls that don't panic. None is about the page itself.
+These hold for every shot on any counter, and for a whole journey of up to three pushes as for one. The claims are in site/src/rules, and are about calls that don't panic. None is about the page itself.
 
 **The course**
 
-- A dish begins at the start, and stops at the first tick at which the surfaces that it has crossed and the rails that it has hit have taken all of its push. That's within 27.5 seconds. Which surface it's on, and that it moves at that speed, are only tested.
-- If it starts clear of the rails, it's clear of them at every tick. Between two ticks it could clip a pot or a rail's end by up to about 0.1 mm, with no bump, and it's only tested that none does on these tables.
+- A first push begins at the start, and stops at the first tick at which the surfaces that it has crossed and the rails that it has hit have taken all of its push. That's within 27.5 seconds. Which surface it's on, and that it moves at that speed, are only tested.
+- A later push begins at the spot and the tick of the last stop, leaves the course so far as it was, and goes just as a first push would from there.
+- If it starts clear of the rails, it's clear of them at every tick. Between two ticks it could clip a pot or a rail's end by up to about 0.1 mm, with no bump. It's only tested that no first push does on these tables. About 1 later push in 15,000 does, since those can begin anywhere.
 - Of several rails in a plate's way, flat sides come before round ends, and otherwise they come as listed. A rail's shape, and which rails count as touched at the same moment, are only tested.
 
 **The soufflé**
@@ -68,6 +80,7 @@ These hold for every shot on any counter. The claims are in site/src/rules, and 
 - Each hit on a rail gives exactly one bump, at its time and place, with a kick that goes by how hard it was. They come in order of time.
 - The soufflé is still until its first bump. From then on, its wobble is what the latest bump left, faded by the time since, and the next bump adds to just that. What a bump leaves is never more than the soufflé bears, and fading never makes that larger. The sums for fading a swing and kicking it, and for sharing a sinking between the sway and the bob, are only tested.
 - It sets out at its full height. Height goes in whole steps, at the very tick of a bump whose wobble is beyond its strength, and never returns. Every bump costs exactly what the rule above says, or all the height that's left if that's less.
+- Another push at a table leaves the earlier bumps as they were, and never brings height back.
 - A bump that calms the soufflé never costs height, and is never blamed for a fall.
 
 **The review**
@@ -77,29 +90,37 @@ These hold for every shot on any counter. The claims are in site/src/rules, and 
 - A dish is served exactly when it stops within 75 mm of the mat's center, so that its plate fits.
 - Stars follow from the review as described, and recording them never lowers any table's best. That the page records them, for the table that was played, and reads each table's back whatever is saved for the others, is only tested.
 
+**The service**
+
+- A tip is exactly as described, with nothing lost in rounding, and there's none for an unserved dish. A soufflé that's lower or shakier, or that took more pushes, never earns more. Giving the tip its table's review and pushes, and adding the tips up, are only tested.
+- The recipes go round as described. That a table is laid with its evening's recipe, and that its journey plays its own pushes in order, are only tested.
+- An evening takes a push exactly when the dish is unserved and has had fewer than three, and that changes no earlier push. It goes on exactly when the table has ended, to the next table, or after the seventh to the start of the next evening.
+- Reading a saved evening gives just what was saved, or nothing. That every evening that's been played is read back, and that an impossible one isn't, are only tested.
+
 **The guide and the marks.** Drawing any of these is only tested.
 
-- The forecast is the slide's own first bumps, and the guide passes no bump without showing it. Its beads lie on the dish's route, and are colored from the first bump up to the last one shown. How far it goes beyond that is only tested.
+- The forecast is the coming push's own first bumps, and the guide passes no bump without showing it. Its beads lie on that push's route, and are colored from the journey's first bump up to the last one shown. How far it goes beyond that is only tested.
 - A bump counts as "costs height" exactly when height is lost at it. A colored bead does exactly when the next bump, if it came there, would be too much for a soufflé that still has height. Either counts as "adds wobble" exactly when the wobble goes up at no cost in height, as "no change" exactly when it stays the same, and as calming exactly when it goes down, or as stilling if it goes down to 20 or less.
 - Each bump is in the pile of numbers once, under its own number. The blamed one is last, and those that cost height are just before it.
 - Each loss has one label, which names its bump and its size, and there are no other labels.
 
 ## What's checked as it runs
 
-The room kept for each label is inside the picture, and clear of that kept for other labels, the bumps' numbers and the stopped dish. That's checked as each label is placed, by a search that panics if there's no room, and it's proved that no label gets past the check. That there always is room, that the nearest is taken, and that the drawings fit their room are only tested.
+The room kept for each label is inside the picture, and clear of that kept for other labels, the bumps' numbers, the pushes' marks and the stopped dish. That's checked as each label is placed, by a search that panics if there's no room, and it's proved that no label gets past the check. That there always is room, that the nearest is taken, and that the drawings fit their room are only tested.
 
 ## What's only tested
 
-- Where a dish goes. A plain model follows it tick by tick, to see that it moves at its speed, bounces only off what it's touching and at the angle at which it came, and hits as hard as it was moving toward the rail. Another works out the exact route for its direction, and the dish has to keep within 0.001 mm of that. Both try drawn shots, and the hardest push in every direction.
-- How the swings add up. At every tick to the stop, through any sinking, the sway, the bob and the height have to equal those from a plain sum of waves that rounds as the rules do. Against waves that are never rounded, a bump's wobble may be out by 4 for each earlier bump, and never by more than 8.6. That's for each bump, so the final height can differ by more than a step.
+- Where a dish goes. A plain model follows it tick by tick, to see that it moves at its speed, bounces only off what it's touching and at the angle at which it came, and hits as hard as it was moving toward the rail. Another works out the exact route for its direction, and the dish has to keep within 0.001 mm of that. Both try drawn shots, later pushes, and the hardest push in every direction. A later push that clips a curve is held to the first model, and to a depth of 0.106 mm.
+- How the swings add up. At every tick to the stop, through any sinking and any later push, the sway, the bob and the height have to equal those from a plain sum of waves that rounds as the rules do. Against waves that are never rounded, a bump's wobble may be out by 4 for each earlier bump, and never by more than 8.6. That's for each bump of a first push, so the final height can differ by more than a step.
 - That each table can give three stars in the chef's direction, and that none can be reached in a straight line.
 - That no shot makes the rules panic.
 - The page itself: its figures and drawings, taps and drags, where a press puts the replay, keys, dialogs, interrupted slides and saved stars.
+- That the page saves each push as it sets off, and never takes one back or plays one twice, through reloads, other windows and full storage. Also that it keeps the best total, that service leaves the stars alone, and that Practice leaves the evening alone.
 
 The sounds are neither proved nor tested, apart from the button's setting being saved.
 
 ## The code
 
-It's all in site/src. rules/ has no vars or views, and works out a whole slide from a shot. game.stet holds the state, and plays that slide back. pictures/ has the drawings, and the other files are the parts of the page and its input.
+It's all in site/src. rules/ has no vars or views, and works out a whole slide from its shots. game.stet holds the state, and plays that slide back. dinner.stet keeps the evening, which is saved as nothing but its number and its pushes. pictures/ has the drawings, and the other files are the parts of the page and its input.
 
-The page uses Stet's look, icons, tabs, dialog and shortcuts. It leaves out extra/data_table, since the bumps are a row of short labels under the chart, always in order of time. It leaves out tooltips too, since a player on a phone couldn't see them.
+The page uses Stet's look, icons, tabs, dialog and shortcuts. It leaves out extra/data_table, since the bumps are a row of short labels under the chart, always in order of time, and the paper's diners are portraits. The choice of game is two of the look's buttons, and service's row of tables is a plain list, since tabs would take the arrow keys and let a table be chosen. It leaves out tooltips too, since a player on a phone couldn't see them.
