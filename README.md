@@ -11,11 +11,7 @@ It's a web page of HTML and SVG, written in Stet. Stet's pages are experimental,
 
 ## Open questions
 
-The ticket for dinner service left these open, and the page does as follows.
-
-- **What if the browser can't save a push?** It isn't played, and the page says so, since a reload would take it back. So service can't be played with storage full or blocked. Practice still can.
-- **Do the sliders outlast a reload?** They go back to the table's last push. Settings that were never played outlast a visit to Practice, but not a reload.
-- **Does an unfinished evening count toward the best total?** No. It counts once table 7's last push sets off.
+- **May an evening that has had a push be begun again?** The ticket for choosing an evening allows any number from 1 to 9999. But a fresh start at an evening that's been played would take its pushes back and return its lost height, which must never happen. So the page keeps that rule, and refuses such an evening, whether it's the present one, one that was left or one that was finished. Evenings that are 7 apart have the same recipes and tips, and the dialog says so. To allow it, the rule would need an exception.
 
 ## How to play
 
@@ -48,6 +44,8 @@ These must always hold:
 - In service, a push is never taken back or played twice, and lost height never returns, whatever is pressed, and even after a reload.
 - The rules above for height, blame, serving and marks hold over a whole journey, as they do over one slide.
 - Service never changes the stars, and Practice never changes the evening.
+- An evening that's chosen has the same recipes and tips as if it had been reached by playing.
+- Choosing an evening never changes the stars, or lowers the best total.
 
 Its other rules:
 
@@ -58,11 +56,21 @@ Its other rules:
 - A dish served by the first push earns €4 for each cm, and €20 more if it's at full height and still. The second push earns half of that, and the third a quarter. An unserved dish earns nothing.
 - The tip and the totals show only once the dish has stopped. A table that has ended has no pushes left.
 - A push counts from the moment that the dish sets off. Nothing calls it off, and aiming does nothing while it slides. After a reload or a visit to Practice, the dish is at its stop, with its review and any tip.
+- A push that the browser can't save isn't played, and the page says so, since a reload would take it back. So service can't be played with storage full or blocked. Practice still can.
 - A press on the counter that's held while the dish slides does nothing afterward. A double click on the main button, or Enter held down on it, counts once.
-- The sliders keep their settings until the next table. Practice keeps its own table and sliders meanwhile, and a slide there that's left for service is called off.
-- After table 7, the paper gives each diner's height, pushes and tip, the total and the best total, and begins the next evening.
-- The evening and the best total are kept in the browser. If the saved evening is impossible or can't be read, service begins again at evening 1, and the stars and the best total are kept. A saved best that isn't a whole number from 0 to 420 counts as none.
+- The sliders keep their settings until the next table, but a reload puts them at the table's last push. Practice keeps its own table and sliders meanwhile, and a slide there that's left for service is called off.
+- After table 7, the paper gives each diner's height, pushes and tip, the total and the best total, and begins the next evening that hasn't had a push.
+- Only a finished evening counts toward the best total. It counts once table 7's last push sets off, even if its paper is never read.
+- The evening and the best total are kept in the browser. If the saved evening is impossible or can't be read, service begins again at evening 1, with no record of which evenings were played, and the stars and the best total are kept. A saved best that isn't a whole number from 0 to 420 counts as none.
 - All of a browser's windows share the one evening, and each keeps its own choice of game. A push that was aimed before another window played is refused. The browser has no lock on its storage, so one of two pushes made within a few milliseconds can be lost, and so can the last minute's if the browser is killed.
+
+Choosing an evening:
+
+- "Choose an evening" is there at any point in service, even while the dish slides, and not in Practice. Its dialog opens with an empty field, takes a whole number from 1 to 9999, higher or lower than the present one, and names that evening's recipe for table 1.
+- "Begin", or Enter in the field, starts that evening at table 1, with a fresh soufflé, three pushes, a total of €0, and the sliders at 45° and 70%. It's saved like any other, and its paper leads on, even past 9999.
+- An evening that has had a push can't be begun again. One that was begun and left with no push can. Until an evening is first chosen, all those before the present one have been played.
+- If what's typed isn't such a number, the evening has had a push, the browser can't save it or the best total, or another window has just changed the evening unheard, the dialog stays open and says why, and nothing changes.
+- "Back to the counter", Escape and a click outside change nothing. Keys pressed in the dialog don't aim or slide. Opening it calls off a drag, but not a push.
 
 ## What's proved
 
