@@ -96,7 +96,7 @@ view Takings() {
 
   // Below the portraits, this would be out of sight on a phone.
   <button class="primary" on.click={game.next_dinner_table()}>
-    "Begin evening {@evening.number + 1}"
+    "Begin evening {@evening.next_number()}"
   </button>
   <div class="portraits">
     for serving in @evening.servings_behind() + [dinner.serving] key serving.table {

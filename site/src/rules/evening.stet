@@ -57,13 +57,19 @@ pub fn Serving.tip(self) -> Tip? {
 
 pub fn Serving.euros(self) -> Size { @tip().map(tip => tip.euros()) else 0 }
 
+// The evenings that were left after a push: all those below `below`, and `others`.
+data Past { below: EveningNumber, others: Set<EveningNumber> }
+
 // `earlier` has the pushes of each table that's been left, and `pushes` those of the one after.
+// With no `past`, this evening was reached by playing all those before it.
 pub type Evening {
   pub readonly number: EveningNumber,
   pub readonly earlier: List<Pushes>,
   pub readonly pushes: Pushes,
+  past: Past? = none,
 }
   claim @earlier.size < Table.all.size
+  claim if @past is some(past) { past.below <= @number and not past.others.has(@number) }
 
 pub Evening is Json
 
@@ -88,6 +94,31 @@ pub fn Evening.total(self) -> Total {
   @servings_behind().sum(serving => serving.euros()) + @current().euros()
 }
 
+fn Evening.is_fresh(self) -> Bool { @earlier.is_empty() and @pushes.is_empty() }
+
+// Whether that evening has had a push, be it this one or one that's been left.
+pub fn Evening.has_played(self, number: Int) -> Bool {
+  if number == @number { return not @is_fresh() }
+  past = @past else return number < @number
+  number < past.below or past.others.has(number)
+}
+
+// Leaves this evening for that one, unless beginning it would take back a push.
+pub fn Evening.begin(edit self, number: EveningNumber) -> Bool {
+  if @has_played(number) { return false }
+  var past = @past else Past { below: @number, others: Set() }
+  if not @is_fresh() { past.others.add(@number) }
+  self = Evening { number, earlier: [], pushes: [], past }
+  true
+}
+
+// The evening that this one's paper leads on to.
+pub fn Evening.next_number(self) -> EveningNumber {
+  var next = @number + 1
+  while @has_played(next) { next += 1 }
+  next
+}
+
 pub fn Evening.push(edit self, shot: Shot) -> Bool {
   // A dish can be pushed until it's served or has had three pushes, and no push is ever changed.
   spec was = old self
@@ -108,13 +139,13 @@ pub fn Evening.go_on(edit self) -> Bool {
   claim if not result {
     identical(self, was)
   } else if was.earlier.size == 6 {
-    @number == was.number + 1 and @earlier.is_empty() and @pushes.is_empty()
+    @number == was.next_number() and @earlier.is_empty() and @pushes.is_empty()
   } else {
     @number == was.number and @earlier == was.earlier + [was.pushes] and @pushes.is_empty()
   }
 
   if not @current().is_over() { return false }
-  if @is_over() { self = Evening(@number + 1) } else { @earlier.push(replace(edit @pushes, [])) }
+  if @is_over() { _ = @begin(@next_number()) } else { @earlier.push(replace(edit @pushes, [])) }
 
   true
 }
@@ -128,8 +159,8 @@ pub fn Evening.from_saved(text: Str) -> Evening? {
   saved = try json.try_decode<Evening>(text)
 
   // Nobody has played that many, and the next couldn't be numbered.
-  if saved.number == Int.max_value() { return none }
-  var evening = Evening(saved.number)
+  if saved.number == Int.max_value() or saved.has_played(Int.max_value()) { return none }
+  var evening = Evening { ..saved, earlier: [], pushes: [] }
   for pushes in saved.earlier {
     for shot in pushes { _ = evening.push(shot) }
     _ = evening.go_on()
