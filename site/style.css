@@ -36,6 +36,7 @@ h1, h2 { font-family: var(--font-heading) }
 button { touch-action: manipulation }
 
 .sheet-of-paper { width: 40rem; max-width: calc(100vw - 1rem); background: #f8f0dd; color: #3a2a1c }
+.sheet-of-paper.slip { width: 24rem }
 
 /* The lettering grows and shrinks a little with the counter. */
 @media (width > 52rem) {

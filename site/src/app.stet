@@ -1,6 +1,7 @@
 // A game in which the player banks a soufflé across a counter, and tries to deliver it standing.
 import icons { Icon }
 import widgets/tabs
+import ./chooser { ChooseButton, Chooser }
 import ./closeup { Closeup }
 import ./controls { Controls }
 import ./game
@@ -17,6 +18,7 @@ import ./ticket { Ticket }
 import ./trace { Trace }
 
 var shows_help = false
+var shows_chooser = false
 
 view Page() {
   <main class="bistro dark" on.keydown={keys.press(event)}>
@@ -27,6 +29,7 @@ view Page() {
       <tabs.Panel id="tables" class="service"><Service/></tabs.Panel>
     }
     if game.shows_paper { <Paper on.close={game.close_paper()}/> }
+    if @shows_chooser { <Chooser on.close={@shows_chooser = false}/> }
     if @shows_help { <Help on.close={@shows_help = false}/> }
   </main>
 }
@@ -53,6 +56,7 @@ view Header() {
     if game.is_dinner {
       <TipRow/>
       <Tally/>
+      <ChooseButton on.open={@shows_chooser = true}/>
     } else {
       <TableTabs/>
       <button class="total" aria-haspopup="dialog" on.click={game.open_paper()}>

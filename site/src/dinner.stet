@@ -1,7 +1,7 @@
 // The evening that's kept in the browser, and shared by all its windows.
 import storage
 import ./game
-import ./rules/evening { Evening, Total }
+import ./rules/evening { Evening, EveningNumber, Refusal, Total }
 import ./rules/shot { Shot }
 
 live saved = storage.slot(
@@ -46,4 +46,22 @@ pub fn go_on() {
   keep_best()
   seen = copy @evening
   _ = @saved.change(it => it == seen and it.go_on())
+}
+
+// Returns why that evening can't be begun, or none once it has been.
+pub fn begin(number: EveningNumber) -> Refusal? {
+  if @evening.has_played(number) { return :played }
+
+  // A finished evening may be the only record of the best total.
+  keep_best()
+  if @is_evening_over and @saved_best.has_failed { return :unsaved }
+  seen = copy @evening
+  if not @saved.change(it => it == seen and it.begin(number)) { return :changed_elsewhere }
+  if @saved.has_failed {
+    @saved.set(seen)
+    return :unsaved
+  }
+
+  @could_not_save = false
+  none
 }

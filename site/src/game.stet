@@ -4,6 +4,7 @@ import json { Json }
 import storage
 import ./dinner
 import ./rules/course { tick_ms }
+import ./rules/evening { EveningNumber, Refusal }
 import ./rules/guide { Guide }
 import ./rules/review { Review }
 import ./rules/scores { Scores }
@@ -169,6 +170,12 @@ pub fn close_paper() { @shows_paper = false }
 pub fn next_dinner_table() {
   dinner.go_on()
   catch_up()
+}
+
+pub fn begin_evening(number: EveningNumber) -> Refusal? {
+  refusal = dinner.begin(number)
+  if refusal is none { catch_up() }
+  refusal
 }
 
 // Staying at the stop mustn't shake a soufflé that has settled there.

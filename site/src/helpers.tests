@@ -75,6 +75,7 @@ pub fn main_button(tab: BrowserTab) -> Text { tab.texts(css(".actions button")).
 // The evening's number, the pushes left and the total.
 pub fn tally(tab: BrowserTab) -> List<Text> { tab.texts(css(".tally dd"))[..3] }
 
+pub fn best(tab: BrowserTab) -> Text { tab.texts(css(".tally dd"))[3] }
 pub fn tips(tab: BrowserTab) -> Text { tab.texts(css(".tip-row .euros")).join(" ") }
 pub fn bill(tab: BrowserTab) -> List<Text> { tab.texts(css(".bill dt, .bill dd")) }
 

@@ -1,6 +1,6 @@
 import test_tabs { BrowserTab, css, wait }
 import ./helpers {
-  first_evening, go_to_table, open_game, open_service_at, play_shot, set_shot, tally,
+  best, first_evening, go_to_table, open_game, open_service_at, play_shot, set_shot, tally,
 }
 
 with test_tabs
@@ -42,8 +42,6 @@ test "the paper can be read at any time, and a portrait leads to its table" {
     == ["Desserts seen moving on their own", "1 of 7 tables served, for 1 of 21 stars."]
   expect tab.texts(css(".portrait .star-row"))[..2] == ["★☆☆", "☆☆☆"]
 }
-
-fn best(tab: BrowserTab) -> Text { tab.texts(css(".tally dd"))[3] }
 
 test "after table 7, the paper gives each diner's height, pushes and tip, and begins the next evening" {
   set_time_limit(120s)

@@ -20,6 +20,8 @@ b { font: 700 1.05rem / 1.1 var(--font-heading) }
 .euros { color: var(--brass); font-size: 0.75rem; line-height: 1.03 }
 
 @media (max-width: 52rem) {
-  .tally, .tip-row { order: 1; width: 100%; margin: 0 }
+  .tally, .tip-row { order: 1; margin: 0 }
+  .tally { flex: 1; gap: 0.4rem }
+  .tip-row { width: 100% }
   li { min-width: 0 }
 }

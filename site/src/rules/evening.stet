@@ -14,6 +14,17 @@ pub type Pushes = List<Shot> where it.size <= most_pushes
 
 pub type Total = Int where 0 <= it <= Table.all.size * most_euros
 
+pub const highest_choice = 9999
+
+// Why an evening that's been chosen isn't begun.
+pub type Refusal = played | unsaved | changed_elsewhere
+
+// The evening that a player has asked for by typing this.
+pub fn chosen_number(typed: Str) -> EveningNumber? {
+  number = try typed.trim().to_int()
+  if 1 <= number <= highest_choice { number } else { none }
+}
+
 pub fn recipe_on(evening: EveningNumber, table: Table) -> Recipe {
   claim every other: Table {
     if (table.number() + evening - other.number()) % 7 == 0 { result == other.recipe }

@@ -13,6 +13,13 @@ test "the recipes move on by one table each evening, and come round in seven" {
   expect recipes(8) == recipes(1)
 }
 
+test "only a whole number from 1 to 9999 can be chosen" {
+  expect ["1", "9999", " 7 ", "007"].filter_map(typed => chosen_number(typed)) == [1, 9999, 7, 7]
+  for typed in ["", " ", "0", "-3", "2.5", "10000", "1e3", "7s", "1 2", "99999999999999999999"] {
+    expect chosen_number(typed) is none
+  }
+}
+
 const whole_evening: List<List<Shot>> = [
   [shot(53, 76)],
   [shot(39, 42), shot(-27, 66)],

@@ -1,0 +1,191 @@
+import test_tabs { BrowserTab, css, role, wait }
+import ./helpers {
+  best, drawn, figures, first_evening, main_button, open_game, open_service, open_service_at,
+  play_shot, set_shot, shown_shot, tally, tips,
+}
+
+with test_tabs
+
+const field = "Evening number"
+
+fn ask_for(tab: BrowserTab, typed: Str) {
+  tab.click("Choose an evening")
+  tab.type(field, typed)
+}
+
+fn choose(tab: BrowserTab, number: Int) {
+  ask_for(tab, "{number}")
+  tab.click("Begin")
+}
+
+fn is_open(tab: BrowserTab) -> Bool { tab.is_visible("Which evening?") }
+fn preview(tab: BrowserTab) -> Text { tab.texts(css("dialog [role=status]")).join("") }
+fn problem(tab: BrowserTab) -> Text { tab.texts(css("dialog .problem")).join("") }
+
+// A dish that hasn't moved has one leg, of no length.
+fn has_trail(tab: BrowserTab) -> Bool {
+  tab.count(css(".trail line")) > 1
+    or ["x", "y"].any(
+      it => drawn(tab, ".trail line", "{it}1") != drawn(tab, ".trail line", "{it}2")
+    )
+}
+
+// These are the cases that came with choosing an evening.
+test "an evening is chosen, left in the middle for another, and kept through every slip" {
+  set_time_limit(120s)
+  tab = open_service()
+  ask_for(tab, "2")
+  expect preview(tab) == "On evening 2, table 1 has a raspberry soufflé."
+  tab.type(field, "70")
+  expect preview(tab) == "On evening 70, table 1 has a Gruyère soufflé."
+  tab.click("Begin")
+  expect not is_open(tab) and tally(tab)[0] == "70"
+  tab.click("Choose an evening")
+  expect tab.value(field) == "" and tab.is_focused(field) and preview(tab) == ""
+  tab.type(field, "7")
+  tab.press("enter")
+  for _ in 0..2 {
+    expect not is_open(tab) and tally(tab) == ["7", "3", "€0"]
+    expect tab.is_visible("Table 1 · Madame Odile") and tab.is_visible("One Gruyère soufflé")
+    expect tab.texts(css(".closeup dd"))[2] == "85"
+    tab.reload()
+  }
+
+  play_shot(tab, 53, 76)
+  expect tab.is_visible("Served, 10 cm tall") and figures(tab) == ["10 cm", "1"]
+  expect tally(tab)[2] == "€60"
+  tab.click("Practice")
+  expect tab.is_visible("★ 0 of 21") and not tab.is_visible("Choose an evening")
+
+  tab.click("Dinner service")
+  tab.click("Next table")
+  expect tab.is_visible("One lemon soufflé")
+  play_shot(tab, 39, 42)
+  expect tab.is_visible("Not served") and has_trail(tab)
+  choose(tab, 10)
+  expect tab.is_visible("Table 1 · Madame Odile") and tab.is_visible("One blueberry soufflé")
+  expect tab.texts(css(".closeup dd"))[..3] == ["10 cm", "0", "90"]
+  expect not has_trail(tab)
+  expect tally(tab) == ["10", "3", "€0"] and best(tab) == "€0"
+  expect shown_shot(tab) == "45° 70%" and tips(tab) == "– – – – – – –"
+  play_shot(tab, 53, 76)
+  expect tab.texts(css(".account li:not(.push)"))[1].starts_with("Bump 2: 74 → 133, −5 cm")
+  expect tab.is_visible("Served, 5 cm tall") and tally(tab)[2] == "€20"
+
+  saved = tab.stored(:local, "evening")
+  tab.click("Choose an evening")
+  for typed in ["", "0", "-3", "2.5", "10000"] {
+    tab.type(field, typed)
+    expect problem(tab) == ""
+    tab.click("Begin")
+    expect problem(tab) == "Type a whole number from 1 to 9999." and preview(tab) == ""
+  }
+
+  for key in ["s", "left", "right", "up", "down"] { tab.press(key) }
+  tab.type(field, "12")
+  tab.press("escape")
+  expect not is_open(tab) and tab.stored(:local, "evening") == saved
+  expect tab.is_visible("Table 1 · Madame Odile") and tab.is_visible("Served, 5 cm tall")
+  expect tally(tab) == ["10", "0", "€20"] and shown_shot(tab) == "53° 76%"
+}
+
+fn serve_evening(tab: BrowserTab) {
+  for i, pushes in first_evening {
+    if i > 0 { tab.click("Next table") }
+    for (direction, push) in pushes {
+      play_shot(tab, direction, push)
+      while main_button(tab) == "Sliding…" { wait(2s) }
+    }
+  }
+
+  expect tips(tab) == "€32 €30 €7 €0 €20 €40 €36"
+}
+
+test "a chosen evening counts toward the best with its paper unread, and leads on to the next" {
+  set_time_limit(240s)
+  tab = open_service()
+  tab.set_frame_rate(10)
+  choose(tab, 8)
+  serve_evening(tab)
+  choose(tab, 15)
+  for _ in 0..2 {
+    expect tally(tab) == ["15", "3", "€0"] and best(tab) == "€165"
+    tab.reload()
+  }
+
+  tab.set_frame_rate(10)
+  serve_evening(tab)
+  tab.click("Read the paper")
+  expect tab.is_visible("Evening 15 brought a total of €165. The best so far is €165.")
+  tab.click("Begin evening 16")
+  expect tally(tab)[0] == "16" and tab.is_visible("Table 1 · Madame Odile")
+  expect tab.is_visible("One raspberry soufflé")
+}
+
+fn expect_in_sight(tab: BrowserTab, selector: Str, width: Int, height: Int) {
+  parts = tab.bounding_boxes(css(selector))
+  expect not parts.is_empty()
+  for part in parts {
+    expect 0.0 <= part.x and part.x + part.width <= F64(width)
+    expect 0.0 <= part.y and part.y + part.height <= F64(height)
+  }
+}
+
+test "the dialog is all in sight, and so is evening 9999 once it has begun" {
+  (width, height) = each((360, 740), (1280, 800))
+  tab = open_service()
+  tab.resize(width, height)
+  ask_for(tab, "9999")
+  expect preview(tab) == "On evening 9999, table 1 has a blueberry soufflé."
+  expect_in_sight(tab, "dialog, dialog :is(h2, input, p, button)", width, height)
+  tab.click("Begin")
+  expect tally(tab) == ["9999", "3", "€0"]
+  expect_in_sight(tab, ".scene, .tally dd, .actions, .choose", width, height)
+}
+
+test "a browser that can't save stays on its evening, and says so" {
+  tab = open_service_at(2, [(39, 42)])
+  tab.set_storage_full(true)
+  tab.click("Push again")
+  tab.click("Slide")
+  choose(tab, 7)
+  expect problem(tab) == "This browser couldn’t save evening 7, so it wasn’t begun."
+  expect tally(tab) == ["1", "2", "€32"] and shown_shot(tab) == "39° 42%"
+  expect tab.count(css(".unsaved")) == 1
+  tab.set_storage_full(false)
+  tab.click("Begin")
+  expect not is_open(tab) and tab.count(css(".unsaved")) == 0
+  tab.reload()
+  expect tally(tab) == ["7", "3", "€0"]
+}
+
+test "a finished evening isn't left until its total is saved, and the stars are untouched" {
+  set_time_limit(120s)
+  (saved, expected) = each(("0", "€165"), ("166", "€166"))
+  stars = `{"best":{"zigzag":3}}`
+  tab = open_service_at(7, first_evening[6])
+  tab.store(:local, "best", saved)
+  tab.store(:local, "scores", stars)
+  tab.set_storage_full(true)
+  choose(tab, 7)
+  expect is_open(tab) and tally(tab)[0] == "1" and best(tab) == expected
+  tab.set_storage_full(false)
+  tab.click("Begin")
+  tab.reload()
+  expect tally(tab)[0] == "7" and best(tab) == expected and tab.stored(:local, "scores") == stars
+}
+
+test "an evening that has had a push isn't begun again, even by way of another and a reload" {
+  tab = open_service()
+  choose(tab, 10)
+  play_shot(tab, 53, 76)
+  choose(tab, 10)
+  refusal = problem(tab)
+  expect refusal.starts_with("You’ve already pushed on evening 10, and a push is never taken back.")
+  tab.click("Back to the counter")
+  expect tab.is_visible("Served, 5 cm tall") and tally(tab) == ["10", "0", "€20"]
+  choose(tab, 3)
+  tab.reload()
+  choose(tab, 10)
+  expect problem(tab) == refusal and tally(tab) == ["3", "3", "€0"]
+}
