@@ -127,6 +127,7 @@ test "the instructions explain the service, and what the keys do in it" {
   tab.click("How to play")
   expect tab.has_text(css("dialog"), "one soufflé and three pushes")
   expect tab.has_text(css("dialog"), "€4 for each cm, and €20 more")
+  expect tab.has_text(css("dialog"), "press “Choose an evening” in Dinner service")
   expect tab.is_visible("Call off a drag or a slide")
   tab.press("escape")
   tab.click("Dinner service")

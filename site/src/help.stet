@@ -3,6 +3,7 @@ import widgets/dialog
 import widgets/shortcuts
 import ./keys
 import ./route { GuideKey }
+import ./rules/evening { highest_choice }
 import ./rules/review { still_wobble }
 import ./rules/souffle { full_height, wobble_per_step }
 import ./rules/tip { euros_for_stillness, euros_per_cm }
@@ -32,6 +33,10 @@ pub view Help(on.close) {
       <p>
         <b>"Every push counts. "</b>
         "You can cancel a drag, but once the dish sets off nothing takes the push back, not even a reload. A dish served by the first push earns €{euros_per_cm} for each cm, and €{euros_for_stillness} more if it’s at its full {full_height} cm with a wobble of {still_wobble} or less. The second push earns half of that, the third a quarter, and an unserved dish nothing. After table 7, the morning paper adds up your tips. Your evening and your best total are kept in this browser."
+      </p>
+      <p>
+        <b>"Choose an evening. "</b>
+        "To serve the same evening as a friend, or to leave one that has started badly, press “Choose an evening” in Dinner service, and type a number from 1 to {highest_choice}. Only a finished evening counts toward your best. You can’t begin one again once you’ve pushed in it, but evenings that are 7 apart have the same recipes."
       </p>
       <shortcuts.Sheet class="wide-only" commands={keys.commands}/>
       <button on.click={on.close()}>"Back to the counter"</button>
