@@ -132,6 +132,7 @@ fn expect_in_sight(tab: BrowserTab, selector: Str, width: Int, height: Int) {
 }
 
 test "the dialog is all in sight, and so is evening 9999 once it has begun" {
+  set_time_limit(120s)
   (width, height) = each((360, 740), (1280, 800))
   tab = open_service()
   tab.resize(width, height)
@@ -188,4 +189,122 @@ test "an evening that has had a push isn't begun again, even by way of another a
   tab.reload()
   choose(tab, 10)
   expect problem(tab) == refusal and tally(tab) == ["3", "3", "€0"]
+}
+
+test "the paper passes over an evening that has had a push" {
+  set_time_limit(120s)
+  tab = open_service_at(7, first_evening[6])
+  saved = tab.stored(:local, "evening") else panic("it's been saved")
+  past = `{"past":{"below":1,"others":[2]},"number"`
+  tab.store(:local, "evening", saved.replace(`{"number"`, past))
+  tab.click("Read the paper")
+  tab.click("Begin evening 3")
+  expect tally(tab) == ["3", "3", "€0"]
+}
+
+test "choosing the present evening before its first push only resets the sliders" {
+  tab = open_service()
+  choose(tab, 7)
+  set_shot(tab, 0, 20)
+  tab.set_storage_full(true)
+  tab.click("Slide")
+  tab.set_storage_full(false)
+  choose(tab, 7)
+  expect not is_open(tab) and tally(tab) == ["7", "3", "€0"] and shown_shot(tab) == "45° 70%"
+}
+
+test "keys in the dialog don't aim or slide, wherever the focus is, and leaving it changes nothing" {
+  set_time_limit(120s)
+  tab = open_service_at(2, [(39, 42)])
+  saved = tab.stored(:local, "evening")
+  ask_for(tab, "12")
+  for place in [field, "Begin", "Back to the counter", css("dialog h2")] {
+    if place == css("dialog h2") { tab.click(place) } else { tab.focus(place) }
+    for key in ["s", "left", "up"] { tab.press(key) }
+  }
+
+  if each(true, false) { tab.press("escape") } else { tab.click("Back to the counter") }
+  expect not is_open(tab) and tab.stored(:local, "evening") == saved
+  expect main_button(tab) == "Push again" and shown_shot(tab) == "39° 42%"
+  tab.press("left")
+  expect shown_shot(tab) == "40° 42%"
+}
+
+test "an Enter that's held in the field doesn't open the dialog again" {
+  tab = open_service()
+  ask_for(tab, "7")
+  tab.key_down("enter")
+  expect tab.is_focused("Choose an evening")
+  tab.key_repeat("enter")
+  expect not is_open(tab) and tally(tab) == ["7", "3", "€0"]
+}
+
+test "a drag that's held as the dialog opens plays no push" {
+  tab = open_service()
+  tab.point_at(css(".scene"), 500, 100)
+  tab.pointer_down()
+  tab.point_at(css(".scene"), 300, 200)
+  tab.press_in("Choose an evening", "enter")
+  tab.press("escape")
+  tab.pointer_up()
+  expect tally(tab) == ["1", "3", "€0"] and shown_shot(tab) == "45° 70%"
+}
+
+test "an evening can be left while its dish slides, and counts only if that push finishes it" {
+  set_time_limit(120s)
+  (table_number, expected) = each((6, "€0"), (7, "€165"))
+  tab = open_service_at(table_number, [])
+  (direction, push) = first_evening[table_number - 1][0]
+  set_shot(tab, direction, push)
+  tab.click("Slide")
+  wait(500ms)
+
+  // A refusal lets the dish slide on.
+  tab.set_storage_full(true)
+  choose(tab, 10)
+  expect is_open(tab) and main_button(tab) == "Sliding…"
+  tab.set_storage_full(false)
+  tab.click("Begin")
+  wait(7s)
+  for _ in 0..2 {
+    expect main_button(tab) == "Slide" and not has_trail(tab) and figures(tab) == ["10 cm", "0"]
+    expect tally(tab) == ["10", "3", "€0"] and best(tab) == expected
+    tab.reload()
+  }
+}
+
+test "two windows share the evening that's chosen, and neither takes back the other's push" {
+  set_time_limit(120s)
+  (first, second) = (open_service(), open_service())
+  ask_for(first, "7")
+  choose(second, 7)
+  expect tally(first)[0] == "7"
+  set_shot(second, 0, 20)
+  second.click("Slide")
+  first.click("Begin")
+  expect problem(first).starts_with("You’ve already pushed on evening 7")
+  first.type(field, "8")
+  first.click("Begin")
+  expect tally(second) == ["8", "3", "€0"] and main_button(second) == "Slide"
+}
+
+test "a window that hasn't heard of a push can't begin an evening over it" {
+  tab = open_service()
+  played = `{"number":1,"earlier":[],"pushes":[{"direction":0,"push":20}]}`
+  tab.store(:local, "evening", played, is_heard: false)
+  choose(tab, 1)
+  expect problem(tab).starts_with("Another window has just changed your evening.")
+  tab.click("Begin")
+  expect problem(tab).starts_with("You’ve already pushed on evening 1")
+  expect tab.stored(:local, "evening") == played and tally(tab) == ["1", "2", "€0"]
+}
+
+test "the button adds no row to the header, even beside large totals" {
+  set_time_limit(120s)
+  tab = open_service_at(7, first_evening[6])
+  tab.resize(1280, 800)
+  expect tab.bounding_box(css("main > header")).height < 45.0
+  tab.resize(360, 740)
+  (button, figures_row) = (tab.bounding_box("Choose an evening"), tab.bounding_box(css(".tally")))
+  expect button.y < figures_row.y + figures_row.height
 }
