@@ -21,6 +21,11 @@ pub type Refusal = played | unsaved | changed_elsewhere
 
 // The evening that a player has asked for by typing this.
 pub fn chosen_number(typed: Str) -> EveningNumber? {
+  claim if result is some(number) { number <= 9999 and typed.trim().to_int() == number }
+  claim every number in 1..=9999 {
+    if typed.trim().to_int() == number { result == number }
+  }
+
   number = try typed.trim().to_int()
   if 1 <= number <= highest_choice { number } else { none }
 }
@@ -82,9 +87,20 @@ pub type Evening {
   claim @earlier.size < Table.all.size
   claim if @past is some(past) { past.below <= @number and not past.others.has(@number) }
 
+  // Whatever is done, an evening that has had a push is remembered, and is never come back to.
+  claim every method {
+    every number: Int {
+      if (old self).has_played(number) { @has_played(number) }
+    } and (@number == (old self).number or not (old self).has_played(@number))
+  }
+
 pub Evening is Json
 
-pub fn Evening.new(number: EveningNumber) -> Evening { Evening { number, earlier: [], pushes: [] } }
+pub fn Evening.new(number: EveningNumber) -> Evening {
+  claim every other: Int { result.has_played(other) == (other < number) }
+
+  Evening { number, earlier: [], pushes: [] }
+}
 
 fn Evening.serving_at(self, place: Int, pushes: Pushes) -> Serving {
   table = Table.all[place]
@@ -116,6 +132,18 @@ pub fn Evening.has_played(self, number: Int) -> Bool {
 
 // Leaves this evening for that one, unless beginning it would take back a push.
 pub fn Evening.begin(edit self, number: EveningNumber) -> Bool {
+  spec was = old self
+  claim result == not was.has_played(number)
+  claim if result {
+    @number == number and @earlier.is_empty() and @pushes.is_empty()
+  } else {
+    identical(self, was)
+  }
+
+  // No push is lost by starting over, and choosing uses up no evening.
+  claim if number == was.number { @earlier == was.earlier and @pushes == was.pushes }
+  claim every other: Int { @has_played(other) == was.has_played(other) }
+
   if @has_played(number) { return false }
   var past = @past else Past { below: @number, others: Set() }
   if not @is_fresh() { past.others.add(@number) }
@@ -125,8 +153,16 @@ pub fn Evening.begin(edit self, number: EveningNumber) -> Bool {
 
 // The evening that this one's paper leads on to.
 pub fn Evening.next_number(self) -> EveningNumber {
+  claim result > @number and not @has_played(result)
+  claim every between in @number + 1..result { @has_played(between) }
+
   var next = @number + 1
-  while @has_played(next) { next += 1 }
+  while @has_played(next) {
+    invariant next > @number and every between in @number + 1..next { @has_played(between) }
+
+    next += 1
+  }
+
   next
 }
 
@@ -136,6 +172,9 @@ pub fn Evening.push(edit self, shot: Shot) -> Bool {
   claim result == (was.pushes.size < 3 and not was.current().review().is_served)
   claim @pushes == if result { was.pushes + [shot] } else { was.pushes }
   claim @number == was.number and @earlier == was.earlier
+  claim every other: Int {
+    @has_played(other) == (was.has_played(other) or (result and other == @number))
+  }
 
   if @current().is_over() { return false }
   @pushes.push(shot)
@@ -155,10 +194,21 @@ pub fn Evening.go_on(edit self) -> Bool {
     @number == was.number and @earlier == was.earlier + [was.pushes] and @pushes.is_empty()
   }
 
+  claim every other: Int { @has_played(other) == was.has_played(other) }
+
   if not @current().is_over() { return false }
   if @is_over() { _ = @begin(@next_number()) } else { @earlier.push(replace(edit @pushes, [])) }
 
   true
+}
+
+// How an evening was reached makes no difference to its recipes, or to what its pushes earn.
+pub proof fn chosen_is_as_reached(chosen: Evening, reached: Evening) {
+  require chosen.number == reached.number
+  require identical(chosen.earlier, reached.earlier) and identical(chosen.pushes, reached.pushes)
+  claim identical(chosen.current(), reached.current())
+  claim identical(chosen.servings_behind(), reached.servings_behind())
+  claim if chosen.total() returns one and reached.total() returns other { one == other }
 }
 
 // A saved evening is possible only if playing its pushes in order would lead to it.
