@@ -308,3 +308,20 @@ test "the button adds no row to the header, even beside large totals" {
   (button, figures_row) = (tab.bounding_box("Choose an evening"), tab.bounding_box(css(".tally")))
   expect button.y < figures_row.y + figures_row.height
 }
+
+test "with every other evening played, the last is still chosen, and the paper leads past 9999" {
+  set_time_limit(120s)
+  tab = open_service_at(7, first_evening[6])
+  saved = tab.stored(:local, "evening") else panic("it's been saved")
+  others = List.filled_by(9998, i => "{i + 2}").join(",")
+  past = `{"past":{"below":1,"others":[` + others + `]},"number"`
+  tab.store(:local, "evening", saved.replace(`{"number"`, past))
+  choose(tab, 9999)
+  expect problem(tab).starts_with("You’ve already pushed on evening 9999")
+  tab.press("escape")
+  tab.click("Read the paper")
+  tab.click("Begin evening 10000")
+  play_shot(tab, 0, 20)
+  tab.reload()
+  expect tally(tab) == ["10000", "2", "€0"] and best(tab) == "€165"
+}
