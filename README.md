@@ -102,7 +102,10 @@ These hold for every shot on any counter, and for a whole journey of up to three
 
 - A tip is exactly as described, with nothing lost in rounding, and there's none for an unserved dish. A soufflé that's lower or shakier, or that took more pushes, never earns more. Giving the tip its table's review and pushes, and adding the tips up, are only tested.
 - The recipes go round as described. That a table is laid with its evening's recipe, and that its journey plays its own pushes in order, are only tested.
-- An evening takes a push exactly when the dish is unserved and has had fewer than three, and that changes no earlier push. It goes on exactly when the table has ended, to the next table, or after the seventh to the start of the next evening.
+- An evening takes a push exactly when the dish is unserved and has had fewer than three, and that changes no earlier push. It goes on exactly when the table has ended, to the next table, or after the seventh to the start of the next evening that hasn't had a push.
+- A chosen evening is begun exactly when it hasn't had a push, at table 1 with none played, and a refusal changes nothing. Only a push makes an evening count as played, and no push, choice or going on forgets one or comes back to one.
+- What's typed is taken exactly when it reads as a whole number from 1 to 9999.
+- An evening's recipes and total depend only on its number and its pushes, and not on how it was reached.
 - Reading a saved evening gives just what was saved, or nothing. That every evening that's been played is read back, and that an impossible one isn't, are only tested.
 
 **The guide and the marks.** Drawing any of these is only tested.
@@ -124,11 +127,12 @@ The room kept for each label is inside the picture, and clear of that kept for o
 - That no shot makes the rules panic.
 - The page itself: its figures and drawings, taps and drags, where a press puts the replay, keys, dialogs, interrupted slides and saved stars.
 - That the page saves each push as it sets off, and never takes one back or plays one twice, through reloads, other windows and full storage. Also that it keeps the best total, that service leaves the stars alone, and that Practice leaves the evening alone.
+- The dialog for choosing an evening: the recipe that it names, its reasons for refusing, and that choosing is saved, resets the sliders, leaves the stars alone and never lowers the best total.
 
 The sounds are neither proved nor tested, apart from the button's setting being saved.
 
 ## The code
 
-It's all in site/src. rules/ has no vars or views, and works out a whole slide from its shots. game.stet holds the state, and plays that slide back. dinner.stet keeps the evening, which is saved as nothing but its number and its pushes. pictures/ has the drawings, and the other files are the parts of the page and its input.
+It's all in site/src. rules/ has no vars or views, and works out a whole slide from its shots. game.stet holds the state, and plays that slide back. dinner.stet keeps the evening, which is saved as nothing but its number, its pushes and which other evenings have been played. pictures/ has the drawings, and the other files are the parts of the page and its input.
 
 The page uses Stet's look, icons, tabs, dialog and shortcuts. It leaves out extra/data_table, since the bumps are a row of short labels under the chart, always in order of time, and the paper's diners are portraits. The choice of game is two of the look's buttons, and service's row of tables is a plain list, since tabs would take the arrow keys and let a table be chosen. It leaves out tooltips too, since a player on a phone couldn't see them.
