@@ -302,8 +302,11 @@ test "a window that hasn't heard of a push can't begin an evening over it" {
 test "the button adds no row to the header, even beside large totals" {
   set_time_limit(120s)
   tab = open_service_at(7, first_evening[6])
-  tab.resize(1280, 800)
-  expect tab.bounding_box(css("main > header")).height < 45.0
+  for width in [900, 1024, 1130, 1280] {
+    tab.resize(width, 800)
+    expect tab.bounding_box(css("main > header")).height < 45.0
+  }
+
   tab.resize(360, 740)
   (button, figures_row) = (tab.bounding_box("Choose an evening"), tab.bounding_box(css(".tally")))
   expect button.y < figures_row.y + figures_row.height

@@ -19,9 +19,13 @@ li[aria-current="step"] { border-color: var(--brass); background: var(--panel-li
 b { font: 700 1.05rem / 1.1 var(--font-heading) }
 .euros { color: var(--brass); font-size: 0.75rem; line-height: 1.03 }
 
+@media (max-width: 70rem) {
+  .tally { gap: 0.4rem; margin: 0 }
+  li { min-width: 1.7rem }
+}
+
 @media (max-width: 52rem) {
-  .tally, .tip-row { order: 1; margin: 0 }
-  .tally { flex: 1; gap: 0.4rem }
-  .tip-row { width: 100% }
+  .tally { flex: 1; order: 1 }
+  .tip-row { order: 1; width: 100% }
   li { min-width: 0 }
 }
