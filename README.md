@@ -74,45 +74,55 @@ Choosing an evening:
 
 ## What's proved
 
-These hold for every shot on any counter, and for a whole journey of up to three pushes as for one. The claims are in site/src/rules, and are about calls that don't panic. None is about the page itself.
+The proofs are in site/src/rules. They cover every shot, and a journey of up to three pushes as well as a single one. They have two limits:
 
-**The course**
+- They're about the rules, and not the page. That the page asks the rules about the right table and push, shows their answers and saves them is only tested. So "a push is never taken back" is proved for each push, choice and move to the next table, but only tested through reloads, other windows and full storage.
+- They say what an answer is if there is one. That the rules never panic instead is only tested.
 
-- A first push begins at the start, and stops at the first tick at which the surfaces that it has crossed and the rails that it has hit have taken all of its push. That's within 27.5 seconds. Which surface it's on, and that it moves at that speed, are only tested.
-- A later push begins at the spot and the tick of the last stop, leaves the course so far as it was, and goes just as a first push would from there.
-- If it starts clear of the rails, it's clear of them at every tick. Between two ticks it could clip a pot or a rail's end by up to about 0.1 mm, with no bump. It's only tested that no first push does on these tables. About 1 later push in 15,000 does, since those can begin anywhere.
-- Of several rails in a plate's way, flat sides come before round ends, and otherwise they come as listed. A rail's shape, and which rails count as touched at the same moment, are only tested.
+**The course.** It's worked out in *ticks* of 5 ms. Which surface a dish is on, how fast it moves, a rail's shape, and which way and how hard the dish bounces are only tested.
 
-**The soufflé**
+- A first push begins at the start. The dish stops as soon as the surfaces that it has crossed and the rails that it has hit have used up the push, which is within 27.5 seconds.
+- A later push begins where and when the last one stopped, changes nothing before that, and goes just as a first push would from there.
+- A dish that starts clear of the rails is clear of them at every tick. Between two ticks, it can clip a pot or a rail's end by about 0.1 mm, with no bump. About 1 later push in 15,000 does. That no first push does is only tested.
+- Of the rails that a plate touches at once, flat sides come before round ends, and otherwise they come as listed. Finding which it touches at once is only tested.
 
-- Each hit on a rail gives exactly one bump, at its time and place, with a kick that goes by how hard it was. They come in order of time.
-- The soufflé is still until its first bump. From then on, its wobble is what the latest bump left, faded by the time since, and the next bump adds to just that. What a bump leaves is never more than the soufflé bears, and fading never makes that larger. The sums for fading a swing and kicking it, and for sharing a sinking between the sway and the bob, are only tested.
-- It sets out at its full height. Height goes in whole steps, at the very tick of a bump whose wobble is beyond its strength, and never returns. Every bump costs exactly what the rule above says, or all the height that's left if that's less.
+**The soufflé.** The sums for how much a wobble fades, how a bump adds to it or cancels it, and how a sinking is shared between the sway and the bob are only tested.
+
+- Each hit on a rail gives exactly one bump, at its time and place, with a kick that goes by how hard it was. Bumps come in order of time.
+- The soufflé is still until its first bump. After that, its wobble is what the latest bump left, faded by the time since, and that's what the next bump meets.
+- A bump never leaves more wobble than the soufflé bears, and fading never adds any.
+- It sets out at its full height. Each bump costs exactly what the rule above says, or all the height that's left if that's less. Height goes at no other time, and never returns.
 - Another push at a table leaves the earlier bumps as they were, and never brings height back.
 - A bump that calms the soufflé never costs height, and is never blamed for a fall.
 
 **The review**
 
-- It blames the earliest of the bumps that added the most wobble, and gives the height that's left after them all.
+- It blames the bump that added the most wobble, or the earliest of a tie, and gives the height that's left after them all.
 - Its wobble, which decides the third star, is the sway plus the bob at the stop.
 - A dish is served exactly when it stops within 75 mm of the mat's center, so that its plate fits.
-- Stars follow from the review as described, and recording them never lowers any table's best. That the page records them, for the table that was played, and reads each table's back whatever is saved for the others, is only tested.
+- Stars follow from the review as described, and recording them never lowers any table's best.
 
-**The service**
+**The service.** That the diners come in order, each with the right counter, recipe and pushes, and that their tips are worked out from those and added up, are only tested.
 
-- A tip is exactly as described, with nothing lost in rounding, and there's none for an unserved dish. A soufflé that's lower or shakier, or that took more pushes, never earns more. Giving the tip its table's review and pushes, and adding the tips up, are only tested.
-- The recipes go round as described. That a table is laid with its evening's recipe, and that its journey plays its own pushes in order, are only tested.
-- An evening takes a push exactly when the dish is unserved and has had fewer than three, and that changes no earlier push. It goes on exactly when the table has ended, to the next table, or after the seventh to the start of the next evening that hasn't had a push.
-- A chosen evening is begun exactly when it hasn't had a push, at table 1 with none played, and a refusal changes nothing. Only a push makes an evening count as played, and no push, choice or going on forgets one or comes back to one.
-- What's typed is taken exactly when it reads as a whole number from 1 to 9999.
+- Given a review and a number of pushes, the tip is exactly as described, with nothing lost in rounding. An unserved dish gets none. All else being equal, a soufflé that's lower or shakier, or that took more pushes, never earns more.
+- The recipes go round as described.
+- A push is allowed exactly when the dish is unserved and has had fewer than three, and it changes no earlier push.
+- Service can go on to the next table exactly when the present one has ended. After the seventh, it goes to the start of the next evening that hasn't had a push.
+- What's typed for an evening is accepted exactly when it's a whole number from 1 to 9999.
+- The rules let a chosen evening begin exactly when it hasn't had a push. It begins at table 1 with no pushes, and a refusal changes nothing.
+- Only a push makes an evening count as played. Pushing, choosing and going on never forget a played evening, or come back to one.
 - An evening's recipes and total depend only on its number and its pushes, and not on how it was reached.
-- Reading a saved evening gives just what was saved, or nothing. That every evening that's been played is read back, and that an impossible one isn't, are only tested.
+- Reading a saved evening gives what the saved text says, or nothing. That a real evening comes back whole, with its record of played evenings, and that an impossible one is refused, are only tested.
 
-**The guide and the marks.** Drawing any of these is only tested.
+Nothing is proved about the best total, or about service leaving the stars alone.
 
-- The forecast is the coming push's own first bumps, and the guide passes no bump without showing it. Its beads lie on that push's route, and are colored from the journey's first bump up to the last one shown. How far it goes beyond that is only tested.
-- A bump counts as "costs height" exactly when height is lost at it. A colored bead does exactly when the next bump, if it came there, would be too much for a soufflé that still has height. Either counts as "adds wobble" exactly when the wobble goes up at no cost in height, as "no change" exactly when it stays the same, and as calming exactly when it goes down, or as stilling if it goes down to 20 or less.
-- Each bump is in the pile of numbers once, under its own number. The blamed one is last, and those that cost height are just before it.
+**The guide and the marks**
+
+- The forecast is the coming push's own first bumps, and the guide passes no bump without showing it. How many bumps it shows, and how far it goes beyond them, are only tested.
+- The beads lie on that push's route, and are colored from the journey's first bump up to the last one shown.
+- A bump is marked "costs height" exactly when height is lost at it. A colored bead is marked so exactly when the next bump would cost height if it came there, just as hard.
+- Any other bump or colored bead is marked by what happens to the wobble: "adds wobble" if it goes up, "no change" if it stays the same, "stills it" if it goes down to 20 or less, and "calms it" if it goes down but stays above 20.
+- Each bump gets its own number, once. Where numbers overlap, the blamed one is on top, and then those that cost height.
 - Each loss has one label, which names its bump and its size, and there are no other labels.
 
 ## What's checked as it runs
@@ -125,7 +135,7 @@ The room kept for each label is inside the picture, and clear of that kept for o
 - How the swings add up. At every tick to the stop, through any sinking and any later push, the sway, the bob and the height have to equal those from a plain sum of waves that rounds as the rules do. Against waves that are never rounded, a bump's wobble may be out by 4 for each earlier bump, and never by more than 8.6. That's for each bump of a first push, so the final height can differ by more than a step.
 - That each table can give three stars in the chef's direction, and that none can be reached in a straight line.
 - That no shot makes the rules panic.
-- The page itself: its figures and drawings, taps and drags, where a press puts the replay, keys, dialogs, interrupted slides and saved stars.
+- The page itself: its figures and drawings, taps and drags, where a press puts the replay, keys, dialogs and interrupted slides. Also that it records stars for the table that was played, and reads each table's back whatever is saved for the others.
 - That the page saves each push as it sets off, and never takes one back or plays one twice, through reloads, other windows and full storage. Also that it keeps the best total, that service leaves the stars alone, and that Practice leaves the evening alone.
 - The dialog for choosing an evening: the recipe that it names, its reasons for refusing, and that choosing is saved, resets the sliders, leaves the stars alone and never lowers the best total.
 
