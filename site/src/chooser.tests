@@ -1,6 +1,6 @@
 import test_tabs { BrowserTab, css, role, wait }
 import ./helpers {
-  best, drawn, figures, first_evening, main_button, open_game, open_service, open_service_at,
+  best, drawn, expect_in_sight, figures, first_evening, main_button, open_game, open_service, open_service_at,
   play_shot, set_shot, shown_shot, tally, tips,
 }
 
@@ -120,15 +120,6 @@ test "a chosen evening counts toward the best with its paper unread, and leads o
   tab.click("Begin evening 16")
   expect tally(tab)[0] == "16" and tab.is_visible("Table 1 · Madame Odile")
   expect tab.is_visible("One raspberry soufflé")
-}
-
-fn expect_in_sight(tab: BrowserTab, selector: Str, width: Int, height: Int) {
-  parts = tab.bounding_boxes(css(selector))
-  expect not parts.is_empty()
-  for part in parts {
-    expect 0.0 <= part.x and part.x + part.width <= F64(width)
-    expect 0.0 <= part.y and part.y + part.height <= F64(height)
-  }
 }
 
 test "the dialog is all in sight, and so is evening 9999 once it has begun" {

@@ -57,6 +57,15 @@ pub fn drawn(tab: BrowserTab, selector: Str, name: Str) -> Text {
 
 pub fn placement(tab: BrowserTab, selector: Str) -> Text { drawn(tab, selector, "transform") }
 
+pub fn expect_in_sight(tab: BrowserTab, selector: Str, width: Int, height: Int) {
+  parts = tab.bounding_boxes(css(selector))
+  expect not parts.is_empty()
+  for part in parts {
+    expect 0.0 <= part.x and part.x + part.width <= F64(width)
+    expect 0.0 <= part.y and part.y + part.height <= F64(height)
+  }
+}
+
 pub fn go_to_table(tab: BrowserTab, number: Int) {
   tab.click(css("[role=tab]:nth-child({number})"))
 }
