@@ -99,8 +99,8 @@ pub const first_evening: List<List<(Int, Int)>> = [
   [(-159, 78)],
 ]
 
-// Opens service on that evening at a table that has had these pushes.
-pub fn open_service_at(table_number: Int, pushes: [(Int, Int)]) -> BrowserTab {
+// That evening as it's saved, at a table that has had these pushes.
+pub fn saved_at(table_number: Int, pushes: [(Int, Int)]) -> Text {
   var evening = Evening(1)
   for played in first_evening[..table_number - 1] {
     for (direction, push) in played { expect evening.push(Shot { direction, push }) }
@@ -108,8 +108,12 @@ pub fn open_service_at(table_number: Int, pushes: [(Int, Int)]) -> BrowserTab {
   }
 
   for (direction, push) in pushes { expect evening.push(Shot { direction, push }) }
+  json.encode(evening)
+}
+
+pub fn open_service_at(table_number: Int, pushes: [(Int, Int)]) -> BrowserTab {
   tab = open_game()
-  tab.store(:local, "evening", json.encode(evening))
+  tab.store(:local, "evening", saved_at(table_number, pushes))
   tab.click("Dinner service")
   tab
 }

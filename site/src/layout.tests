@@ -1,6 +1,10 @@
 // The page in windows that are wider than they're tall.
+import random
 import test_tabs { BoundingBox, BrowserTab, css }
-import ./helpers { expect_in_sight, open_game_for, play_shot, shown_shot, tally }
+import ./helpers {
+  Pointer, expect_in_sight, first_evening, go_to_table, open_game_for, play_shot, saved_at,
+  shown_shot, tally,
+}
 
 with test_tabs
 
@@ -47,4 +51,53 @@ test "on a phone held sideways, a loss is as large as upright, and swipes reach 
   expect_in_sight(tab, ".actions button", 740, 360)
   swipe(tab, 600, 340, 20)
   expect_in_sight(tab, ".ticket h2, .blame, .bill, .trace", 740, 360)
+}
+
+// These are on both sides of each size at which the styles change, and then drawn at random.
+fn wide_windows() -> List<(Int, Int)> {
+  var windows = List<(Int, Int)>(), rng = random.new(1)
+  for width in [640, 832, 833, 899, 900, 1121, 2200, 3840] {
+    for height in [360, 469, 470, 544, 545, width - 1] { windows.push((width, height)) }
+  }
+
+  for _ in 0..20 {
+    width = 640 + rng.below(1000)
+    windows.push((width, 360 + rng.below(width - 360)))
+  }
+
+  windows
+}
+
+// The counter, a bump's number and a loss's label.
+fn drawn_widths(tab: BrowserTab) -> List<F64> {
+  [".scene", ".scene .blamed text", ".loss"].map(part => tab.bounding_boxes(css(part))[0].width)
+}
+
+// The end of an evening has the fullest header, and Practice's last table has the longest buttons.
+test "any wide window has the counter and its controls in sight, with room beside it to scroll" {
+  set_time_limit(240s)
+  tab = open_game_for(each(Pointer.all), 360, 740)
+  if each(false, true) {
+    tab.store(
+      :local,
+      "evening",
+      saved_at(7, first_evening[6]).replace(`"number":1`, `"number":9997`),
+    )
+    tab.click("Dinner service")
+    expect tally(tab) == ["9997", "0", "€165"]
+  } else {
+    go_to_table(tab, 7)
+    play_shot(tab, -159, 90)
+    expect tab.is_visible("Try again") and tab.is_visible("Read the paper")
+  }
+
+  upright = drawn_widths(tab)
+  for (width, height) in wide_windows() {
+    tab.resize(width, height)
+    expect_in_sight(tab, ".scene, .dial input, .actions button, .tally dd", width, height)
+    picture = counter(tab)
+    expect picture.x + picture.width <= F64(width) * 0.75
+    for i, drawn in drawn_widths(tab) { expect drawn >= upright[i] }
+    expect not tab.overflows_horizontally(css("html, .controls"))
+  }
 }
