@@ -32,6 +32,8 @@ In Practice, a table gives one star for serving the dish, a second for its full 
 - Each loss on the counter names its bump, as in "2: −5 cm", and stands as near it as there's room. Once the dish has stopped, each of these labels is inside the picture, and no other label, no bump's number and no dish covers it.
 - A dish is served only if it stops with its whole plate on the diner's mat. The diner gets whatever height is left, even none.
 - A press on the counter becomes a drag once it's been 12 CSS pixels or more from where it began, at any size of window, by finger or mouse. It then stays a drag, even if it comes back. Anything less is a tap, which never slides the dish.
+- In a window that's wider than it's tall, from 640 by 360 up and at the usual font size, the whole counter, both sliders, the main button and service's pushes left are in sight without scrolling. The counter, its numbers and its labels are no smaller than at 360 by 740. The counter keeps out of the window's right-hand quarter, where a swipe scrolls to everything else.
+- A swipe that scrolls the page doesn't aim, even if it begins on a slider.
 - Once the dish has stopped, a press or a drag on the chart puts the replay at the moment that's drawn under the pointer, to within 2 pixels. Past either end of the slide, it holds at that end.
 - A table's saved score that isn't a whole number from 0 to 3 counts as none, and the other tables keep theirs. If what's saved can't be read at all, there are no stars.
 
@@ -135,7 +137,7 @@ The room kept for each label is inside the picture, and clear of that kept for o
 - How the swings add up. At every tick to the stop, through any sinking and any later push, the sway, the bob and the height have to equal those from a plain sum of waves that rounds as the rules do. Against waves that are never rounded, a bump's wobble may be out by 4 for each earlier bump, and never by more than 8.6. That's for each bump of a first push, so the final height can differ by more than a step.
 - That each table can give three stars in the chef's direction, and that none can be reached in a straight line.
 - That no shot makes the rules panic.
-- The page itself: its figures and drawings, taps and drags, where a press puts the replay, keys, dialogs and interrupted slides. Also that it records stars for the table that was played, and reads each table's back whatever is saved for the others.
+- The page itself: its layout, figures and drawings, taps and drags, where a press puts the replay, keys, dialogs and interrupted slides. Also that it records stars for the table that was played, and reads each table's back whatever is saved for the others.
 - That the page saves each push as it sets off, and never takes one back or plays one twice, through reloads, other windows and full storage. Also that it keeps the best total, that service leaves the stars alone, and that Practice leaves the evening alone.
 - The dialog for choosing an evening: the recipe that it names, its reasons for refusing, and that choosing is saved, resets the sliders, leaves the stars alone and never lowers the best total.
 

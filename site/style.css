@@ -28,7 +28,7 @@ h1, h2 { font-family: var(--font-heading) }
 .bistro hgroup { display: flex; flex: 1; flex-direction: column; gap: 0; min-width: min-content }
 .bistro hgroup p { margin: 0; color: var(--faint); font: italic 0.8rem / 1.1 var(--font-heading); white-space: nowrap }
 .bistro h1 { margin: 0; white-space: nowrap; color: var(--brass); font-size: 1.6rem; line-height: 1; font-style: italic }
-.service { display: grid; grid-template-columns: minmax(0, 1fr) 20.5rem; gap: 0.75rem; margin-top: 0.6rem; padding: 0 }
+.service { --sideboard-width: 20.5rem; display: grid; grid-template-columns: minmax(0, 1fr) var(--sideboard-width); gap: 0.75rem; margin-top: 0.6rem; padding: 0 }
 .floor, .sideboard { display: flex; flex-direction: column; gap: 0.75rem; min-width: 0 }
 .panel { padding: 0.65rem 0.9rem; border-radius: 14px; background: var(--panel) }
 .panel button:not(.primary), header > button { border-color: var(--panel-line); background: #23443b; color: var(--cream) }
@@ -49,8 +49,19 @@ button { touch-action: manipulation }
 
 @media (max-width: 52rem) {
   .bistro { padding-inline: 0.5rem }
-  .service { grid-template-columns: minmax(0, 1fr) }
+  .service { --sideboard-width: 15rem; grid-template-columns: minmax(0, 1fr) }
   .bistro > header { column-gap: 0.25rem }
   .bistro h1 { font-size: 1.35rem }
   .floor, .sideboard { display: contents }
+}
+
+/* The counter takes every swipe, so in a wide window it keeps out of the right-hand quarter. It also
+   fits under two rows of header, but is never smaller than on a phone that's held upright. */
+@media (orientation: landscape) and (width >= 640px) {
+  .service {
+    --widest-counter: clamp(344px, (100svh - 8.75rem) * 1.625, 50% + 25vw);
+    grid-template-columns: minmax(0, var(--widest-counter)) minmax(var(--sideboard-width), 1fr);
+  }
+
+  .floor, .sideboard { display: flex }
 }

@@ -25,15 +25,12 @@ pub view Controls() {
       >
         <Icon name={icons.rotate_cw}/>
       </button>
-      <input
+      <Slider
         id="direction"
-        type="range"
-        aria-disabled={@is_locked}
         min="-179"
         max="180"
-        value={game.shot.direction}
-        on.input={game.aim(Shot { ..game.shot, direction: value })}
-        on.keydown={keys.keep_arrows(event)}
+        setting={game.shot.direction}
+        on.set={game.aim(Shot { ..game.shot, direction: value })}
       />
       <button
         class="icon"
@@ -55,15 +52,12 @@ pub view Controls() {
       >
         <Icon name={icons.minus}/>
       </button>
-      <input
+      <Slider
         id="push"
-        type="range"
-        aria-disabled={@is_locked}
         min="10"
         max="100"
-        value={game.shot.push}
-        on.input={game.aim(Shot { ..game.shot, push: value })}
-        on.keydown={keys.keep_arrows(event)}
+        setting={game.shot.push}
+        on.set={game.aim(Shot { ..game.shot, push: value })}
       />
       <button
         class="icon"
@@ -79,6 +73,36 @@ pub view Controls() {
       if @may_move_on { <OnwardButton/> }
     </div>
   </section>
+}
+
+// A browser moves a slider as soon as a finger lands on it, even one that goes on to scroll the
+// page. So that first move counts only once the finger has lifted or gone along the slider.
+view Slider(setting: Int, on.set: Int, ...input) {
+  var is_landing = false
+  var landed_on: Int? = none
+
+  fn forget_finger() {
+    @is_landing = false
+    @landed_on = none
+  }
+
+  <input
+    ...
+    type="range"
+    aria-disabled={@is_locked}
+    value={setting}
+    on.pointerdown={@is_landing = event.touch}
+    on.input={
+      @landed_on = if @is_landing { value } else { none }
+      if @is_landing { @is_landing = false } else { on.set(value) }
+    }
+    on.pointerup={
+      if @landed_on is some(landed_on) { on.set(landed_on) }
+      forget_finger()
+    }
+    on.pointercancel={forget_finger()}
+    on.keydown={keys.keep_arrows(event)}
+  />
 }
 
 // This stays one button through every phase, so that it keeps the keyboard's focus. In service, a

@@ -68,9 +68,10 @@ fn wide_windows() -> List<(Int, Int)> {
   windows
 }
 
-// The counter, a bump's number and a loss's label.
+// The counter, a bump's number and a loss's label. A number is measured by its disc, since the
+// browser rounds a digit's width to whole pixels.
 fn drawn_widths(tab: BrowserTab) -> List<F64> {
-  [".scene", ".scene .blamed text", ".loss"].map(part => tab.bounding_boxes(css(part))[0].width)
+  [".scene", ".scene .blamed .disc", ".loss"].map(part => tab.bounding_boxes(css(part))[0].width)
 }
 
 // The end of an evening has the fullest header, and Practice's last table has the longest buttons.
@@ -100,4 +101,27 @@ test "any wide window has the counter and its controls in sight, with room besid
     for i, drawn in drawn_widths(tab) { expect drawn >= upright[i] }
     expect not tab.overflows_horizontally(css("html, .controls"))
   }
+}
+
+test "a swipe that begins on a slider keeps the shot and its review, but a tap or a drag sets it" {
+  set_time_limit(120s)
+  (slider, tapped, dragged) =
+    each(("Direction", "-179° 76%", "180° 76%"), ("Push strength", "53° 10%", "53° 100%"))
+  tab = open_game_for(:finger, 740, 360)
+  play_shot(tab, 53, 76)
+  (track, top) = (tab.bounding_box(slider), counter(tab).y)
+  swipe(tab, track.x + 30.0, track.y + track.height / 2.0, track.y - 40.0)
+  expect counter(tab).y < top - 20.0
+  expect shown_shot(tab) == "53° 76%" and tab.is_visible("Try again")
+  expect [tab.value("Direction"), tab.value("Push strength")] == ["53", "76"]
+
+  middle = track.height / 2.0
+  tab.finger_down(slider, 2, middle)
+  tab.finger_up()
+  expect shown_shot(tab) == tapped
+  tab.finger_down(slider, 60, middle)
+  tab.finger_move(slider, track.width - 2.0, middle)
+  expect shown_shot(tab) == dragged
+  tab.finger_up()
+  expect shown_shot(tab) == dragged
 }

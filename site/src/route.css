@@ -16,6 +16,7 @@ text { fill: #fff; font-size: 16px; font-weight: 700; text-anchor: middle }
 .push-mark rect { fill: #35589c; stroke: #fffaf0; stroke-width: 2 }
 .behind { opacity: 0.55 }
 .guide .bump, .impact .bump, .push-spot .push-mark, .loss { scale: var(--mark-scale) }
+.guide .bead { scale: min(var(--mark-scale), 1.25) }
 
 .arrow { fill: #35589c40; stroke: #35589c; stroke-width: 2; stroke-linejoin: round; cursor: grab }
 .last-try circle { fill: #fffaf0b0; stroke: #35589c; stroke-width: 2; stroke-dasharray: 5 4 }
@@ -40,9 +41,7 @@ text { fill: #fff; font-size: 16px; font-weight: 700; text-anchor: middle }
 .guide-key span { display: flex; gap: 0.2rem; align-items: center }
 .guide-key svg { width: 1rem }
 
-/* The counter is drawn small on a phone, so what has to be read there is drawn larger. */
 @media (max-width: 36rem) {
-  .guide .bead { scale: 1.25 }
   .guide-key { column-gap: 0.4rem; padding-inline: 0.5rem; font-size: 0.72rem }
 }
 

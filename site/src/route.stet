@@ -7,7 +7,12 @@ import ./rules/guide { Effect, effect_for }
 import ./rules/marks { Badge, loss_labels, stacked }
 
 // The counter is drawn small on a phone, so its numbers and labels are drawn larger.
-pub live mark_scale = if viewport.width <= 576 { 1.6 } else { 1.0 }
+pub live mark_scale = if is_counter_small(viewport.width, viewport.height) { 1.6 } else { 1.0 }
+
+// This follows style.css, where a wide window has the controls beside the counter.
+fn is_counter_small(width: Int, height: Int) -> Bool {
+  width <= 576 or (width >= 640 and width > height and (width < 900 or height < 470))
+}
 
 pub view AimingGuide() {
   if not game.is_dinner and game.last_try is some(last) { <LastTry last={last}/> }

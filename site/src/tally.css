@@ -29,3 +29,8 @@ b { font: 700 1.05rem / 1.1 var(--font-heading) }
   .tip-row { order: 1; width: 100% }
   li { min-width: 0 }
 }
+
+/* On a phone that's held sideways, the tables share a row with the tally. */
+@media (orientation: landscape) and (640px <= width <= 52rem) {
+  .tip-row { width: calc(100% - 21rem) }
+}
