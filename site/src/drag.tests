@@ -1,5 +1,7 @@
 import test_tabs { BrowserTab, css, open_blank_tab, wait }
-import ./helpers { Pointer, open_game, open_game_for, placement, play_shot, shown_shot }
+import ./helpers {
+  Pointer, figures, open_game, open_game_for, placement, play_shot, shown_shot, tally,
+}
 import ./rules/marks { picture_corner, picture_size }
 import ./rules/vector { Vector, at }
 
@@ -180,4 +182,51 @@ test "a stray click on the counter doesn't disturb a slide" {
   tab.click("Slide")
   tab.click(scene())
   expect tab.is_visible("Sliding…") and shown_shot(tab) == "45° 70%"
+}
+
+// Its points are the window's pixels, until the page scrolls.
+fn window() -> Text { css("html") }
+
+fn open_service_on_phone() -> BrowserTab {
+  tab = open_game_for(:finger, 360, 740)
+  tab.click("Dinner service")
+  tab
+}
+
+fn is_untouched(tab: BrowserTab) -> Bool {
+  tally(tab)[1] == "3" and figures(tab)[0] == "10 cm" and shown_shot(tab) == "45° 70%"
+}
+
+test "a pinch spends no push, even if one of its fingers is on the title" {
+  set_time_limit(120s)
+  (first_y, second_y) = each((320.0, 320.0), (30.0, 320.0), (320.0, 30.0))
+  tab = open_service_on_phone()
+  tab.finger_down(window(), 200, first_y)
+  tab.finger_down(window(), 160, second_y, finger: 2)
+  tab.finger_move(window(), 260, first_y)
+  tab.finger_move(window(), 100, second_y, finger: 2)
+  tab.finger_up()
+  tab.finger_up(finger: 2)
+  wait(1s)
+  expect is_untouched(tab)
+  tab.reload()
+  expect is_untouched(tab)
+}
+
+test "a second finger calls a drag off for good, and one finger alone plays it" {
+  tab = open_service_on_phone()
+  tab.finger_down(window(), 100, 350)
+  tab.finger_move(window(), 150, 320)
+  expect shown_shot(tab) == "32° 100%"
+  tab.finger_down(window(), 250, 350, finger: 2)
+  expect is_untouched(tab)
+  tab.finger_up(finger: 2)
+  tab.finger_move(window(), 180, 320)
+  tab.finger_up()
+  expect is_untouched(tab)
+
+  tab.finger_down(window(), 100, 350)
+  tab.finger_move(window(), 150, 320)
+  tab.finger_up()
+  expect shown_shot(tab) == "32° 100%" and tally(tab)[1] == "2"
 }
