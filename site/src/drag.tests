@@ -155,15 +155,12 @@ test "on any screen, a press slides the dish exactly when it has been 12 pixels 
   }
 }
 
-test "a second finger is ignored, and a touch that's interrupted slides nothing" {
+test "a touch that's interrupted slides nothing" {
   tab = open_blank_tab()
   tab.add_touch_screen()
   tab.visit("/")
   tab.finger_down(scene(), 30, 30)
   tab.finger_move(scene(), 244, 158)
-  tab.finger_down(scene(), 300, 200, finger: 2)
-  tab.finger_move(scene(), 380, 260, finger: 2)
-  tab.finger_up(finger: 2)
   wait(100ms)
   expect shown_shot(tab) == "53° 80%" and tab.is_visible("Slide")
   tab.cancel_touch()

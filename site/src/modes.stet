@@ -10,7 +10,7 @@ pub view ModeSwitch() {
   </div>
 }
 
-// A second finger can switch while the first is still dragging.
+// A key can switch in the middle of a drag.
 fn switch_to(mode: Mode) {
   drag.cancel()
   game.switch_to(mode)

@@ -27,7 +27,7 @@ pub view TableTabs() {
   </nav>
 }
 
-// A second finger can choose a table while the first is still dragging.
+// A key can choose a table in the middle of a drag.
 pub fn go_to(table: Table) {
   drag.cancel()
   game.choose(table)
