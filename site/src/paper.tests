@@ -1,6 +1,7 @@
-import test_tabs { BrowserTab, css, wait }
+import test_tabs { BrowserTab, css, open_blank_tab, wait }
 import ./helpers {
-  best, first_evening, go_to_table, open_game, open_service_at, play_shot, set_shot, tally,
+  best, first_evening, go_to_table, open_game, open_service_at, play_shot, saved_at, set_shot,
+  tally,
 }
 
 with test_tabs
@@ -100,4 +101,44 @@ test "on a phone, the paper's button for the next evening is in sight" {
   tab.resize(360, 740)
   tab.click("Read the paper")
   expect tab.bounding_box("Begin evening 2").y < 600.0
+}
+
+// Chromium keeps this many characters for a site, counting the keys.
+const storage_size = 5 * 1024 * 1024
+
+// It's filled before the page loads, since Stet then saves a note that a test can't measure.
+fn open_with_room(characters: Int, last_pushes: [(Int, Int)], best: Str? = none) -> BrowserTab {
+  tab = open_blank_tab()
+  tab.store(:local, "mode", `"dinner"`)
+  tab.store(:local, "evening", saved_at(7, last_pushes))
+  tab.store(:local, "best", best)
+  used = tab.stored_keys(:local).sum(key => key.size + (tab.stored(:local, key) else "").size)
+  tab.store(:local, "filler", "x".repeat(storage_size - used - "filler".size - characters))
+  tab.visit("/")
+  tab.set_frame_rate(20)
+  tab
+}
+
+fn make_room(tab: BrowserTab) { tab.store(:local, "filler", none) }
+
+fn problem(tab: BrowserTab) -> Text { tab.texts(css("dialog [role=alert]")).join("") }
+
+test "the paper stays open while the best total can't be saved, and goes on once there's room" {
+  set_time_limit(120s)
+  tab = open_with_room(31, [])
+  play_shot(tab, -159, 78)
+  tab.click("Read the paper")
+  expect tab.stored(:local, "best") is none
+  tab.click("Begin evening 2")
+  expect problem(tab) == "This browser couldn’t save evening 2, so it wasn’t begun."
+  tab.reload()
+  expect tally(tab) == ["1", "0", "€165"] and best(tab) == "€165"
+
+  make_room(tab)
+  tab.click("Read the paper")
+  tab.click("Begin evening 2")
+  play_shot(tab, 53, 76)
+  expect tab.is_visible("Served, 6 cm tall")
+  tab.reload()
+  expect tally(tab) == ["2", "0", "€24"] and best(tab) == "€165"
 }
