@@ -142,3 +142,55 @@ test "the paper stays open while the best total can't be saved, and goes on once
   tab.reload()
   expect tally(tab) == ["2", "0", "€24"] and best(tab) == "€165"
 }
+
+type WayOut = paper | chooser
+
+// Opens that way's dialog, and returns the button that leads to evening 2.
+fn WayOut.open(self, tab: BrowserTab) -> Text {
+  if self == :paper {
+    tab.click("Read the paper")
+    return "Begin evening 2"
+  }
+
+  tab.click("Choose an evening")
+  tab.type("Evening number", "2")
+  "Begin"
+}
+
+// A first best total takes 7 characters, and €165 takes 1 more than €99. With no `room`, even a
+// shorter text is refused.
+test "however a finished evening is left, it's all saved, or else nothing changes" {
+  set_time_limit(240s)
+  way = each(WayOut.all)
+  cases: List<(Int?, Text?, Bool)> = [
+    (0, none, false),
+    (6, none, false),
+    (7, none, true),
+    (0, "99", false),
+    (1, "99", true),
+    (0, "166", true),
+    (none, none, false),
+    (none, "166", false),
+  ]
+  (room, saved_best, fits) = each(cases)
+  expected = if saved_best == "166" { "€166" } else { "€165" }
+  tab = open_with_room(room else 0, first_evening[6], best: saved_best)
+  tab.set_storage_full(room is none)
+  button = way.open(tab)
+  if not fits {
+    for _ in 0..2 {
+      tab.click(button)
+      expect problem(tab) == "This browser couldn’t save evening 2, so it wasn’t begun."
+      expect tally(tab) == ["1", "0", "€165"] and best(tab) == expected
+      expect tab.stored(:local, "evening") == saved_at(7, first_evening[6])
+    }
+
+    tab.set_storage_full(false)
+    make_room(tab)
+  }
+
+  tab.click(button)
+  expect tab.count(css("dialog")) == 0
+  tab.reload()
+  expect tally(tab) == ["2", "3", "€0"] and best(tab) == expected
+}
