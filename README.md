@@ -46,6 +46,7 @@ These must always hold:
 
 - In service, a push is never taken back or played twice, and lost height never returns, whatever is pressed, and even after a reload.
 - The rules above for height, blame, serving and marks hold over a whole journey, as they do over one slide.
+- However a finished evening is left, its total still counts toward the best after a reload.
 - Service never changes the stars, and Practice never changes the evening.
 - An evening that's chosen has the same recipes and tips as if it had been reached by playing.
 - Choosing an evening never changes the stars, or lowers the best total.
@@ -63,6 +64,7 @@ Its other rules:
 - A press on the counter that's held while the dish slides does nothing afterward. A double click on the main button, or Enter held down on it, counts once.
 - The sliders keep their settings until the next table, but a reload puts them at the table's last push. Practice keeps its own table and sliders meanwhile, and a slide there that's left for service is called off.
 - After table 7, the paper gives each diner's height, pushes and tip, the total and the best total, and begins the next evening that hasn't had a push.
+- If the best total or the next evening can't be saved, the paper stays open and says why, and nothing changes. Once there's room, the same button works.
 - Only a finished evening counts toward the best total. It counts once table 7's last push sets off, even if its paper is never read.
 - The evening and the best total are kept in the browser. If the saved evening is impossible or can't be read, service begins again at evening 1, with no record of which evenings were played, and the stars and the best total are kept. A saved best that isn't a whole number from 0 to 420 counts as none.
 - All of a browser's windows share the one evening, and each keeps its own choice of game. A push that was aimed before another window played is refused. The browser has no lock on its storage, so one of two pushes made within a few milliseconds can be lost, and so can the last minute's if the browser is killed.
@@ -139,7 +141,7 @@ The room kept for each label is inside the picture, and clear of that kept for o
 - That each table can give three stars in the chef's direction, and that none can be reached in a straight line.
 - That no shot makes the rules panic.
 - The page itself: its layout, figures and drawings, taps and drags, where a press puts the replay, keys, dialogs and interrupted slides. Also that it records stars for the table that was played, and reads each table's back whatever is saved for the others.
-- That the page saves each push as it sets off, and never takes one back or plays one twice, through reloads, other windows and full storage. Also that it keeps the best total, that service leaves the stars alone, and that Practice leaves the evening alone.
+- That the page saves each push as it sets off, and never takes one back or plays one twice, through reloads, other windows and full storage. Also that it keeps the best total, however little room there is as an evening is left, that service leaves the stars alone, and that Practice leaves the evening alone.
 - The dialog for choosing an evening: the recipe that it names, its reasons for refusing, and that choosing is saved, resets the sliders, leaves the stars alone and never lowers the best total.
 
 The sounds are neither proved nor tested, apart from the button's setting being saved.

@@ -37,6 +37,7 @@ button { touch-action: manipulation }
 
 .sheet-of-paper { width: 40rem; max-width: calc(100vw - 1rem); background: #f8f0dd; color: #3a2a1c }
 .sheet-of-paper.slip { width: 24rem }
+.sheet-of-paper .problem { color: #a3231a; font-weight: 600 }
 
 /* The lettering grows and shrinks a little with the counter. */
 @media (width > 52rem) {

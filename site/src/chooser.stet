@@ -2,8 +2,9 @@
 import widgets/dialog
 import ./drag
 import ./game
-import ./rules/evening { EveningNumber, Refusal, chosen_number, highest_choice, recipe_on }
+import ./rules/evening { chosen_number, highest_choice, recipe_on }
 import ./rules/tables { Table }
+import ./words
 
 // The focus comes back here from the dialog, so an Enter that's still held mustn't open it again.
 pub view ChooseButton(on.open) {
@@ -31,7 +32,7 @@ pub view Chooser(on.close) {
       return
     }
 
-    @problem = game.begin_evening(number).map(refusal => explain(refusal, number))
+    @problem = game.begin_evening(number).map(refusal => words.explain(refusal, number))
     if @problem is none { on.close() }
   }
 
@@ -63,13 +64,4 @@ pub view Chooser(on.close) {
       </footer>
     </form>
   </dialog.Dialog>
-}
-
-fn explain(refusal: Refusal, number: EveningNumber) -> Text {
-  match refusal {
-    :played => "You’ve already pushed on evening {number}, and a push is never taken back. Evenings that are 7 apart have the same recipes and tips."
-    :unsaved => "This browser couldn’t save evening {number}, so it wasn’t begun."
-    :changed_elsewhere =>
-      "Another window has just changed your evening. Press Begin again to leave it."
-  }
 }

@@ -1,7 +1,7 @@
 import test_tabs { BrowserTab, css, role, wait }
 import ./helpers {
-  best, drawn, expect_in_sight, figures, first_evening, main_button, open_game, open_service, open_service_at,
-  play_shot, set_shot, shown_shot, tally, tips,
+  best, drawn, expect_in_sight, figures, first_evening, main_button, open_game, open_service,
+  open_service_at, play_shot, problem, set_shot, shown_shot, tally, tips,
 }
 
 with test_tabs
@@ -20,7 +20,6 @@ fn choose(tab: BrowserTab, number: Int) {
 
 fn is_open(tab: BrowserTab) -> Bool { tab.is_visible("Which evening?") }
 fn preview(tab: BrowserTab) -> Text { tab.texts(css("dialog [role=status]")).join("") }
-fn problem(tab: BrowserTab) -> Text { tab.texts(css("dialog .problem")).join("") }
 
 // A dish that hasn't moved has one leg, of no length.
 fn has_trail(tab: BrowserTab) -> Bool {

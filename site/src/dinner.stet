@@ -42,21 +42,26 @@ fn keep_best() {
   @saved_best.change(it => it = max(it, total))
 }
 
-pub fn go_on() {
-  keep_best()
+// After the last table, this returns why the next evening can't be begun, if it can't.
+pub fn go_on() -> Refusal? {
+  if @is_evening_over { return leave_evening((edit it) => it.go_on()) }
   seen = copy @evening
   _ = @saved.change(it => it == seen and it.go_on())
+  none
 }
 
 // Returns why that evening can't be begun, or none once it has been.
 pub fn begin(number: EveningNumber) -> Refusal? {
   if @evening.has_played(number) { return :played }
+  leave_evening((edit it) => it.begin(number))
+}
 
+fn leave_evening(leave: pure fn(edit Evening) -> Bool) -> Refusal? {
   // A finished evening may be the only record of the best total.
   keep_best()
   if @is_evening_over and @saved_best.has_failed { return :unsaved }
   seen = copy @evening
-  if not @saved.change(it => it == seen and it.begin(number)) { return :changed_elsewhere }
+  if not @saved.change(it => it == seen and leave(edit it)) { return :changed_elsewhere }
   if @saved.has_failed {
     @saved.set(seen)
     return :unsaved

@@ -159,17 +159,18 @@ pub fn go_on() {
   } else if dinner.is_evening_over {
     open_paper()
   } else {
-    next_dinner_table()
+    _ = next_dinner_table()
   }
 }
 
 pub fn open_paper() { @shows_paper = true }
 pub fn close_paper() { @shows_paper = false }
 
-// After the last table, that's the first of the next evening.
-pub fn next_dinner_table() {
-  dinner.go_on()
-  catch_up()
+// After the last table, that's the first of the next evening, which may be refused.
+pub fn next_dinner_table() -> Refusal? {
+  refusal = dinner.go_on()
+  if refusal is none { catch_up() }
+  refusal
 }
 
 pub fn begin_evening(number: EveningNumber) -> Refusal? {

@@ -86,6 +86,7 @@ pub fn tally(tab: BrowserTab) -> List<Text> { tab.texts(css(".tally dd"))[..3] }
 
 pub fn best(tab: BrowserTab) -> Text { tab.texts(css(".tally dd"))[3] }
 pub fn tips(tab: BrowserTab) -> Text { tab.texts(css(".tip-row .euros")).join(" ") }
+pub fn problem(tab: BrowserTab) -> Text { tab.texts(css("dialog .problem")).join("") }
 pub fn bill(tab: BrowserTab) -> List<Text> { tab.texts(css(".bill dt, .bill dd")) }
 
 // The pushes of the evening in the cases that came with dinner service. They earn €165.

@@ -9,6 +9,7 @@ import ./rules/scores { most_stars }
 import ./rules/tables { Table }
 import ./rules/vector { at }
 import ./table_tabs { StarRow, go_to }
+import ./words
 
 live total = game.scores.value.total()
 live served = Table.all.count(table => game.scores.value.stars(table) > 0)
@@ -88,16 +89,21 @@ fn dinner_headline() -> Text {
 }
 
 view Takings() {
+  var problem: Text? = none
   live evening = dinner.evening
+
+  fn begin() {
+    number = @evening.next_number()
+    @problem = game.next_dinner_table().map(refusal => words.explain(refusal, number))
+  }
 
   <p class="standfirst">
     "Evening {@evening.number} brought a total of €{@evening.total()}. The best so far is €{dinner.best}."
   </p>
 
   // Below the portraits, this would be out of sight on a phone.
-  <button class="primary" on.click={game.next_dinner_table()}>
-    "Begin evening {@evening.next_number()}"
-  </button>
+  <button class="primary" on.click={begin()}>"Begin evening {@evening.next_number()}"</button>
+  if @problem is some(problem) { <p class="problem" role="alert">{problem}</p> }
   <div class="portraits">
     for serving in @evening.servings_behind() + [dinner.serving] key serving.table {
       <Tipper serving={serving}/>

@@ -1,7 +1,7 @@
 import test_tabs { BrowserTab, css, open_blank_tab, wait }
 import ./helpers {
-  best, first_evening, go_to_table, open_game, open_service_at, play_shot, saved_at, set_shot,
-  tally,
+  best, first_evening, go_to_table, open_game, open_service_at, play_shot, problem, saved_at,
+  set_shot, tally,
 }
 
 with test_tabs
@@ -121,8 +121,6 @@ fn open_with_room(characters: Int, last_pushes: [(Int, Int)], best: Str? = none)
 
 fn make_room(tab: BrowserTab) { tab.store(:local, "filler", none) }
 
-fn problem(tab: BrowserTab) -> Text { tab.texts(css("dialog [role=alert]")).join("") }
-
 test "the paper stays open while the best total can't be saved, and goes on once there's room" {
   set_time_limit(120s)
   tab = open_with_room(31, [])
@@ -193,4 +191,14 @@ test "however a finished evening is left, it's all saved, or else nothing change
   expect tab.count(css("dialog")) == 0
   tab.reload()
   expect tally(tab) == ["2", "3", "€0"] and best(tab) == expected
+}
+
+test "a paper that hasn't heard of another window's next evening closes, and leaves it as it is" {
+  tab = open_service_at(7, first_evening[6])
+  tab.click("Read the paper")
+  played = `{"number":2,"earlier":[],"pushes":[{"direction":0,"push":20}]}`
+  tab.store(:local, "evening", played, is_heard: false)
+  tab.click("Begin evening 2")
+  expect front_page(tab).is_empty() and tally(tab) == ["2", "2", "€0"]
+  expect tab.stored(:local, "evening") == played and best(tab) == "€165"
 }

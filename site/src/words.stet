@@ -1,4 +1,5 @@
 // What the kitchen and the diners have to say.
+import ./rules/evening { EveningNumber, Refusal }
 import ./rules/review { Review, still_wobble }
 import ./rules/slide { Bump }
 import ./rules/souffle { full_height }
@@ -67,4 +68,14 @@ fn costly_bumps(bumps: [Bump]) -> Text {
 
   last = numbers.pop() else panic("height is only lost at a bump")
   if numbers.is_empty() { "bump {last}" } else { "bumps {numbers.join(", ")} and {last}" }
+}
+
+// Why that evening wasn't begun.
+pub fn explain(refusal: Refusal, number: EveningNumber) -> Text {
+  match refusal {
+    :played => "You’ve already pushed on evening {number}, and a push is never taken back. Evenings that are 7 apart have the same recipes and tips."
+    :unsaved => "This browser couldn’t save evening {number}, so it wasn’t begun."
+    :changed_elsewhere =>
+      "Another window has just changed your evening. Press Begin again to leave it."
+  }
 }
