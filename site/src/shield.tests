@@ -1,6 +1,7 @@
 import test_tabs { BrowserTab, css, wait }
 import ./helpers {
-  Pointer, first_evening, open_game_for, open_service, saved_at, set_shot, shown_shot, tally,
+  Pointer, first_evening, open_game_for, open_service, play_shot, saved_at, set_shot, shown_shot,
+  tally,
 }
 import ./rules/vector { Vector, at }
 
@@ -35,7 +36,9 @@ fn press_twice(tab: BrowserTab, pointer: Pointer, spot: Vector) {
 
   press_once(tab, pointer, spot)
   wait(150ms)
-  press_once(tab, pointer, spot)
+
+  // A finger never comes down quite where it did.
+  press_once(tab, pointer, spot + at(-15, 10))
 }
 
 test "a double click that closes the dialog for choosing an evening leaves the aim alone" {
@@ -71,4 +74,66 @@ test "a double click or tap on the paper's button doesn't aim, but one a second 
   wait(1s)
   press_once(tab, pointer, spot)
   expect shown_shot(tab) == aimed
+}
+
+// Each of these does something when it's pressed, and lies outside the dialogs at 1280 by 800.
+fn controls() -> List<Text> {
+  ["Harder", "Direction", "Sound", "How to play", css(".actions button:first-child")]
+}
+
+test "wherever a double click or tap closes a dialog, nothing beneath it changes" {
+  set_time_limit(240s)
+  pointer = each(Pointer.all)
+  (game, opener) = each(
+    ("Practice", "How to play"),
+    ("Practice", "★ 3 of 21"),
+    ("Dinner service", "Choose an evening"),
+    ("Dinner service", "Read the paper"),
+  )
+  tab = open_game_for(pointer, 1280, 800)
+  if opener == "Read the paper" { tab.store(:local, "evening", saved_at(7, first_evening[6])) }
+  tab.click(game)
+  if game == "Practice" { play_shot(tab, 53, 76) }
+  before = tab.screen()
+
+  // The first two are on the counter and the chart, and the last stands for the dialog's button.
+  var spots: List<Vector?> = [at(200, 250), at(200, 680)]
+  for control in controls() { spots.push(middle_of(tab, control)) }
+  for spot in spots + [none] {
+    tab.press_in(opener, "enter")
+    tab.focus("Back to the counter")
+    press_twice(tab, pointer, spot else middle_of(tab, "Back to the counter"))
+    expect tab.screen() == before and tab.is_focused(opener)
+    wait(1s)
+  }
+}
+
+test "the second half doesn't slide the dish, even if it's held and dragged" {
+  set_time_limit(120s)
+  pointer = each(Pointer.all)
+  tab = open_game_for(pointer, 1280, 800)
+  tab.click("Dinner service")
+  tab.click("Choose an evening")
+  spot = middle_of(tab, "Back to the counter")
+  press_once(tab, pointer, spot)
+  wait(400ms)
+  pointer.press(tab, css("html"), spot)
+  wait(1s)
+  pointer.move(tab, css("html"), spot + at(-100, -100))
+  pointer.lift(tab)
+  expect tally(tab) == ["1", "3", "€0"] and shown_shot(tab) == "45° 70%"
+}
+
+test "a press elsewhere works as soon as a dialog has closed, and so does one after Escape" {
+  set_time_limit(120s)
+  pointer = each(Pointer.all)
+  tab = open_game_for(pointer, 1280, 800)
+  tab.click("How to play")
+  press_once(tab, pointer, at(200, 250))
+  press_once(tab, pointer, middle_of(tab, "Harder"))
+  expect shown_shot(tab) == "45° 71%"
+  tab.click("How to play")
+  tab.press("escape")
+  press_once(tab, pointer, middle_of(tab, "Harder"))
+  expect shown_shot(tab) == "45° 72%"
 }
