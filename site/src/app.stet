@@ -11,6 +11,7 @@ import ./modes { ModeSwitch }
 import ./paper { Paper }
 import ./rules/scores { most_stars }
 import ./scene { Scene }
+import ./shield { Shield }
 import ./sound
 import ./table_tabs { TableTabs }
 import ./tally { Tally, TipRow }
@@ -19,9 +20,15 @@ import ./trace { Trace }
 
 var shows_help = false
 var shows_chooser = false
+live shows_dialog = game.shows_paper or @shows_chooser or @shows_help
 
 view Page() {
-  <main class="bistro dark" on.keydown={keys.press(event)}>
+  <main
+    class="bistro dark"
+    on.keydown={keys.press(event)}
+    on.pointerup={shield.note_release(event, @shows_dialog)}
+    on.mousedown={if not @shows_dialog { shield.catch_slow_click(event) }}
+  >
     <Header/>
     if game.is_dinner {
       <div class="service"><Service/></div>
@@ -31,6 +38,7 @@ view Page() {
     if game.shows_paper { <Paper on.close={game.close_paper()}/> }
     if @shows_chooser { <Chooser on.close={@shows_chooser = false}/> }
     if @shows_help { <Help on.close={@shows_help = false}/> }
+    <Shield/>
   </main>
 }
 
