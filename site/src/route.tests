@@ -1,6 +1,7 @@
 import test_tabs { BrowserTab, css, wait }
 import ./helpers {
-  drawn, first_evening, go_to_table, open_game, open_service_at, placement, play_shot, set_shot,
+  drawn, figures, first_evening, go_to_table, open_game, open_service_at, placement, play_shot,
+  set_shot,
 }
 import ./rules/shot { Direction }
 import ./rules/tables { Table }
@@ -291,4 +292,25 @@ test "every loss of a whole journey can be read, and no damage is hidden" {
   tab = open_service_at(4, each(first_evening[3], [(60, 91), (-129, 59), (55, 94)]))
   expect_damage_on_top(tab)
   expect_readable_losses(tab)
+}
+
+// The numbers that are drawn after the dish, and so over it.
+fn over_dish(tab: BrowserTab) -> List<Text> { tab.texts(css(".dessert ~ g .bump")) }
+
+test "a dish that stops at the blamed bump, or is replayed to a costly one, doesn't hide its number" {
+  set_time_limit(120s)
+  (width, height) = each((1280, 800), (360, 740))
+  tab = open_game()
+  tab.resize(width, height)
+  for (table, direction, push, left) in [(3, 90, 47, "9 cm"), (7, 81, 59, "7 cm")] {
+    go_to_table(tab, table)
+    play_shot(tab, direction, push)
+    expect figures(tab)[0] == left and tab.has_text(css(".blame"), "Blame bump 1,")
+    expect tab.bounding_box(css(".dessert")).overlaps(tab.bounding_box(css(".scene .blamed")))
+    expect over_dish(tab).last() == "1"
+  }
+
+  tab.type("Replay", "176")
+  expect tab.attribute("Replay", "aria-valuetext") == "0.88 seconds"
+  expect tab.texts(css(".loss")).has("4: −2 cm") and over_dish(tab).has("4")
 }
