@@ -1,3 +1,4 @@
+import random
 import test_tabs { BrowserTab, css, wait }
 import ./helpers {
   drawn, figures, first_evening, go_to_table, open_game, open_service_at, placement, play_shot,
@@ -221,7 +222,11 @@ test "a loss is still large enough to read on a phone" {
   expect tab.bounding_box(css(".loss")).width > 45.0
 }
 
+// The numbers that are drawn after the dish, and so over it.
+fn over_dish(tab: BrowserTab) -> List<Text> { tab.texts(css(".dessert ~ g .bump")) }
+
 fn expect_damage_on_top(tab: BrowserTab) {
+  expect over_dish(tab) == tab.texts(css(".scene .bump:is(.sinks, .blamed)"))
   for part in [".scene", ".plot"] {
     harmless = tab.texts(css("{part} .bump:not(.sinks):not(.blamed)"))
     costly = tab.texts(css("{part} .bump.sinks:not(.blamed)"))
@@ -294,9 +299,6 @@ test "every loss of a whole journey can be read, and no damage is hidden" {
   expect_readable_losses(tab)
 }
 
-// The numbers that are drawn after the dish, and so over it.
-fn over_dish(tab: BrowserTab) -> List<Text> { tab.texts(css(".dessert ~ g .bump")) }
-
 test "a dish that stops at the blamed bump, or is replayed to a costly one, doesn't hide its number" {
   set_time_limit(120s)
   (width, height) = each((1280, 800), (360, 740))
@@ -313,4 +315,20 @@ test "a dish that stops at the blamed bump, or is replayed to a costly one, does
   tab.type("Replay", "176")
   expect tab.attribute("Replay", "aria-valuetext") == "0.88 seconds"
   expect tab.texts(css(".loss")).has("4: −2 cm") and over_dish(tab).has("4")
+}
+
+test "between pushes and all through a replay, the dish hides no damage" {
+  set_time_limit(120s)
+  table = each(1..=7)
+  var rng = random.new(table)
+  tab = open_service_at(table, [(rng.below(360) - 179, 80 + rng.below(21))])
+  stop = tab.value("Replay").to_int() else panic("a slider holds a number")
+  for tick in [stop, rng.below(stop), rng.below(stop)] {
+    tab.type("Replay", "{tick}")
+    expect_damage_on_top(tab)
+  }
+
+  // This aims the next push, if there's one, with the dish where it stopped.
+  tab.press("left")
+  expect_damage_on_top(tab)
 }
