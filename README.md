@@ -29,6 +29,7 @@ In Practice, a table gives one star for serving the dish, a second for its full 
 - The review blames the bump that added the most wobble, or the earliest of a tie. That needn't be a bump at which height was lost, so the trace marks both. It may even come after the last loss.
 - A bump is marked in red, as "costs height", exactly when height is lost at it. It's marked "adds wobble" exactly when the wobble goes up and no height is lost, as on a soufflé that's already flat. One that leaves the wobble's figure the same is marked "no change", with a gray square, even if that figure is 20 or less. The same goes for the forecast and the beads.
 - Where bumps' numbers overlap, on the counter or the chart, the blamed one is on top, and then those that cost height.
+- Once the dish has stopped, it never covers the blamed bump's number, or that of a bump that cost height, wherever the replay puts it. Nor does it cover a red number while a push is aimed.
 - Each loss on the counter names its bump, as in "2: −5 cm", and stands as near it as there's room. Once the dish has stopped, each of these labels is inside the picture, and no other label, no bump's number and no dish covers it.
 - A dish is served only if it stops with its whole plate on the diner's mat. The diner gets whatever height is left, even none.
 - A press on the counter becomes a drag once it's been 12 CSS pixels or more from where it began, at any size of window, by finger or mouse. It then stays a drag, even if it comes back. Anything less is a tap, which never slides the dish.

@@ -30,11 +30,6 @@ pub view AimingGuide() {
         r={plate_radius}
       />
     }
-    for badge in stacked(game.guide.bumps, game.blamed) {
-      <g class.behind={badge.index < game.guide.behind} transform={moved_to(badge.bump.point)}>
-        <BumpBadge badge={badge}/>
-      </g>
-    }
   </g>
 }
 
@@ -138,10 +133,29 @@ pub view Trail() {
   }
 }
 
-pub view Impacts() {
-  for badge in stacked(game.bumps_so_far, game.blamed) {
-    <g class="impact" transform={moved_to(badge.bump.point)}><BumpBadge badge={badge}/></g>
+// The bumps' numbers come in two layers. Unless the dish is sliding, those that show the damage are
+// over it. They're the top of the pile anyway, so the numbers keep their order.
+pub view Numbers(over_dish: Bool) {
+  live bumps = if game.phase == :aiming { game.guide.bumps } else { game.bumps_so_far }
+  live layer = stacked(@bumps, game.blamed).filter(badge => is_over_dish(badge) == over_dish)
+
+  if game.phase == :aiming {
+    <g class="guide">
+      for badge in @layer {
+        <g class.behind={badge.index < game.guide.behind} transform={moved_to(badge.bump.point)}>
+          <BumpBadge badge={badge}/>
+        </g>
+      }
+    </g>
+  } else {
+    for badge in @layer {
+      <g class="impact" transform={moved_to(badge.bump.point)}><BumpBadge badge={badge}/></g>
+    }
   }
+}
+
+fn is_over_dish(badge: Badge) -> Bool {
+  game.phase != :sliding and (badge.index == game.blamed or badge.bump.lost > 0)
 }
 
 // These are drawn over the dish, so that it can't hide one wherever a replay leaves it.

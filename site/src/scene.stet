@@ -5,7 +5,7 @@ import ./game
 import ./pictures/diner { Diner, Mood }
 import ./pictures/dish { Dish }
 import ./pictures/room { Countertop, Wall, moved_to }
-import ./route { AimingGuide, GuideKey, Impacts, Losses, Trail }
+import ./route { AimingGuide, GuideKey, Losses, Numbers, Trail }
 import ./rules/counter { plate_radius }
 import ./rules/marks { picture_corner, picture_size }
 import ./rules/review { still_wobble }
@@ -47,8 +47,10 @@ view Restaurant() {
     <WatchingDiner/>
     <Countertop counter={game.counter}/>
     if game.phase != :aiming or game.is_dinner { <Trail/> }
-    if game.phase == :aiming { <AimingGuide/> } else { <Impacts/> }
+    if game.phase == :aiming { <AimingGuide/> }
+    <Numbers over_dish={false}/>
     <Plate/>
+    <Numbers over_dish={true}/>
     if game.phase != :aiming { <Losses/> }
   </svg>
 }
