@@ -297,3 +297,19 @@ test "the counter works again after a pinch that began on a mark that has gone" 
   tab.finger_up()
   expect shown_shot(tab) == "90° 50%"
 }
+
+test "a pinch that has one finger on the counter and one on a slider keeps the shot" {
+  set_time_limit(120s)
+  tab = open_game_for(:finger, 740, 360)
+  (first, second) = each((stage(), "Direction"), ("Push strength", stage()))
+  tab.finger_down(first, 30, 15)
+  tab.finger_down(second, 30, 15, finger: 2)
+  tab.finger_move(first, 80, 15)
+  tab.finger_move(second, 80, 15, finger: 2)
+  tab.finger_up()
+  tab.finger_up(finger: 2)
+  expect shown_shot(tab) == "45° 70%" and tab.is_visible("Slide")
+  tab.finger_down("Push strength", 2, 15)
+  tab.finger_up()
+  expect shown_shot(tab) == "45° 10%"
+}
