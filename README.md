@@ -33,7 +33,7 @@ In Practice, a table gives one star for serving the dish, a second for its full 
 - Each loss on the counter names its bump, as in "2: −5 cm", and stands as near it as there's room. Once the dish has stopped, each of these labels is inside the picture, and no other label, no bump's number and no dish covers it.
 - A dish is served only if it stops with its whole plate on the diner's mat. The diner gets whatever height is left, even none.
 - A press on the counter becomes a drag once it's been 12 CSS pixels or more from where it began, at any size of window, by finger or mouse. It then stays a drag, even if it comes back. Anything less is a tap, which never slides the dish.
-- Whenever two fingers are on the page at once, whichever came first, a press on the counter is called off, and the sliders go back to what they were before it. The counter then does nothing, even for a mouse, until every finger has lifted. It doesn't zoom.
+- Whenever two fingers are on the page at once, whichever came first, a press on the counter is called off, and the sliders go back to what they were before it, even if the other finger is on one. The counter then does nothing, even for a mouse, until every finger has lifted. It doesn't zoom.
 - Closing a dialog never aims or slides the dish. When the first half of a double click or double tap closes one, the second half does nothing to the page beneath. That's any press in the next half second, within 12 pixels for a mouse or 50 for a finger. If a mouse is set to a slower double click, its second half can move the replay, but nothing else.
 - In a window that's wider than it's tall, from 640 by 360 up and at the usual font size, the whole counter, both sliders, the main button and service's pushes left are in sight without scrolling. The counter, its numbers and its labels are no smaller than at 360 by 740. The counter keeps out of the window's right-hand quarter, where a swipe scrolls to everything else.
 - A swipe that scrolls the page doesn't aim, even if it begins on a slider.

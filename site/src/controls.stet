@@ -1,6 +1,7 @@
 // The sliders that set a shot, and the button that plays it.
 import icons { Icon }
 import ./dinner
+import ./drag
 import ./game
 import ./keys
 import ./rules/shot { Shot }
@@ -81,6 +82,10 @@ view Slider(setting: Int, on.set: Int, ...input) {
   var is_landing = false
   var landed_on: Int? = none
 
+  fn set(to: Int) {
+    if not drag.is_pinching { on.set(to) }
+  }
+
   fn forget_finger() {
     @is_landing = false
     @landed_on = none
@@ -94,10 +99,10 @@ view Slider(setting: Int, on.set: Int, ...input) {
     on.pointerdown={@is_landing = event.touch}
     on.input={
       @landed_on = if @is_landing { value } else { none }
-      if @is_landing { @is_landing = false } else { on.set(value) }
+      if @is_landing { @is_landing = false } else { set(value) }
     }
     on.pointerup={
-      if @landed_on is some(landed_on) { on.set(landed_on) }
+      if @landed_on is some(landed_on) { set(landed_on) }
       forget_finger()
     }
     on.pointercancel={forget_finger()}

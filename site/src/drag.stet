@@ -20,6 +20,9 @@ var grip: Grip? = none
 // What the fingers landed on, from when two are on the page at once until they've all lifted.
 var crowd: List<Element> = []
 
+// Whether those fingers have called off a press on the counter.
+pub var is_pinching = false
+
 pub live is_dragging = @grip?.has_moved else false
 
 pub fn begin(pointer: Int, pixel: Vector) {
@@ -62,8 +65,15 @@ task watch_for_second_finger {
 }
 
 fn note_fingers(fingers: [Touch]) {
-  if fingers.size > 1 { cancel() }
-  @crowd = if fingers.size > 1 { fingers.filter_map(it => it.target.as<Element>()) } else { [] }
+  if fingers.size < 2 { return forget_fingers() }
+  @crowd = fingers.filter_map(finger => finger.target.as<Element>())
+  if @grip is not none { @is_pinching = true }
+  cancel()
+}
+
+fn forget_fingers() {
+  @crowd = []
+  @is_pinching = false
 }
 
 // The window hears no more of a finger once what it landed on is no longer drawn, but that does.
@@ -71,8 +81,8 @@ task wait_for_last_finger {
   restart on @crowd
 
   for spot in @crowd {
-    spot.on_touchend(event => if event.touches.is_empty() { @crowd = [] })
-    spot.on_touchcancel(event => if event.touches.is_empty() { @crowd = [] })
+    spot.on_touchend(event => if event.touches.is_empty() { forget_fingers() })
+    spot.on_touchcancel(event => if event.touches.is_empty() { forget_fingers() })
   }
 
   await sleep(forever)
