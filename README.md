@@ -9,10 +9,6 @@ It's a web page of HTML and SVG, written in Stet. Stet's pages are experimental,
     stet prove          # proves the claims
     stet release        # writes the site to site/dist
 
-## Open questions
-
-- **May an evening that has had a push be begun again?** The ticket for choosing an evening allows any number from 1 to 9999. But a fresh start at an evening that's been played would take its pushes back and return its lost height, which must never happen. So the page keeps that rule, and refuses such an evening, whether it's the present one, one that was left or one that was finished. Evenings that are 7 apart have the same recipes and tips, and the dialog says so. To allow it, the rule would need an exception.
-
 ## How to play
 
 Drag on the counter to aim, and let go to slide, or let go on the dish to cancel. You can also use the sliders, or the arrow keys and S. The beads along the route show what a bump would do at each spot, so change the push until the big green ones reach the rail. Afterward the trace shows what each bump did, and dragging along it replays the slide. If you're stuck, the chef will give you a direction.
@@ -33,7 +29,7 @@ In Practice, a table gives one star for serving the dish, a second for its full 
 - Each loss on the counter names its bump, as in "2: −5 cm", and stands as near it as there's room. Once the dish has stopped, each of these labels is inside the picture, and no other label, no bump's number and no dish covers it.
 - A dish is served only if it stops with its whole plate on the diner's mat. The diner gets whatever height is left, even none.
 - A press on the counter becomes a drag once it's been 12 CSS pixels or more from where it began, at any size of window, by finger or mouse. It then stays a drag, even if it comes back. Anything less is a tap, which never slides the dish.
-- Whenever two fingers are on the page at once, whichever came first, a press on the counter is called off, and the sliders go back to what they were before it, even if the other finger is on one. The counter then does nothing, even for a mouse, until every finger has lifted. It doesn't zoom.
+- Two fingers on the counter never slide the dish or leave the aim changed. Whenever two are on the page at once, whichever came first, a press on the counter is called off, and the sliders go back to what they were before it, even if the other finger is on one. The counter then does nothing, even for a mouse, until every finger has lifted. It doesn't zoom.
 - Closing a dialog never aims or slides the dish. When the first half of a double click or double tap closes one, the second half does nothing to the page beneath. That's any press in the next half second, within 12 pixels for a mouse or 50 for a finger. If a mouse is set to a slower double click, its second half can move the replay, but nothing else.
 - In a window that's wider than it's tall, from 640 by 360 up and at the usual font size, the whole counter, both sliders, the main button and service's pushes left are in sight without scrolling. The counter, its numbers and its labels are no smaller than at 360 by 740. The counter keeps out of the window's right-hand quarter, where a swipe scrolls to everything else.
 - A swipe that scrolls the page doesn't aim, even if it begins on a slider.
@@ -75,7 +71,7 @@ Choosing an evening:
 
 - "Choose an evening" is there at any point in service, even while the dish slides, and not in Practice. Its dialog opens with an empty field, takes a whole number from 1 to 9999, higher or lower than the present one, and names that evening's recipe for table 1.
 - "Begin", or Enter in the field, starts that evening at table 1, with a fresh soufflé, three pushes, a total of €0, and the sliders at 45° and 70%. It's saved like any other, and its paper leads on, even past 9999.
-- An evening that has had a push can't be begun again. One that was begun and left with no push can. Until an evening is first chosen, all those before the present one have been played.
+- An evening that has had a push can't be begun again, since that would take its pushes back, and the paper passes over it. The dialog says that evenings 7 apart have the same recipes and tips. An evening that was begun and left with no push can. Until an evening is first chosen, all those before the present one have been played.
 - If what's typed isn't such a number, the evening has had a push, the browser can't save it or the best total, or another window has just changed the evening unheard, the dialog stays open and says why, and nothing changes.
 - "Back to the counter", Escape and a click outside change nothing. Keys pressed in the dialog don't aim or slide. Opening it calls off a drag, but not a push.
 
@@ -142,7 +138,8 @@ The room kept for each label is inside the picture, and clear of that kept for o
 - How the swings add up. At every tick to the stop, through any sinking and any later push, the sway, the bob and the height have to equal those from a plain sum of waves that rounds as the rules do. Against waves that are never rounded, a bump's wobble may be out by 4 for each earlier bump, and never by more than 8.6. That's for each bump of a first push, so the final height can differ by more than a step.
 - That each table can give three stars in the chef's direction, and that none can be reached in a straight line.
 - That no shot makes the rules panic.
-- The page itself: its layout, figures and drawings, taps and drags, where a press puts the replay, keys, dialogs and interrupted slides. Also that it records stars for the table that was played, and reads each table's back whatever is saved for the others.
+- The page itself: its figures and drawings, taps and drags, where a press puts the replay, keys, dialogs and interrupted slides. Also that it records stars for the table that was played, and reads each table's back whatever is saved for the others.
+- That the counter and its controls are in sight in a wide window, which is measured at 68 sizes. That two fingers, a swipe that scrolls or a double click that closes a dialog never aim or slide, and that the dish hides no damage. Touch is emulated, with no real phone, and a double click slower than half a second has no test.
 - That the page saves each push as it sets off, and never takes one back or plays one twice, through reloads, other windows and full storage. Also that it keeps the best total, however little room there is as an evening is left, that service leaves the stars alone, and that Practice leaves the evening alone.
 - The dialog for choosing an evening: the recipe that it names, its reasons for refusing, and that choosing is saved, resets the sliders, leaves the stars alone and never lowers the best total.
 
