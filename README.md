@@ -31,7 +31,7 @@ In Practice, a table gives one star for serving the dish, a second for its full 
 - A press on the counter becomes a drag once it's been 12 CSS pixels or more from where it began, at any size of window, by finger or mouse. It then stays a drag, even if it comes back. Anything less is a tap, which never slides the dish.
 - Two fingers on the counter never slide the dish or leave the aim changed. Whenever two are on the page at once, whichever came first, a press on the counter is called off, and the sliders go back to what they were before it, even if the other finger is on one. The counter then does nothing, even for a mouse, until every finger has lifted. It doesn't zoom.
 - Closing a dialog never aims or slides the dish. When the first half of a double click or double tap closes one, the second half does nothing to the page beneath. That's any press in the next half second, within 12 pixels for a mouse or 50 for a finger. If a mouse is set to a slower double click, its second half can move the replay, but nothing else.
-- In a window that's wider than it's tall, from 640 by 360 up and at the usual font size, the whole counter, both sliders, the main button and service's pushes left are in sight without scrolling. The counter, its numbers and its labels are no smaller than at 360 by 740. The counter keeps out of the window's right-hand quarter, where a swipe scrolls to everything else.
+- In a window that's wider than it's tall, from 640 by 360 up and at the usual font size, the whole counter, both sliders, the main button and service's pushes left are in sight without scrolling. The counter, its numbers and its labels are no smaller than at 360 by 740. The counter keeps out of the window's right-hand quarter, where a swipe scrolls to everything else. A window under 640 pixels wide has the upright layout, however short it is.
 - A swipe that scrolls the page doesn't aim, even if it begins on a slider.
 - Once the dish has stopped, a press or a drag on the chart puts the replay at the moment that's drawn under the pointer, to within 2 pixels. Past either end of the slide, it holds at that end.
 - A table's saved score that isn't a whole number from 0 to 3 counts as none, and the other tables keep theirs. If what's saved can't be read at all, there are no stars.
@@ -71,7 +71,7 @@ Choosing an evening:
 
 - "Choose an evening" is there at any point in service, even while the dish slides, and not in Practice. Its dialog opens with an empty field, takes a whole number from 1 to 9999, higher or lower than the present one, and names that evening's recipe for table 1.
 - "Begin", or Enter in the field, starts that evening at table 1, with a fresh soufflé, three pushes, a total of €0, and the sliders at 45° and 70%. It's saved like any other, and its paper leads on, even past 9999.
-- An evening that has had a push can't be begun again, since that would take its pushes back, and the paper passes over it. The dialog says that evenings 7 apart have the same recipes and tips. An evening that was begun and left with no push can. Until an evening is first chosen, all those before the present one have been played.
+- An evening that has had a push can't be begun again, since that would take its pushes back. One that was begun and left with no push can. The dialog says that evenings 7 apart have the same recipes and tips. Until an evening is first chosen, all those before the present one have been played.
 - If what's typed isn't such a number, the evening has had a push, the browser can't save it or the best total, or another window has just changed the evening unheard, the dialog stays open and says why, and nothing changes.
 - "Back to the counter", Escape and a click outside change nothing. Keys pressed in the dialog don't aim or slide. Opening it calls off a drag, but not a push.
 
