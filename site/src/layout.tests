@@ -2,8 +2,8 @@
 import random
 import test_tabs { BoundingBox, BrowserTab, css }
 import ./helpers {
-  Pointer, expect_in_sight, first_evening, go_to_table, open_game_for, play_shot, saved_at,
-  shown_shot, tally,
+  Pointer, expect_in_sight, first_evening, go_to_table, open_game, open_game_for, play_shot,
+  saved_at, shown_shot, tally,
 }
 
 with test_tabs
@@ -124,4 +124,30 @@ test "a swipe that begins on a slider keeps the shot and its review, but a tap o
   expect shown_shot(tab) == dragged
   tab.finger_up()
   expect shown_shot(tab) == dragged
+}
+
+test "a label is drawn larger just where the counter is small" {
+  set_time_limit(120s)
+  tab = open_game()
+  play_shot(tab, 53, 88)
+  expect tab.texts(css(".loss")) == ["1: −1 cm"]
+  for (width, height, scale) in [
+    (576, 800, 1.6), (577, 800, 1.0), (640, 360, 1.6), (639, 360, 1.0),
+    (899, 600, 1.6), (900, 600, 1.0), (1000, 469, 1.6), (1000, 470, 1.0),
+  ] {
+    tab.resize(width, height)
+
+    // The label is 88 mm wide before it's enlarged, and the picture is 1040.
+    drawn_scale = tab.bounding_box(css(".loss")).width / counter(tab).width * 1040.0 / 88.0
+    expect drawn_scale.is_near(scale, 0.1)
+  }
+}
+
+test "the controls go from below the counter to beside it at 640 pixels" {
+  tab = open_game()
+  tab.resize(639, 360)
+  expect tab.bounding_box(css(".controls")).y >= counter(tab).y + counter(tab).height
+  tab.resize(640, 360)
+  controls = tab.bounding_box(css(".controls"))
+  expect controls.x >= counter(tab).x + counter(tab).width and controls.y == counter(tab).y
 }

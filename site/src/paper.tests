@@ -1,7 +1,7 @@
 import test_tabs { BrowserTab, css, open_blank_tab, wait }
 import ./helpers {
-  best, first_evening, go_to_table, open_game, open_service_at, play_shot, problem, saved_at,
-  set_shot, tally,
+  best, first_evening, go_to_table, open_game, open_service, open_service_at, play_shot, problem,
+  saved_at, set_shot, tally,
 }
 
 with test_tabs
@@ -201,4 +201,29 @@ test "a paper that hasn't heard of another window's next evening closes, and lea
   tab.click("Begin evening 2")
   expect front_page(tab).is_empty() and tally(tab) == ["2", "2", "€0"]
   expect tab.stored(:local, "evening") == played and best(tab) == "€165"
+}
+
+test "an evening that serves nobody has an empty tip jar" {
+  set_time_limit(120s)
+  tab = open_service()
+  tab.set_frame_rate(10)
+  for table in 1..=7 {
+    for push in 1..=3 {
+      if push > 1 { tab.click("Push again") }
+      play_shot(tab, 0, 10)
+    }
+
+    expect tab.is_visible("Not served")
+    tab.click(if table < 7 { "Next table" } else { "Read the paper" })
+  }
+
+  expect front_page(tab)
+    == ["Bistro’s tip jar found empty", "Evening 1 brought a total of €0. The best so far is €0."]
+}
+
+test "an evening that falls short of the best says that tips slip" {
+  tab = open_service_at(7, first_evening[6])
+  tab.store(:local, "best", "166")
+  tab.click("Read the paper")
+  expect front_page(tab)[0] == "Desserts slide on, but tips slip"
 }

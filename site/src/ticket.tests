@@ -66,3 +66,20 @@ test "an unserved dish says what the next push can earn, and after the third tha
   play_shot(tab, 0, 10)
   expect tab.is_visible("Not served") and bill(tab) == ["Tip, with no pushes left", "€0"]
 }
+
+test "the diner's remark goes by the height that's left, and then by the wobble" {
+  set_time_limit(120s)
+  tab = open_game()
+  for (direction, push, headline, remark) in [
+    (0, 20, "Not served", "The whole plate on my mat, if you please."),
+    (38, 85, "Served, 3 cm tall", "I don’t recall ordering a pancake."),
+    (40, 89, "Served, 4 cm tall", "It looks as though it’s had some bad news."),
+    (39, 78, "Served, 7 cm tall", "It looks as though it’s had some bad news."),
+    (40, 79, "Served, 8 cm tall", "Lovely. Was it taller when it set out?"),
+    (53, 68, "Served, 10 cm tall", "Magnificent. I’ll start once it stops moving."),
+    (53, 76, "Served, 10 cm tall", "Not a quiver! Tell the waiter he needn’t come back."),
+  ] {
+    play_shot(tab, direction, push)
+    expect verdict(tab).0 == headline and tab.texts(css(".remark")) == ["“{remark}”"]
+  }
+}
