@@ -1,13 +1,13 @@
 import test_tabs { css, wait }
-import ./helpers { drawn, open_game, placement, play_shot, set_shot, shown_shot }
+import ./helpers {
+  after_one, at_start, dish, drawn, open_game, placement, play_shot, set_shot, shown_shot,
+}
 
 with test_tabs
 
-const at_start = "translate(100.0 350.0)"
-
 test "the first table is laid as its rules say" {
   tab = open_game()
-  expect placement(tab, ".dessert") == at_start
+  expect dish(tab) == at_start
   expect placement(tab, ".place") == "translate(860.0 118.0)"
   expect drawn(tab, ".rail", "d").ends_with("M 335 250 L 335 460 M 630 0 L 630 210")
 
@@ -18,9 +18,9 @@ test "the first table is laid as its rules say" {
 test "a dish is drawn where it stops, and trying again keeps the shot" {
   tab = open_game()
   play_shot(tab, 0, 20)
-  expect placement(tab, ".dessert") == "translate(251.8 350.0)"
+  expect dish(tab) == after_one
   tab.click("Try again")
-  expect placement(tab, ".dessert") == at_start and shown_shot(tab) == "0° 20%"
+  expect dish(tab) == at_start and shown_shot(tab) == "0° 20%"
 }
 
 test "the small buttons change the shot by one" {
@@ -51,10 +51,10 @@ test "changing the shot in the middle of a slide starts afresh, with no review" 
   tab = open_game()
   tab.click("Slide")
   wait(1s)
-  expect placement(tab, ".dessert") != at_start
+  expect dish(tab) != at_start
   tab.click("Harder")
   wait(7s)
-  expect placement(tab, ".dessert") == at_start and tab.is_visible("One Gruyère soufflé")
+  expect dish(tab) == at_start and tab.is_visible("One Gruyère soufflé")
 }
 
 test "a slide waits while its tab is hidden" {

@@ -1,24 +1,13 @@
-import test_tabs { BrowserTab, css, role, wait }
+import test_tabs { BrowserTab, css, wait }
 import ./helpers {
-  best, drawn, expect_in_sight, figures, first_evening, main_button, open_game, open_service,
-  open_service_at, play_shot, problem, set_shot, shown_shot, tally, tips,
+  ask_for, best, bumps, choose, drag_to, drawn, evening_field, expect_in_sight, figures,
+  is_dialog_open, main_button, open_service, open_service_at, play_shot, problem, set_shot,
+  shown_shot, tally, three_stars, tips,
 }
+import ./rules/evening { first_evening }
 
 with test_tabs
 
-const field = "Evening number"
-
-fn ask_for(tab: BrowserTab, typed: Str) {
-  tab.click("Choose an evening")
-  tab.type(field, typed)
-}
-
-fn choose(tab: BrowserTab, number: Int) {
-  ask_for(tab, "{number}")
-  tab.click("Begin")
-}
-
-fn is_open(tab: BrowserTab) -> Bool { tab.is_visible("Which evening?") }
 fn preview(tab: BrowserTab) -> Text { tab.texts(css("dialog [role=status]")).join("") }
 
 // A dish that hasn't moved has one leg, of no length.
@@ -35,16 +24,16 @@ test "an evening is chosen, left in the middle for another, and kept through eve
   tab = open_service()
   ask_for(tab, "2")
   expect preview(tab) == "On evening 2, table 1 has a raspberry soufflé."
-  tab.type(field, "70")
+  tab.type(evening_field, "70")
   expect preview(tab) == "On evening 70, table 1 has a Gruyère soufflé."
   tab.click("Begin")
-  expect not is_open(tab) and tally(tab)[0] == "70"
+  expect not is_dialog_open(tab) and tally(tab)[0] == "70"
   tab.click("Choose an evening")
-  expect tab.value(field) == "" and tab.is_focused(field) and preview(tab) == ""
-  tab.type(field, "7")
+  expect tab.value(evening_field) == "" and tab.is_focused(evening_field) and preview(tab) == ""
+  tab.type(evening_field, "7")
   tab.press("enter")
   for _ in 0..2 {
-    expect not is_open(tab) and tally(tab) == ["7", "3", "€0"]
+    expect not is_dialog_open(tab) and tally(tab) == ["7", "3", "€0"]
     expect tab.is_visible("Table 1 · Madame Odile") and tab.is_visible("One Gruyère soufflé")
     expect tab.texts(css(".closeup dd"))[2] == "85"
     tab.reload()
@@ -68,22 +57,22 @@ test "an evening is chosen, left in the middle for another, and kept through eve
   expect tally(tab) == ["10", "3", "€0"] and best(tab) == "€0"
   expect shown_shot(tab) == "45° 70%" and tips(tab) == "– – – – – – –"
   play_shot(tab, 53, 76)
-  expect tab.texts(css(".account li:not(.push)"))[1].starts_with("Bump 2: 74 → 133, −5 cm")
+  expect bumps(tab)[1].starts_with("Bump 2: 74 → 133, −5 cm")
   expect tab.is_visible("Served, 5 cm tall") and tally(tab)[2] == "€20"
 
   saved = tab.stored(:local, "evening")
   tab.click("Choose an evening")
   for typed in ["", "0", "-3", "2.5", "10000"] {
-    tab.type(field, typed)
+    tab.type(evening_field, typed)
     expect problem(tab) == ""
     tab.click("Begin")
     expect problem(tab) == "Type a whole number from 1 to 9999." and preview(tab) == ""
   }
 
   for key in ["s", "left", "right", "up", "down"] { tab.press(key) }
-  tab.type(field, "12")
+  tab.type(evening_field, "12")
   tab.press("escape")
-  expect not is_open(tab) and tab.stored(:local, "evening") == saved
+  expect not is_dialog_open(tab) and tab.stored(:local, "evening") == saved
   expect tab.is_visible("Table 1 · Madame Odile") and tab.is_visible("Served, 5 cm tall")
   expect tally(tab) == ["10", "0", "€20"] and shown_shot(tab) == "53° 76%"
 }
@@ -145,7 +134,7 @@ test "a browser that can't save stays on its evening, and says so" {
   expect tab.count(css(".unsaved")) == 1
   tab.set_storage_full(false)
   tab.click("Begin")
-  expect not is_open(tab) and tab.count(css(".unsaved")) == 0
+  expect not is_dialog_open(tab) and tab.count(css(".unsaved")) == 0
   tab.reload()
   expect tally(tab) == ["7", "3", "€0"]
 }
@@ -153,17 +142,18 @@ test "a browser that can't save stays on its evening, and says so" {
 test "a finished evening isn't left until its total is saved, and the stars are untouched" {
   set_time_limit(120s)
   (saved, expected) = each(("0", "€165"), ("166", "€166"))
-  stars = `{"best":{"zigzag":3}}`
   tab = open_service_at(7, first_evening[6])
   tab.store(:local, "best", saved)
-  tab.store(:local, "scores", stars)
+  tab.store(:local, "scores", three_stars)
   tab.set_storage_full(true)
   choose(tab, 7)
-  expect is_open(tab) and tally(tab)[0] == "1" and best(tab) == expected
+  expect is_dialog_open(tab) and tally(tab)[0] == "1" and best(tab) == expected
   tab.set_storage_full(false)
   tab.click("Begin")
   tab.reload()
-  expect tally(tab)[0] == "7" and best(tab) == expected and tab.stored(:local, "scores") == stars
+  expect tally(tab)[0] == "7"
+    and best(tab) == expected
+    and tab.stored(:local, "scores") == three_stars
 }
 
 test "an evening that has had a push isn't begun again, even by way of another and a reload" {
@@ -200,7 +190,7 @@ test "choosing the present evening before its first push only resets the sliders
   tab.click("Slide")
   tab.set_storage_full(false)
   choose(tab, 7)
-  expect not is_open(tab) and tally(tab) == ["7", "3", "€0"] and shown_shot(tab) == "45° 70%"
+  expect not is_dialog_open(tab) and tally(tab) == ["7", "3", "€0"] and shown_shot(tab) == "45° 70%"
 }
 
 test "keys in the dialog don't aim or slide, wherever the focus is, and leaving it changes nothing" {
@@ -208,13 +198,13 @@ test "keys in the dialog don't aim or slide, wherever the focus is, and leaving 
   tab = open_service_at(2, [(39, 42)])
   saved = tab.stored(:local, "evening")
   ask_for(tab, "12")
-  for place in [field, "Begin", "Back to the counter", css("dialog h2")] {
+  for place in [evening_field, "Begin", "Back to the counter", css("dialog h2")] {
     if place == css("dialog h2") { tab.click(place) } else { tab.focus(place) }
     for key in ["s", "left", "up"] { tab.press(key) }
   }
 
   if each(true, false) { tab.press("escape") } else { tab.click("Back to the counter") }
-  expect not is_open(tab) and tab.stored(:local, "evening") == saved
+  expect not is_dialog_open(tab) and tab.stored(:local, "evening") == saved
   expect main_button(tab) == "Push again" and shown_shot(tab) == "39° 42%"
   tab.press("left")
   expect shown_shot(tab) == "40° 42%"
@@ -226,14 +216,12 @@ test "an Enter that's held in the field doesn't open the dialog again" {
   tab.key_down("enter")
   expect tab.is_focused("Choose an evening")
   tab.key_repeat("enter")
-  expect not is_open(tab) and tally(tab) == ["7", "3", "€0"]
+  expect not is_dialog_open(tab) and tally(tab) == ["7", "3", "€0"]
 }
 
 test "a drag that's held as the dialog opens plays no push" {
   tab = open_service()
-  tab.point_at(css(".scene"), 500, 100)
-  tab.pointer_down()
-  tab.point_at(css(".scene"), 300, 200)
+  drag_to(tab, 300, 200)
   tab.press_in("Choose an evening", "enter")
   tab.press("escape")
   tab.pointer_up()
@@ -252,7 +240,7 @@ test "an evening can be left while its dish slides, and counts only if that push
   // A refusal lets the dish slide on.
   tab.set_storage_full(true)
   choose(tab, 10)
-  expect is_open(tab) and main_button(tab) == "Sliding…"
+  expect is_dialog_open(tab) and main_button(tab) == "Sliding…"
   tab.set_storage_full(false)
   tab.click("Begin")
   wait(7s)
@@ -273,7 +261,7 @@ test "two windows share the evening that's chosen, and neither takes back the ot
   second.click("Slide")
   first.click("Begin")
   expect problem(first).starts_with("You’ve already pushed on evening 7")
-  first.type(field, "8")
+  first.type(evening_field, "8")
   first.click("Begin")
   expect tally(second) == ["8", "3", "€0"] and main_button(second) == "Slide"
 }

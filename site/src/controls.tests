@@ -1,5 +1,5 @@
 import test_tabs
-import ./helpers { main_button, open_game, open_service, play_shot, shown_shot, tally }
+import ./helpers { main_button, open_game, play_shot, shown_shot, tally }
 
 with test_tabs
 

@@ -1,28 +1,10 @@
 import test_tabs { BrowserTab, becomes_true, css, wait }
 import ./helpers {
-  figures, go_to_table, main_button, open_game, open_service, placement, play_shot, set_shot,
-  shown_shot,
+  after_one, at_start, dish, drag_to, figures, go_to_table, main_button, open_game, open_service,
+  placement, play_shot, saved_pushes, scene, set_shot, shown_shot,
 }
 
 with test_tabs
-
-const at_start = "translate(100.0 350.0)"
-
-// A push of 0° and 20% goes 151.8 mm along the first table, and touches nothing.
-const after_one = "translate(251.8 350.0)"
-
-fn scene() -> Text { css(".scene") }
-fn dish(tab: BrowserTab) -> Text { placement(tab, ".dessert") }
-
-fn saved_pushes(tab: BrowserTab) -> Int {
-  (tab.stored(:local, "evening") else "").split_text("direction").list().size - 1
-}
-
-fn drag_to(tab: BrowserTab, x: F64, y: F64) {
-  tab.point_at(scene(), 500, 100)
-  tab.pointer_down()
-  tab.point_at(scene(), x, y)
-}
 
 test "the page opens in Practice, and a reload returns to the game that it was in" {
   tab = open_game()

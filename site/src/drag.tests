@@ -1,14 +1,13 @@
 import random
 import test_tabs { BrowserTab, css, open_blank_tab, wait }
 import ./helpers {
-  Pointer, figures, open_game, open_game_for, placement, play_shot, set_shot, shown_shot, tally,
+  Pointer, figures, open_game, open_game_for, placement, play_shot, scene, set_shot, shown_shot,
+  stage, tally,
 }
 import ./rules/marks { picture_corner, picture_size }
 import ./rules/vector { Vector, at }
 
 with test_tabs
-
-fn scene() -> Text { css(".scene") }
 
 // The dish is at (100, 350), so this ends 144 across and 192 up, which is 240 away at 53°.
 fn drag_out(tab: BrowserTab) {
@@ -97,9 +96,6 @@ test "a click after a review keeps the shot, and shows where it stopped" {
   expect placement(tab, ".last-try") == "translate(251.8 350.0)"
   expect tab.texts(css(".last-try text")) == ["0°", "20%"]
 }
-
-// This has the same top left corner as the scene, but its points are in pixels.
-fn stage() -> Text { css(".stage") }
 
 fn middle_of_scene(tab: BrowserTab) -> Vector {
   picture = tab.bounding_box(scene())

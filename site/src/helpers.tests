@@ -1,6 +1,6 @@
 import json
 import test_tabs { BrowserTab, css, open_blank_tab, open_tab, wait }
-import ./rules/evening { Evening }
+import ./rules/evening { Evening, first_evening }
 import ./rules/shot { Shot }
 import ./rules/vector { Vector }
 
@@ -57,6 +57,25 @@ pub fn drawn(tab: BrowserTab, selector: Str, name: Str) -> Text {
 
 pub fn placement(tab: BrowserTab, selector: Str) -> Text { drawn(tab, selector, "transform") }
 
+pub fn dish(tab: BrowserTab) -> Text { placement(tab, ".dessert") }
+
+// Where the dish is drawn at table 1. A push of 0° and 20% goes 151.8 mm, and touches nothing.
+pub const at_start = "translate(100.0 350.0)"
+pub const after_one = "translate(251.8 350.0)"
+
+// Its points are the counter's millimeters.
+pub fn scene() -> Text { css(".scene") }
+
+// This has the same top left corner as the scene, but its points are in pixels.
+pub fn stage() -> Text { css(".stage") }
+
+// The mouse's button is left down.
+pub fn drag_to(tab: BrowserTab, x: F64, y: F64) {
+  tab.point_at(scene(), 500, 100)
+  tab.pointer_down()
+  tab.point_at(scene(), x, y)
+}
+
 pub fn expect_in_sight(tab: BrowserTab, selector: Str, width: Int, height: Int) {
   parts = tab.bounding_boxes(css(selector))
   expect not parts.is_empty()
@@ -87,20 +106,10 @@ pub fn tally(tab: BrowserTab) -> List<Text> { tab.texts(css(".tally dd"))[..3] }
 pub fn best(tab: BrowserTab) -> Text { tab.texts(css(".tally dd"))[3] }
 pub fn tips(tab: BrowserTab) -> Text { tab.texts(css(".tip-row .euros")).join(" ") }
 pub fn problem(tab: BrowserTab) -> Text { tab.texts(css("dialog .problem")).join("") }
+pub fn bumps(tab: BrowserTab) -> List<Text> { tab.texts(css(".account li:not(.push)")) }
 pub fn bill(tab: BrowserTab) -> List<Text> { tab.texts(css(".bill dt, .bill dd")) }
 
-// The pushes of the evening in the cases that came with dinner service. They earn €165.
-pub const first_evening: List<List<(Int, Int)>> = [
-  [(53, 76)],
-  [(39, 42), (-27, 66)],
-  [(1, 49), (169, 76), (2, 46)],
-  [(-41, 100), (79, 100), (124, 100)],
-  [(138, 54), (55, 40)],
-  [(46, 74)],
-  [(-159, 78)],
-]
-
-// That evening as it's saved, at a table that has had these pushes.
+// What's saved once `first_evening` has come to that table, and it has had these pushes.
 pub fn saved_at(table_number: Int, pushes: [(Int, Int)]) -> Text {
   var evening = Evening(1)
   for played in first_evening[..table_number - 1] {
@@ -117,4 +126,25 @@ pub fn open_service_at(table_number: Int, pushes: [(Int, Int)]) -> BrowserTab {
   tab.store(:local, "evening", saved_at(table_number, pushes))
   tab.click("Dinner service")
   tab
+}
+
+pub fn saved_pushes(tab: BrowserTab) -> Int {
+  (tab.stored(:local, "evening") else "").split_text("direction").list().size - 1
+}
+
+// Practice's scores as they're saved, with three stars at table 1.
+pub const three_stars = `{"best":{"zigzag":3}}`
+
+pub fn is_dialog_open(tab: BrowserTab) -> Bool { tab.count(css("dialog")) > 0 }
+
+pub const evening_field = "Evening number"
+
+pub fn ask_for(tab: BrowserTab, typed: Str) {
+  tab.click("Choose an evening")
+  tab.type(evening_field, typed)
+}
+
+pub fn choose(tab: BrowserTab, number: Int) {
+  ask_for(tab, "{number}")
+  tab.click("Begin")
 }

@@ -2,13 +2,14 @@
 import random
 import test_tabs { BoundingBox, BrowserTab, css }
 import ./helpers {
-  Pointer, expect_in_sight, first_evening, go_to_table, open_game, open_game_for, play_shot,
-  saved_at, shown_shot, tally,
+  Pointer, expect_in_sight, go_to_table, open_game, open_game_for, play_shot, saved_at, scene,
+  shown_shot, tally,
 }
+import ./rules/evening { first_evening }
 
 with test_tabs
 
-fn counter(tab: BrowserTab) -> BoundingBox { tab.bounding_box(css(".scene")) }
+fn counter(tab: BrowserTab) -> BoundingBox { tab.bounding_box(scene()) }
 
 // All of these are in the window's pixels, however far the page has scrolled.
 fn swipe(tab: BrowserTab, x: F64, from: F64, to: F64) {

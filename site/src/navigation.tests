@@ -1,15 +1,13 @@
 // A key can take the player elsewhere while the mouse is still dragging.
 import test_tabs { BrowserTab, css }
-import ./helpers { main_button, open_game, set_shot, shown_shot, tally }
+import ./helpers { drag_to, main_button, open_game, set_shot, shown_shot, tally }
 
 with test_tabs
 
 fn open_in_mid_drag() -> BrowserTab {
   tab = open_game()
   set_shot(tab, 53, 76)
-  tab.point_at(css(".scene"), 500, 100)
-  tab.pointer_down()
-  tab.point_at(css(".scene"), 300, 200)
+  drag_to(tab, 300, 200)
   expect tab.is_visible("Let go on the dish to cancel.") and shown_shot(tab) == "37° 83%"
   tab
 }

@@ -1,8 +1,9 @@
 import test_tabs { BrowserTab, css, open_blank_tab, wait }
 import ./helpers {
-  best, first_evening, go_to_table, open_game, open_service, open_service_at, play_shot, problem,
-  saved_at, set_shot, tally,
+  ask_for, best, go_to_table, is_dialog_open, open_game, open_service, open_service_at, play_shot,
+  problem, saved_at, set_shot, tally,
 }
+import ./rules/evening { Evening, first_evening }
 
 with test_tabs
 
@@ -150,8 +151,7 @@ fn WayOut.open(self, tab: BrowserTab) -> Text {
     return "Begin evening 2"
   }
 
-  tab.click("Choose an evening")
-  tab.type("Evening number", "2")
+  ask_for(tab, "2")
   "Begin"
 }
 
@@ -188,7 +188,7 @@ test "however a finished evening is left, it's all saved, or else nothing change
   }
 
   tab.click(button)
-  expect tab.count(css("dialog")) == 0
+  expect not is_dialog_open(tab)
   tab.reload()
   expect tally(tab) == ["2", "3", "€0"] and best(tab) == expected
 }

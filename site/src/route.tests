@@ -1,9 +1,10 @@
 import random
 import test_tabs { BrowserTab, css, wait }
 import ./helpers {
-  drawn, figures, first_evening, go_to_table, open_game, open_service_at, placement, play_shot,
+  bumps, dish, drawn, figures, go_to_table, open_game, open_service_at, placement, play_shot, scene,
   set_shot,
 }
+import ./rules/evening { first_evening }
 import ./rules/shot { Direction }
 import ./rules/tables { Table }
 
@@ -191,7 +192,7 @@ test "the blamed bump's number is on top, and then those that cost height" {
 // This measures what the browser drew, on a wide screen and on a phone, where the marks are larger.
 fn expect_readable_losses(tab: BrowserTab) {
   var losses = List<Text>()
-  for i, entry in tab.texts(css(".account li:not(.push)")) {
+  for i, entry in bumps(tab) {
     for part in entry.split_text(", ") {
       if part.ends_with(" cm") { losses.push("{i + 1}: {part}") }
     }
@@ -201,7 +202,7 @@ fn expect_readable_losses(tab: BrowserTab) {
   if losses.is_empty() { return }
   for width in [1280, 360] {
     tab.resize(width, 800)
-    picture = tab.bounding_box(css(".scene"))
+    picture = tab.bounding_box(scene())
     others = tab.bounding_boxes(css(".scene .bump, .push-spot, .dessert"))
     labels = tab.bounding_boxes(css(".loss"))
     for i, label in labels {
@@ -274,7 +275,7 @@ test "while a later push is aimed, the trail stays, and the beads are colored fr
   expect tab.count(css(".contact")) == 2
 
   // Bump 2 would take the wobble from 41 to 66 if it came just where the dish lies.
-  expect placement(tab, ".guide > g:first-child:has(.bead.stirs)") == placement(tab, ".dessert")
+  expect placement(tab, ".guide > g:first-child:has(.bead.stirs)") == dish(tab)
 }
 
 test "the trail turns where a later push began, and marks the spot" {

@@ -1,6 +1,9 @@
 // What the browser keeps, through reloads, other windows and full storage.
 import test_tabs { css, open_blank_tab }
-import ./helpers { best, figures, main_button, open_service, play_shot, problem, shown_shot, tally }
+import ./helpers {
+  best, choose, figures, main_button, open_service, play_shot, problem, shown_shot, tally,
+  three_stars,
+}
 
 with test_tabs
 
@@ -25,7 +28,7 @@ test "a new window takes up all that's saved" {
     ("mode", `"dinner"`),
     ("sound", "false"),
     ("best", "165"),
-    ("scores", `{"best":{"zigzag":3}}`),
+    ("scores", three_stars),
     (
       "evening",
       `{"number":7,"earlier":[[{"direction":53,"push":68}]],"pushes":[{"direction":39,"push":42}],"past":{"below":1,"others":[1]}}`,
@@ -39,9 +42,7 @@ test "a new window takes up all that's saved" {
   expect tally(tab) == ["7", "2", "€40"] and best(tab) == "€165"
   expect figures(tab) == ["10 cm", "41"] and shown_shot(tab) == "39° 42%"
   expect main_button(tab) == "Push again" and tab.attribute("Sound", "aria-pressed") == "false"
-  tab.click("Choose an evening")
-  tab.type("Evening number", "1")
-  tab.click("Begin")
+  choose(tab, 1)
   expect problem(tab).starts_with("You’ve already pushed on evening 1,")
   tab.press("escape")
   tab.click("Practice")

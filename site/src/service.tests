@@ -2,14 +2,13 @@
 import random
 import test_tabs { BrowserTab, css, wait }
 import ./helpers {
-  bill, figures, first_evening, main_button, open_game, open_service, open_service_at, placement,
-  play_shot, set_shot, tally, tips,
+  bill, bumps, dish, figures, main_button, open_service, open_service_at, play_shot, scene,
+  set_shot, tally, three_stars, tips,
 }
-import ./rules/evening { Evening }
+import ./rules/evening { Evening, first_evening }
 
 with test_tabs
 
-fn bumps(tab: BrowserTab) -> List<Text> { tab.texts(css(".account li:not(.push)")) }
 fn blamed(tab: BrowserTab) -> Text { tab.texts(css(".account .culprit")).join("") }
 fn tip(tab: BrowserTab) -> Text { bill(tab).last() else "no tip yet" }
 
@@ -47,9 +46,9 @@ test "table 3 keeps its loss through a reload, and is served by the third push" 
   play_shot(tab, 1, 49)
   play_shot(tab, 169, 76)
   journey: List<Text> = ["Bump 1: 0 → 45", "Bump 2: 34 → 66", "Bump 3: 59 → 111, −3 cm, added most"]
-  stop = placement(tab, ".dessert")
+  stop = dish(tab)
   tab.reload()
-  expect placement(tab, ".dessert") == stop and bumps(tab) == journey
+  expect dish(tab) == stop and bumps(tab) == journey
   expect figures(tab) == ["7 cm", "74"] and tally(tab) == ["1", "1", "€62"]
   play_shot(tab, 2, 46)
   expect tab.is_visible("Served, 7 cm tall") and figures(tab) == ["7 cm", "71"]
@@ -78,9 +77,9 @@ test "at table 5 a canceled drag is free, and a push outlasts Escape and a reloa
   set_time_limit(120s)
   tab = open_service_at(5, [])
   expect tab.is_visible("One pistachio soufflé")
-  tab.point_at(css(".scene"), 700, 100)
+  tab.point_at(scene(), 700, 100)
   tab.pointer_down()
-  tab.point_at(css(".scene"), 900, 170)
+  tab.point_at(scene(), 900, 170)
   tab.pointer_up()
   expect tally(tab)[1] == "3" and main_button(tab) == "Slide"
   set_shot(tab, 138, 54)
@@ -114,8 +113,6 @@ test "table 6 is served while the player is away in Practice" {
     tab.reload()
   }
 }
-
-const three_stars = `{"best":{"zigzag":3}}`
 
 test "table 7 ends the evening, and the next has other recipes" {
   set_time_limit(120s)

@@ -1,13 +1,12 @@
 import test_tabs { BrowserTab, css, wait }
 import ./helpers {
-  Pointer, first_evening, open_game_for, open_service, play_shot, saved_at, set_shot, shown_shot,
-  tally,
+  Pointer, ask_for, is_dialog_open, open_game_for, open_service, play_shot, saved_at, set_shot,
+  shown_shot, tally,
 }
+import ./rules/evening { first_evening }
 import ./rules/vector { Vector, at }
 
 with test_tabs
-
-fn is_dialog_open(tab: BrowserTab) -> Bool { tab.count(css("dialog")) > 0 }
 
 // What takes a press at this spot in the window, and where the spot is from its corner.
 fn target_at(tab: BrowserTab, spot: Vector) -> (Text, Vector) {
@@ -44,8 +43,7 @@ fn press_twice(tab: BrowserTab, pointer: Pointer, spot: Vector) {
 test "a double click that closes the dialog for choosing an evening leaves the aim alone" {
   set_time_limit(120s)
   tab = open_service()
-  tab.click("Choose an evening")
-  tab.type("Evening number", "7")
+  ask_for(tab, "7")
   tab.double_click("Begin")
   expect tally(tab)[0] == "7" and shown_shot(tab) == "45° 70%"
   set_shot(tab, 53, 76)

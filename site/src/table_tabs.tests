@@ -1,6 +1,6 @@
 import json
 import test_tabs { BrowserTab, css, wait }
-import ./helpers { go_to_table, open_game, placement, play_shot, set_shot, shown_shot }
+import ./helpers { dish, go_to_table, open_game, play_shot, set_shot, shown_shot }
 import ./rules/review { Stars }
 import ./rules/tables { Table }
 
@@ -27,7 +27,7 @@ test "the next table is offered only once a dish is served, and is laid afresh" 
   play_shot(tab, 53, 88)
   tab.click("Next table")
   expect tab.is_visible("Table 2 · Monsieur Gaston") and tab.is_visible("One lemon soufflé")
-  expect placement(tab, ".dessert") == "translate(100.0 120.0)"
+  expect dish(tab) == "translate(100.0 120.0)"
   expect tab.count(css(".last-try")) == 0
 }
 

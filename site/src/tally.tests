@@ -1,5 +1,6 @@
 import test_tabs { css, wait }
-import ./helpers { first_evening, open_service, open_service_at, play_shot, set_shot, tally, tips }
+import ./helpers { open_service, open_service_at, play_shot, set_shot, tally, tips }
+import ./rules/evening { first_evening }
 
 with test_tabs
 

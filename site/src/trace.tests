@@ -1,7 +1,7 @@
 import test_tabs { BrowserTab, css, wait }
 import ./helpers {
-  Pointer, drawn, go_to_table, open_game, open_game_for, open_service_at, placement, play_shot,
-  set_shot,
+  Pointer, at_start, dish, drawn, go_to_table, open_game, open_game_for, open_service_at, placement,
+  play_shot, set_shot,
 }
 import ./rules/vector { Vector, at }
 
@@ -56,7 +56,7 @@ test "looking back through a slide doesn't change what the diner got" {
   tab = open_game()
   play_shot(tab, 40, 95)
   tab.type("Replay", "0")
-  expect placement(tab, ".dessert") == "translate(100.0 350.0)"
+  expect dish(tab) == at_start
   wait(7s)
   expect tab.is_visible("Served, 2 cm tall") and entries(tab).size == 4
 }
@@ -200,7 +200,7 @@ test "the chart and the list cover a whole journey, and show where each push beg
   expect tab.count(css(`.push-moment[x="0.00%"], .push-moment[x="55.20%"]`)) == 2
   expect tab.attribute("Replay", "aria-valuetext") == "4.25 seconds"
   tab.type("Replay", "0")
-  expect placement(tab, ".dessert") == "translate(100.0 120.0)"
+  expect dish(tab) == "translate(100.0 120.0)"
 }
 
 test "a later push plays on from its own start" {

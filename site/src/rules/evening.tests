@@ -20,20 +20,24 @@ test "only a whole number from 1 to 9999 can be chosen" {
   }
 }
 
-const whole_evening: List<List<Shot>> = [
-  [shot(53, 76)],
-  [shot(39, 42), shot(-27, 66)],
-  [shot(1, 49), shot(169, 76), shot(2, 46)],
-  [shot(-41, 100), shot(79, 100), shot(124, 100)],
-  [shot(138, 54), shot(55, 40)],
-  [shot(46, 74)],
-  [shot(-159, 78)],
+// Each table's pushes, which earn €165 on evening 1. The page's tests play them too.
+pub const first_evening: List<List<(Int, Int)>> = [
+  [(53, 76)],
+  [(39, 42), (-27, 66)],
+  [(1, 49), (169, 76), (2, 46)],
+  [(-41, 100), (79, 100), (124, 100)],
+  [(138, 54), (55, 40)],
+  [(46, 74)],
+  [(-159, 78)],
 ]
 
 test "a whole evening earns its tips, and the next begins with none" {
   var evening = Evening(1), outcomes = List<(Int, Int, Int)>()
-  for pushes in whole_evening {
-    for next in pushes { expect not evening.go_on() and evening.push(next) }
+  for pushes in first_evening {
+    for (direction, push) in pushes {
+      expect not evening.go_on() and evening.push(shot(direction, push))
+    }
+
     expect not evening.push(shot(0, 50))
     outcomes.push((evening.current().review().height, evening.current().euros(), evening.total()))
     expect evening.is_over() == (outcomes.size == 7)
@@ -48,8 +52,8 @@ test "a whole evening earns its tips, and the next begins with none" {
 }
 
 fn serve_whole(edit evening: Evening) {
-  for pushes in whole_evening {
-    for next in pushes { expect evening.push(next) }
+  for pushes in first_evening {
+    for (direction, push) in pushes { expect evening.push(shot(direction, push)) }
     if not evening.is_over() { expect evening.go_on() }
   }
 }
