@@ -1,8 +1,8 @@
 import test_tabs { BrowserTab, css, wait }
 import ./helpers {
-  ask_for, best, bumps, choose, drag_to, drawn, evening_field, expect_in_sight, figures,
-  is_dialog_open, main_button, open_service, open_service_at, play_shot, problem, set_shot,
-  shown_shot, tally, three_stars, tips,
+  ask_for, best, bumps, choose, drawn, evening_field, expect_in_sight, figures, is_dialog_open,
+  main_button, open_service, open_service_at, play_shot, problem, set_shot, shown_shot, tally,
+  three_stars, tips,
 }
 import ./rules/evening { first_evening }
 
@@ -217,15 +217,6 @@ test "an Enter that's held in the field doesn't open the dialog again" {
   expect tab.is_focused("Choose an evening")
   tab.key_repeat("enter")
   expect not is_dialog_open(tab) and tally(tab) == ["7", "3", "€0"]
-}
-
-test "a drag that's held as the dialog opens plays no push" {
-  tab = open_service()
-  drag_to(tab, 300, 200)
-  tab.press_in("Choose an evening", "enter")
-  tab.press("escape")
-  tab.pointer_up()
-  expect tally(tab) == ["1", "3", "€0"] and shown_shot(tab) == "45° 70%"
 }
 
 test "an evening can be left while its dish slides, and counts only if that push finishes it" {

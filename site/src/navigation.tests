@@ -1,6 +1,6 @@
 // A key can take the player elsewhere while the mouse is still dragging.
 import test_tabs { BrowserTab, css }
-import ./helpers { drag_to, main_button, open_game, set_shot, shown_shot, tally }
+import ./helpers { drag_to, main_button, open_game, open_service, set_shot, shown_shot, tally }
 
 with test_tabs
 
@@ -42,4 +42,13 @@ test "a drag is called off when the window loses the focus" {
   tab.show()
   tab.pointer_up()
   expect main_button(tab) == "Slide" and shown_shot(tab) == "53° 76%"
+}
+
+test "a drag that's held as the dialog opens plays no push" {
+  tab = open_service()
+  drag_to(tab, 300, 200)
+  tab.press_in("Choose an evening", "enter")
+  tab.press("escape")
+  tab.pointer_up()
+  expect tally(tab) == ["1", "3", "€0"] and shown_shot(tab) == "45° 70%"
 }

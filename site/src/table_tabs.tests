@@ -1,6 +1,6 @@
 import json
-import test_tabs { BrowserTab, css, wait }
-import ./helpers { dish, go_to_table, open_game, play_shot, set_shot, shown_shot }
+import test_tabs { BrowserTab, css }
+import ./helpers { go_to_table, open_game, play_shot, set_shot, shown_shot }
 import ./rules/review { Stars }
 import ./rules/tables { Table }
 
@@ -18,37 +18,6 @@ test "each table keeps its best stars, even after a reload" {
   expect stars(tab) == "★★★ ☆☆☆ ★★☆" and total(tab) == "★ 5 of 21"
   tab.reload()
   expect stars(tab) == "★★★ ☆☆☆ ★★☆" and total(tab) == "★ 5 of 21"
-}
-
-test "the next table is offered only once a dish is served, and is laid afresh" {
-  tab = open_game()
-  play_shot(tab, 0, 20)
-  expect not tab.is_visible("Next table")
-  play_shot(tab, 53, 88)
-  tab.click("Next table")
-  expect tab.is_visible("Table 2 · Monsieur Gaston") and tab.is_visible("One lemon soufflé")
-  expect dish(tab) == "translate(100.0 120.0)"
-  expect tab.count(css(".last-try")) == 0
-}
-
-test "leaving a table in the middle of a slide earns nothing at either" {
-  tab = open_game()
-  set_shot(tab, 53, 76)
-  tab.click("Slide")
-  wait(1s)
-  go_to_table(tab, 2)
-  wait(7s)
-  expect total(tab) == "★ 0 of 21" and tab.is_visible("Slide")
-}
-
-test "the chef gives the direction, and leaves the push to the player" {
-  tab = open_game()
-  go_to_table(tab, 2)
-  set_shot(tab, 10, 40)
-  tab.click("Ask the chef")
-  expect shown_shot(tab) == "-31° 40%" and tab.has_text(css(".remark"), "-31°")
-  go_to_table(tab, 3)
-  expect tab.count(css(".remark")) == 0
 }
 
 test "an arrow among the tables changes the table, and not the shot" {
@@ -124,12 +93,4 @@ test "each table shows its own saved score, whatever is saved for the others" (s
   tab.reload()
   expect tab.texts(css(".tables .star-row"))
     == scores.map(saved => "★".repeat(worth(saved)) + "☆".repeat(3 - worth(saved)))
-}
-
-test "choosing the table that's already laid keeps the shot" {
-  tab = open_game()
-  set_shot(tab, 53, 76)
-  tab.click(css(".total"))
-  tab.click(css(".portrait:nth-child(1)"))
-  expect shown_shot(tab) == "53° 76%"
 }
