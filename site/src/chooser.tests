@@ -1,14 +1,12 @@
 import test_tabs { BrowserTab, css, wait }
 import ./helpers {
-  ask_for, best, bumps, choose, drawn, evening_field, expect_in_sight, figures, is_dialog_open,
-  main_button, open_service, open_service_at, play_shot, problem, set_shot, shown_shot, tally,
+  ask_for, best, bumps, choose, drawn, evening_field, figures, is_dialog_open, main_button,
+  open_service, open_service_at, play_shot, preview, problem, set_shot, shown_shot, tally,
   three_stars, tips,
 }
 import ./rules/evening { first_evening }
 
 with test_tabs
-
-fn preview(tab: BrowserTab) -> Text { tab.texts(css("dialog [role=status]")).join("") }
 
 // A dish that hasn't moved has one leg, of no length.
 fn has_trail(tab: BrowserTab) -> Bool {
@@ -108,19 +106,6 @@ test "a chosen evening counts toward the best with its paper unread, and leads o
   tab.click("Begin evening 16")
   expect tally(tab)[0] == "16" and tab.is_visible("Table 1 · Madame Odile")
   expect tab.is_visible("One raspberry soufflé")
-}
-
-test "the dialog is all in sight, and so is evening 9999 once it has begun" {
-  set_time_limit(120s)
-  (width, height) = each((360, 740), (1280, 800))
-  tab = open_service()
-  tab.resize(width, height)
-  ask_for(tab, "9999")
-  expect preview(tab) == "On evening 9999, table 1 has a blueberry soufflé."
-  expect_in_sight(tab, "dialog, dialog :is(h2, input, p, button)", width, height)
-  tab.click("Begin")
-  expect tally(tab) == ["9999", "3", "€0"]
-  expect_in_sight(tab, ".scene, .tally dd, .actions, .choose", width, height)
 }
 
 test "a browser that can't save stays on its evening, and says so" {
@@ -266,19 +251,6 @@ test "a window that hasn't heard of a push can't begin an evening over it" {
   tab.click("Begin")
   expect problem(tab).starts_with("You’ve already pushed on evening 1")
   expect tab.stored(:local, "evening") == played and tally(tab) == ["1", "2", "€0"]
-}
-
-test "the button adds no row to the header, even beside large totals" {
-  set_time_limit(120s)
-  tab = open_service_at(7, first_evening[6])
-  for width in [900, 1024, 1130, 1280] {
-    tab.resize(width, 800)
-    expect tab.bounding_box(css("main > header")).height < 45.0
-  }
-
-  tab.resize(360, 740)
-  (button, figures_row) = (tab.bounding_box("Choose an evening"), tab.bounding_box(css(".tally")))
-  expect button.y < figures_row.y + figures_row.height
 }
 
 test "with every other evening played, the last is still chosen, and the paper leads past 9999" {

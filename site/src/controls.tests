@@ -1,6 +1,7 @@
 import test_tabs { wait }
 import ./helpers {
-  main_button, open_game, open_service, play_shot, saved_pushes, set_shot, shown_shot, tally,
+  main_button, open_game, open_game_for, open_service, play_shot, saved_pushes, scene_box, set_shot,
+  shown_shot, swipe, tally,
 }
 
 with test_tabs
@@ -52,4 +53,27 @@ test "a second press doesn't disturb a slide" {
   expect tab.is_visible("Sliding…")
   wait(200ms)
   expect tab.is_visible("Not served")
+}
+
+test "a swipe that begins on a slider keeps the shot and its review, but a tap or a drag sets it" {
+  set_time_limit(120s)
+  (slider, tapped, dragged) =
+    each(("Direction", "-179° 76%", "180° 76%"), ("Push strength", "53° 10%", "53° 100%"))
+  tab = open_game_for(:finger, 740, 360)
+  play_shot(tab, 53, 76)
+  (track, top) = (tab.bounding_box(slider), scene_box(tab).y)
+  swipe(tab, track.x + 30.0, track.y + track.height / 2.0, track.y - 40.0)
+  expect scene_box(tab).y < top - 20.0
+  expect shown_shot(tab) == "53° 76%" and tab.is_visible("Try again")
+  expect [tab.value("Direction"), tab.value("Push strength")] == ["53", "76"]
+
+  middle = track.height / 2.0
+  tab.finger_down(slider, 2, middle)
+  tab.finger_up()
+  expect shown_shot(tab) == tapped
+  tab.finger_down(slider, 60, middle)
+  tab.finger_move(slider, track.width - 2.0, middle)
+  expect shown_shot(tab) == dragged
+  tab.finger_up()
+  expect shown_shot(tab) == dragged
 }

@@ -1,6 +1,6 @@
 import test_tabs { BrowserTab, css, open_blank_tab, wait }
 import ./helpers {
-  Pointer, open_game, open_game_for, placement, play_shot, scene, shown_shot, stage,
+  Pointer, open_game, open_game_for, placement, play_shot, scene, scene_box, shown_shot, stage,
 }
 import ./rules/marks { picture_corner, picture_size }
 import ./rules/vector { Vector, at }
@@ -41,7 +41,7 @@ test "letting go on the top of the soufflé calls a drag off too" {
 
 // The middle of each side of what the browser drew, moved outward by `margin` millimeters.
 fn sides_of(tab: BrowserTab, selector: Str, margin: F64) -> List<Vector> {
-  (picture, part) = (tab.bounding_box(scene()), tab.bounding_box(css(selector)))
+  (picture, part) = (scene_box(tab), tab.bounding_box(css(selector)))
   scale = picture_size.x / picture.width
   half = at(part.width, part.height) * (scale / 2.0)
   center = picture_corner + at(part.x - picture.x, part.y - picture.y) * scale + half
@@ -96,7 +96,7 @@ test "a click after a review keeps the shot, and shows where it stopped" {
 }
 
 fn middle_of_scene(tab: BrowserTab) -> Vector {
-  picture = tab.bounding_box(scene())
+  picture = scene_box(tab)
   at((picture.width / 2.0).round(), (picture.height / 2.0).round())
 }
 

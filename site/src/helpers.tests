@@ -1,5 +1,5 @@
 import json
-import test_tabs { BrowserTab, css, open_blank_tab, open_tab, wait }
+import test_tabs { BoundingBox, BrowserTab, css, open_blank_tab, open_tab, wait }
 import ./rules/evening { Evening, first_evening }
 import ./rules/shot { Shot }
 import ./rules/vector { Vector }
@@ -148,3 +148,15 @@ pub fn choose(tab: BrowserTab, number: Int) {
   ask_for(tab, "{number}")
   tab.click("Begin")
 }
+
+pub fn scene_box(tab: BrowserTab) -> BoundingBox { tab.bounding_box(scene()) }
+
+// All of these are in the window's pixels, however far the page has scrolled.
+pub fn swipe(tab: BrowserTab, x: F64, from: F64, to: F64) {
+  tab.finger_down(css("html"), x, from - tab.bounding_box(css("html")).y)
+  tab.finger_move(css("html"), x, to - tab.bounding_box(css("html")).y)
+  tab.finger_up()
+}
+
+// What the dialog says of the evening that's been typed.
+pub fn preview(tab: BrowserTab) -> Text { tab.texts(css("dialog [role=status]")).join("") }

@@ -1,22 +1,13 @@
-// The page in windows that are wider than they're tall.
+// What's in sight, and where, at each size of window.
 import random
-import test_tabs { BoundingBox, BrowserTab, css }
+import test_tabs { BrowserTab, css }
 import ./helpers {
-  Pointer, expect_in_sight, go_to_table, open_game, open_game_for, play_shot, saved_at, scene,
-  shown_shot, tally,
+  Pointer, ask_for, expect_in_sight, go_to_table, main_button, open_game, open_game_for,
+  open_service, open_service_at, play_shot, preview, saved_at, scene_box, shown_shot, swipe, tally,
 }
 import ./rules/evening { first_evening }
 
 with test_tabs
-
-fn counter(tab: BrowserTab) -> BoundingBox { tab.bounding_box(scene()) }
-
-// All of these are in the window's pixels, however far the page has scrolled.
-fn swipe(tab: BrowserTab, x: F64, from: F64, to: F64) {
-  tab.finger_down(css("html"), x, from - tab.bounding_box(css("html")).y)
-  tab.finger_move(css("html"), x, to - tab.bounding_box(css("html")).y)
-  tab.finger_up()
-}
 
 test "on a phone held sideways, all that's needed is in sight, and a swipe beside it only scrolls" {
   set_time_limit(120s)
@@ -25,12 +16,12 @@ test "on a phone held sideways, all that's needed is in sight, and a swipe besid
   for game in ["Practice", "Dinner service"] {
     tab.click(game)
     expect_in_sight(tab, ".scene, .dial input, .actions button, .tally dd", width, height)
-    expect counter(tab).width >= 344.0
-    (top, beside) = (counter(tab).y, F64(width) * 0.8)
+    expect scene_box(tab).width >= 344.0
+    (top, beside) = (scene_box(tab).y, F64(width) * 0.8)
     swipe(tab, beside, F64(height) - 20.0, 120)
-    expect counter(tab).y < top - 100.0
+    expect scene_box(tab).y < top - 100.0
     swipe(tab, beside, 20, F64(height) - 20.0)
-    expect counter(tab).y == top
+    expect scene_box(tab).y == top
     expect tab.is_visible("Slide") and shown_shot(tab) == "45° 70%"
   }
 
@@ -97,34 +88,11 @@ test "any wide window has the counter and its controls in sight, with room besid
   for (width, height) in wide_windows() {
     tab.resize(width, height)
     expect_in_sight(tab, ".scene, .dial input, .actions button, .tally dd", width, height)
-    picture = counter(tab)
+    picture = scene_box(tab)
     expect picture.x + picture.width <= F64(width) * 0.75
     for i, drawn in drawn_widths(tab) { expect drawn >= upright[i] }
     expect not tab.overflows_horizontally(css("html, .controls"))
   }
-}
-
-test "a swipe that begins on a slider keeps the shot and its review, but a tap or a drag sets it" {
-  set_time_limit(120s)
-  (slider, tapped, dragged) =
-    each(("Direction", "-179° 76%", "180° 76%"), ("Push strength", "53° 10%", "53° 100%"))
-  tab = open_game_for(:finger, 740, 360)
-  play_shot(tab, 53, 76)
-  (track, top) = (tab.bounding_box(slider), counter(tab).y)
-  swipe(tab, track.x + 30.0, track.y + track.height / 2.0, track.y - 40.0)
-  expect counter(tab).y < top - 20.0
-  expect shown_shot(tab) == "53° 76%" and tab.is_visible("Try again")
-  expect [tab.value("Direction"), tab.value("Push strength")] == ["53", "76"]
-
-  middle = track.height / 2.0
-  tab.finger_down(slider, 2, middle)
-  tab.finger_up()
-  expect shown_shot(tab) == tapped
-  tab.finger_down(slider, 60, middle)
-  tab.finger_move(slider, track.width - 2.0, middle)
-  expect shown_shot(tab) == dragged
-  tab.finger_up()
-  expect shown_shot(tab) == dragged
 }
 
 test "a label is drawn larger just where the counter is small" {
@@ -139,7 +107,7 @@ test "a label is drawn larger just where the counter is small" {
     tab.resize(width, height)
 
     // The label is 88 mm wide before it's enlarged, and the picture is 1040.
-    drawn_scale = tab.bounding_box(css(".loss")).width / counter(tab).width * 1040.0 / 88.0
+    drawn_scale = tab.bounding_box(css(".loss")).width / scene_box(tab).width * 1040.0 / 88.0
     expect drawn_scale.is_near(scale, 0.1)
   }
 }
@@ -147,8 +115,122 @@ test "a label is drawn larger just where the counter is small" {
 test "the controls go from below the counter to beside it at 640 pixels" {
   tab = open_game()
   tab.resize(639, 360)
-  expect tab.bounding_box(css(".controls")).y >= counter(tab).y + counter(tab).height
+  expect tab.bounding_box(css(".controls")).y >= scene_box(tab).y + scene_box(tab).height
   tab.resize(640, 360)
   controls = tab.bounding_box(css(".controls"))
-  expect controls.x >= counter(tab).x + counter(tab).width and controls.y == counter(tab).y
+  expect controls.x >= scene_box(tab).x + scene_box(tab).width and controls.y == scene_box(tab).y
+}
+
+test "a loss is still large enough to read on a phone" {
+  tab = open_game()
+  tab.resize(360, 800)
+  play_shot(tab, 53, 88)
+
+  // Its 88 mm would be 29 pixels if it weren't enlarged.
+  expect tab.bounding_box(css(".loss")).width > 45.0
+}
+
+test "the key shares a line with the prompt at 1280 by 800, and fits a phone" {
+  tab = open_game()
+  tab.resize(1280, 800)
+  expect tab.bounding_box(css(".apron")).height < 32.0
+  for width in [320, 360] {
+    tab.resize(width, 740)
+    stage = tab.bounding_box(css(".stage"))
+    for entry in tab.bounding_boxes(css(".guide-key span")) {
+      expect stage.x <= entry.x and entry.x + entry.width <= stage.x + stage.width
+    }
+  }
+}
+
+test "the page fits a phone, with the counter and its button on one screen" {
+  tab = open_game()
+  tab.resize(360, 720)
+  expect main_button(tab) == "Slide"
+  expect_in_sight(tab, ".scene, .actions button", 360, 720)
+  play_shot(tab, 40, 95)
+  expect not tab.overflows_horizontally(css("html"))
+}
+
+test "the counter, the tally and the button are all on one screen" {
+  (width, height) = each((360, 740), (1280, 800))
+  tab = open_service()
+  tab.resize(width, height)
+  play_shot(tab, 90, 100)
+  expect_in_sight(tab, ".scene, .tally dd, .tip-row, .actions", width, height)
+  expect not tab.overflows_horizontally(css("html"))
+}
+
+test "the header is still one row at 1280 by 800, in either game" {
+  tab = open_service()
+  tab.resize(1280, 800)
+  tab.click(each("Practice", "Dinner service"))
+  trace = tab.bounding_box(css(".trace"))
+  expect tab.bounding_box(css("main > header")).height < 45.0 and trace.y + trace.height <= 800.0
+}
+
+test "at any width, no part of the header lies over another" {
+  set_time_limit(120s)
+  tab = open_service_at(7, first_evening[6])
+  tab.click(each("Practice", "Dinner service"))
+  for width in [320, 600, 840, 900, 1024] {
+    tab.resize(width, 700)
+    parts = tab.bounding_boxes(css("hgroup > *, main > header > :not(hgroup)"))
+    for i, part in parts { expect not parts[..i].any(other => other.overlaps(part)) }
+    expect not tab.overflows_horizontally(css("html"))
+  }
+}
+
+test "the button for choosing an evening adds no row to the header, even beside large totals" {
+  set_time_limit(120s)
+  tab = open_service_at(7, first_evening[6])
+  for width in [900, 1024, 1130, 1280] {
+    tab.resize(width, 800)
+    expect tab.bounding_box(css("main > header")).height < 45.0
+  }
+
+  tab.resize(360, 740)
+  (button, figures_row) = (tab.bounding_box("Choose an evening"), tab.bounding_box(css(".tally")))
+  expect button.y < figures_row.y + figures_row.height
+}
+
+test "the dialog for choosing is all in sight, and so is evening 9999 once it has begun" {
+  set_time_limit(120s)
+  (width, height) = each((360, 740), (1280, 800))
+  tab = open_service()
+  tab.resize(width, height)
+  ask_for(tab, "9999")
+  expect preview(tab) == "On evening 9999, table 1 has a blueberry soufflé."
+  expect_in_sight(tab, "dialog, dialog :is(h2, input, p, button)", width, height)
+  tab.click("Begin")
+  expect tally(tab) == ["9999", "3", "€0"]
+  expect_in_sight(tab, ".scene, .tally dd, .actions, .choose", width, height)
+}
+
+test "the instructions open at their top on a phone that's held sideways" {
+  tab = open_game()
+  tab.resize(844, 390)
+  tab.click("How to play")
+  expect tab.bounding_box(css("dialog h2")).y >= tab.bounding_box(css("dialog")).y
+}
+
+test "every dialog opens at its first line, however short the screen" {
+  set_time_limit(120s)
+  tab = open_game()
+  opener = each("How to play", "★ 0 of 21")
+  for (width, height) in [(320, 480), (360, 560), (844, 390), (568, 320), (1280, 800)] {
+    tab.resize(width, height)
+    tab.click(opener)
+    top = tab.bounding_box(css("dialog")).y
+    expect tab.bounding_boxes(css("dialog :is(h2, p)")).all(line => line.y >= top)
+    tab.press("escape")
+    expect tab.is_focused(opener)
+  }
+}
+
+test "on a phone, the paper's button for the next evening is in sight" {
+  tab = open_service_at(7, first_evening[6])
+  tab.resize(360, 740)
+  tab.click("Read the paper")
+  expect tab.bounding_box("Begin evening 2").y < 600.0
 }

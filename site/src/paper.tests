@@ -97,13 +97,6 @@ test "two windows that have the paper open begin just one evening" {
   expect front_page(second).is_empty() and tally(second) == ["2", "3", "€0"]
 }
 
-test "on a phone, the paper's button for the next evening is in sight" {
-  tab = open_service_at(7, first_evening[6])
-  tab.resize(360, 740)
-  tab.click("Read the paper")
-  expect tab.bounding_box("Begin evening 2").y < 600.0
-}
-
 // Chromium keeps this many characters for a site, counting the keys.
 const storage_size = 5 * 1024 * 1024
 

@@ -1,8 +1,8 @@
 import random
 import test_tabs { BrowserTab, css, wait }
 import ./helpers {
-  bumps, dish, drawn, figures, go_to_table, open_game, open_service_at, placement, play_shot, scene,
-  set_shot,
+  bumps, dish, drawn, figures, go_to_table, open_game, open_service_at, placement, play_shot,
+  scene_box, set_shot,
 }
 import ./rules/evening { first_evening }
 import ./rules/shot { Direction }
@@ -160,19 +160,6 @@ test "the key names all five marks, under the counter and in the instructions" {
   }
 }
 
-test "the key shares a line with the prompt at 1280 by 800, and fits a phone" {
-  tab = open_game()
-  tab.resize(1280, 800)
-  expect tab.bounding_box(css(".apron")).height < 32.0
-  for width in [320, 360] {
-    tab.resize(width, 740)
-    stage = tab.bounding_box(css(".stage"))
-    for entry in tab.bounding_boxes(css(".guide-key span")) {
-      expect stage.x <= entry.x and entry.x + entry.width <= stage.x + stage.width
-    }
-  }
-}
-
 test "each loss names its bump, even where the dish hits one spot again and again" {
   tab = open_game()
   play_shot(tab, 90, 100)
@@ -202,7 +189,7 @@ fn expect_readable_losses(tab: BrowserTab) {
   if losses.is_empty() { return }
   for width in [1280, 360] {
     tab.resize(width, 800)
-    picture = tab.bounding_box(scene())
+    picture = scene_box(tab)
     others = tab.bounding_boxes(css(".scene .bump, .push-spot, .dessert"))
     labels = tab.bounding_boxes(css(".loss"))
     for i, label in labels {
@@ -212,15 +199,6 @@ fn expect_readable_losses(tab: BrowserTab) {
       expect not labels[..i].any(other => other.overlaps(label))
     }
   }
-}
-
-test "a loss is still large enough to read on a phone" {
-  tab = open_game()
-  tab.resize(360, 800)
-  play_shot(tab, 53, 88)
-
-  // Its 88 mm would be 29 pixels if it weren't enlarged.
-  expect tab.bounding_box(css(".loss")).width > 45.0
 }
 
 // The numbers that are drawn after the dish, and so over it.
