@@ -16,9 +16,7 @@ fn has_trail(tab: BrowserTab) -> Bool {
     )
 }
 
-// These are the cases that came with choosing an evening.
-test "an evening is chosen, left in the middle for another, and kept through every slip" {
-  set_time_limit(120s)
+test "the dialog names table 1's recipe as a number is typed, and opens empty the next time" {
   tab = open_service()
   ask_for(tab, "2")
   expect preview(tab) == "On evening 2, table 1 has a raspberry soufflé."
@@ -28,7 +26,12 @@ test "an evening is chosen, left in the middle for another, and kept through eve
   expect not is_dialog_open(tab) and tally(tab)[0] == "70"
   tab.click("Choose an evening")
   expect tab.value(evening_field) == "" and tab.is_focused(evening_field) and preview(tab) == ""
-  tab.type(evening_field, "7")
+}
+
+test "Enter begins an evening, even a lower one, and a reload keeps it" {
+  tab = open_service()
+  choose(tab, 70)
+  ask_for(tab, "7")
   tab.press("enter")
   for _ in 0..2 {
     expect not is_dialog_open(tab) and tally(tab) == ["7", "3", "€0"]
@@ -36,16 +39,27 @@ test "an evening is chosen, left in the middle for another, and kept through eve
     expect tab.texts(css(".closeup dd"))[2] == "85"
     tab.reload()
   }
+}
 
+test "evening 7 has Practice's recipes, but earns tips and no stars" {
+  tab = open_service()
+  choose(tab, 7)
   play_shot(tab, 53, 76)
   expect tab.is_visible("Served, 10 cm tall") and figures(tab) == ["10 cm", "1"]
   expect tally(tab)[2] == "€60"
   tab.click("Practice")
   expect tab.is_visible("★ 0 of 21") and not tab.is_visible("Choose an evening")
-
   tab.click("Dinner service")
   tab.click("Next table")
   expect tab.is_visible("One lemon soufflé")
+}
+
+test "an evening that's left in the middle leaves nothing behind, and isn't the best" {
+  set_time_limit(120s)
+  tab = open_service()
+  choose(tab, 7)
+  play_shot(tab, 53, 76)
+  tab.click("Next table")
   play_shot(tab, 39, 42)
   expect tab.is_visible("Not served") and has_trail(tab)
   choose(tab, 10)
@@ -57,7 +71,12 @@ test "an evening is chosen, left in the middle for another, and kept through eve
   play_shot(tab, 53, 76)
   expect bumps(tab)[1].starts_with("Bump 2: 74 → 133, −5 cm")
   expect tab.is_visible("Served, 5 cm tall") and tally(tab)[2] == "€20"
+}
 
+test "what isn't a number from 1 to 9999 is refused, and Escape then leaves all as it was" {
+  tab = open_service()
+  choose(tab, 10)
+  play_shot(tab, 53, 76)
   saved = tab.stored(:local, "evening")
   tab.click("Choose an evening")
   for typed in ["", "0", "-3", "2.5", "10000"] {
@@ -253,7 +272,7 @@ test "a window that hasn't heard of a push can't begin an evening over it" {
   expect tab.stored(:local, "evening") == played and tally(tab) == ["1", "2", "€0"]
 }
 
-test "with every other evening played, the last is still chosen, and the paper leads past 9999" {
+test "with every evening up to 9999 played, the last is refused, and the paper leads past it" {
   set_time_limit(120s)
   tab = open_service_at(7, first_evening[6])
   saved = tab.stored(:local, "evening") else panic("it's been saved")
