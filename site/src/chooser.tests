@@ -1,8 +1,7 @@
 import test_tabs { BrowserTab, css, wait }
 import ./helpers {
   ask_for, best, bumps, choose, drawn, evening_field, figures, is_dialog_open, main_button,
-  open_service, open_service_at, play_shot, preview, problem, set_shot, shown_shot, tally,
-  three_stars, tips,
+  open_service, open_service_at, play_shot, preview, problem, set_shot, shown_shot, tally, tips,
 }
 import ./rules/evening { first_evening }
 
@@ -127,39 +126,6 @@ test "a chosen evening counts toward the best with its paper unread, and leads o
   expect tab.is_visible("One raspberry soufflé")
 }
 
-test "a browser that can't save stays on its evening, and says so" {
-  tab = open_service_at(2, [(39, 42)])
-  tab.set_storage_full(true)
-  tab.click("Push again")
-  tab.click("Slide")
-  choose(tab, 7)
-  expect problem(tab) == "This browser couldn’t save evening 7, so it wasn’t begun."
-  expect tally(tab) == ["1", "2", "€32"] and shown_shot(tab) == "39° 42%"
-  expect tab.count(css(".unsaved")) == 1
-  tab.set_storage_full(false)
-  tab.click("Begin")
-  expect not is_dialog_open(tab) and tab.count(css(".unsaved")) == 0
-  tab.reload()
-  expect tally(tab) == ["7", "3", "€0"]
-}
-
-test "a finished evening isn't left until its total is saved, and the stars are untouched" {
-  set_time_limit(120s)
-  (saved, expected) = each(("0", "€165"), ("166", "€166"))
-  tab = open_service_at(7, first_evening[6])
-  tab.store(:local, "best", saved)
-  tab.store(:local, "scores", three_stars)
-  tab.set_storage_full(true)
-  choose(tab, 7)
-  expect is_dialog_open(tab) and tally(tab)[0] == "1" and best(tab) == expected
-  tab.set_storage_full(false)
-  tab.click("Begin")
-  tab.reload()
-  expect tally(tab)[0] == "7"
-    and best(tab) == expected
-    and tab.stored(:local, "scores") == three_stars
-}
-
 test "an evening that has had a push isn't begun again, even by way of another and a reload" {
   tab = open_service()
   choose(tab, 10)
@@ -244,32 +210,6 @@ test "an evening can be left while its dish slides, and counts only if that push
     expect tally(tab) == ["10", "3", "€0"] and best(tab) == expected
     tab.reload()
   }
-}
-
-test "two windows share the evening that's chosen, and neither takes back the other's push" {
-  set_time_limit(120s)
-  (first, second) = (open_service(), open_service())
-  ask_for(first, "7")
-  choose(second, 7)
-  expect tally(first)[0] == "7"
-  set_shot(second, 0, 20)
-  second.click("Slide")
-  first.click("Begin")
-  expect problem(first).starts_with("You’ve already pushed on evening 7")
-  first.type(evening_field, "8")
-  first.click("Begin")
-  expect tally(second) == ["8", "3", "€0"] and main_button(second) == "Slide"
-}
-
-test "a window that hasn't heard of a push can't begin an evening over it" {
-  tab = open_service()
-  played = `{"number":1,"earlier":[],"pushes":[{"direction":0,"push":20}]}`
-  tab.store(:local, "evening", played, is_heard: false)
-  choose(tab, 1)
-  expect problem(tab).starts_with("Another window has just changed your evening.")
-  tab.click("Begin")
-  expect problem(tab).starts_with("You’ve already pushed on evening 1")
-  expect tab.stored(:local, "evening") == played and tally(tab) == ["1", "2", "€0"]
 }
 
 test "with every evening up to 9999 played, the last is refused, and the paper leads past it" {

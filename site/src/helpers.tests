@@ -160,3 +160,6 @@ pub fn swipe(tab: BrowserTab, x: F64, from: F64, to: F64) {
 
 // What the dialog says of the evening that's been typed.
 pub fn preview(tab: BrowserTab) -> Text { tab.texts(css("dialog [role=status]")).join("") }
+
+// The paper's headline, and the line below it.
+pub fn front_page(tab: BrowserTab) -> List<Text> { tab.texts(css(".front-page h2, .standfirst")) }
