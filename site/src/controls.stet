@@ -4,11 +4,12 @@ import ./dinner
 import ./drag
 import ./game
 import ./keys
+import ./playback
 import ./rules/shot { Shot }
 import ./table_tabs
 
 // In service, the main button moves on, since there's no trying again.
-live may_move_on = not game.is_dinner and game.phase == :reviewing and game.review.is_served
+live may_move_on = not game.is_dinner and playback.phase == :reviewing and game.review.is_served
 
 // These controls aren't `disabled`, which would take the keyboard's focus away at each push.
 live is_locked = not game.may_aim
@@ -115,11 +116,11 @@ view Slider(setting: Int, on.set: Int, ...input) {
 view MainButton() {
   <button
     class.primary={not @may_move_on}
-    aria-disabled={game.phase == :sliding}
+    aria-disabled={playback.phase == :sliding}
     on.click={if not game.is_dinner or event.click_count < 2 { game.go_on() }}
     on.keydown.enter={if game.is_dinner and event.repeat { event.prevent_default() }}
   >
-    match game.phase {
+    match playback.phase {
       :aiming => "Slide"
       :sliding => "Sliding…"
       :reviewing if not game.is_dinner => "Try again"

@@ -2,6 +2,7 @@
 // the window's.
 import browser
 import ./game
+import ./playback
 import ./rules/counter { plate_radius }
 import ./rules/shot { Shot }
 import ./rules/vector { Vector, at }
@@ -96,9 +97,9 @@ task let_go_in_service {
 }
 
 fn tap(point: Vector) {
-  if game.phase == :reviewing {
+  if playback.phase == :reviewing {
     game.try_again()
-  } else if game.phase == :aiming and not is_on_dish(point) {
+  } else if playback.phase == :aiming and not is_on_dish(point) {
     aim_at(point)
   }
 }

@@ -1,9 +1,8 @@
-// What's going on at the table. A slide follows from its shots alone, so playing one is only a
-// matter of moving `tick` along it.
+// What's going on at the table.
 import json { Json }
 import storage
 import ./dinner
-import ./rules/course { tick_ms }
+import ./playback
 import ./rules/evening { EveningNumber, Refusal }
 import ./rules/guide { Guide }
 import ./rules/review { Review }
@@ -16,11 +15,6 @@ import ./sound
 
 const opening_shot = Shot { direction: 45, push: 70 }
 
-// A hidden tab gets no frames, so a longer gap than this counts as a pause.
-const longest_frame_ms = 100.0
-
-const settling_ms = 6000
-
 pub table Mode | title: Str {
   practice     | "Practice"
   dinner       | "Dinner service"
@@ -28,7 +22,6 @@ pub table Mode | title: Str {
 
 pub Mode is Json
 
-pub type Phase = aiming | sliding | reviewing
 pub data Try { shot: Shot, stop: Vector }
 
 // Each window keeps its own mode, and a new one opens in that of the last.
@@ -39,12 +32,9 @@ pub var mode = @window_mode.found else @last_mode.value
 var practice_table = Table.zigzag
 var practice_shot = opening_shot
 var dinner_shot = last_dinner_shot()
-pub var phase = resting_phase()
-pub var tick = resting_tick()
 pub var last_try: Try? = none
 pub var has_asked_chef = false
 pub var shows_paper = false
-var ms_since_stop: Size = 0
 
 pub live scores = storage.slot("scores", Scores {}, from_text: Scores.from_saved)
 
@@ -52,7 +42,7 @@ pub live is_dinner = @mode == :dinner
 pub live table = if @is_dinner { dinner.serving.table } else { @practice_table }
 pub live recipe = if @is_dinner { dinner.serving.recipe } else { @table.recipe }
 pub live shot = if @is_dinner { @dinner_shot } else { @practice_shot }
-pub live may_aim = not @is_dinner or (@phase != :sliding and not dinner.is_table_over)
+pub live may_aim = not @is_dinner or (playback.phase != :sliding and not dinner.is_table_over)
 
 pub live counter = @table.counter()
 
@@ -62,26 +52,21 @@ pub live start = if @is_dinner { dinner.journey.course.stop() } else { @counter.
 // While the player aims, this takes in the push that's being aimed.
 pub live slide = match @mode {
   :practice => Slide(@counter, @recipe, @shot)
-  :dinner if @phase == :aiming and @may_aim => dinner.journey.pushed(@counter, @shot)
+  :dinner if playback.phase == :aiming and @may_aim => dinner.journey.pushed(@counter, @shot)
   :dinner => dinner.journey
 }
 
 pub live guide = Guide(@slide, @table.par)
 pub live review = Review(@counter, @slide)
-pub live blamed: Size? = if @phase == :reviewing { @review.blamed } else { none }
+pub live blamed: Size? = if playback.phase == :reviewing { @review.blamed } else { none }
 
 // The ticks at which pushes are marked as beginning. Practice has only the one, and no mark.
 pub live marked_pushes: List<Size> = if @is_dinner { @slide.course.push_ticks } else { [] }
 
-pub live position = @slide.course.position_at(@tick)
-pub live bumps_so_far = @slide.bumps.filter(bump => bump.tick <= @tick)
-pub live height = @slide.height_at(@tick)
-pub live wobble = @slide.wobble_at(@tick)
+// A soufflé that can be pushed again doesn't settle, since its clock stands still.
+pub live dish = playback.dish_on(@slide, not @is_dinner or dinner.is_table_over, on.stop: finish())
 
-// The pictures go on wobbling for a while after the dish stops. That's only for show, since the
-// review has been written by then.
-pub live motion = @wobble.after(@ms_since_stop, @recipe)
-  .limited_to(@wobble.combined() * (settling_ms - @ms_since_stop) / settling_ms)
+task open_page { come_to_rest() }
 
 task remember_mode {
   restart on @mode
@@ -102,15 +87,14 @@ pub fn catch_up() {
   if @is_dinner { come_to_rest() }
 }
 
+// A player who comes to a table in service finds its dish wherever the last push takes it.
 fn come_to_rest() {
   @shows_paper = false
-  @phase = resting_phase()
-  move_to(resting_tick())
-}
-
-// A player who comes to a table in service finds its dish wherever the last push takes it.
-fn resting_phase() -> Phase {
-  if @mode == :dinner and not dinner.serving.pushes.is_empty() { :reviewing } else { :aiming }
+  if @is_dinner and not dinner.serving.pushes.is_empty() {
+    playback.review_at(resting_tick())
+  } else {
+    playback.aim_from(resting_tick())
+  }
 }
 
 fn resting_tick() -> Size {
@@ -140,19 +124,17 @@ pub fn aim(new_shot: Shot) {
 }
 
 pub fn try_again() {
-  if not @may_aim { return }
-  @phase = :aiming
-  move_to(resting_tick())
+  if @may_aim { playback.aim_from(resting_tick()) }
 }
 
 pub fn launch() {
   sound.wake()
-  if @phase != :aiming { return }
-  if not @is_dinner or dinner.push(@shot) { @phase = :sliding }
+  if playback.phase != :aiming { return }
+  if not @is_dinner or dinner.push(@shot) { playback.set_off() }
 }
 
 pub fn go_on() {
-  if @phase != :reviewing {
+  if playback.phase != :reviewing {
     launch()
   } else if @may_aim {
     try_again()
@@ -179,34 +161,7 @@ pub fn begin_evening(number: EveningNumber) -> Refusal? {
   refusal
 }
 
-// Staying at the stop mustn't shake a soufflé that has settled there.
-pub fn look_back(to: Size) {
-  if @phase == :reviewing and to != @tick { move_to(to) }
-}
-
-fn move_to(new_tick: Size) {
-  @tick = new_tick
-  @ms_since_stop = 0
-}
-
-task play {
-  run while @phase == :sliding
-
-  var elapsed_ms = F64(@tick * tick_ms), last_frame = await Window.next_frame()
-  while @tick < @slide.course.last_tick() {
-    now = await Window.next_frame()
-    elapsed_ms += min(now - last_frame, longest_frame_ms)
-    last_frame = now
-    heard = @bumps_so_far.size
-    @tick = (elapsed_ms / F64(tick_ms)).to_int_clamped(0, @slide.course.last_tick())
-    for bump in @bumps_so_far[heard..] { sound.play_bump(bump) }
-  }
-
-  finish()
-}
-
 fn finish() {
-  @phase = :reviewing
   (played, stars) = (@table, @review.stars())
   if not @is_dinner {
     @last_try = Try { shot: @shot, stop: @slide.course.stop() }
@@ -214,17 +169,4 @@ fn finish() {
   }
 
   sound.play_verdict(stars)
-}
-
-// A soufflé that can be pushed again doesn't settle, since its clock stands still.
-task settle {
-  run while @phase == :reviewing
-    and @tick == @slide.course.last_tick()
-    and (not @is_dinner or dinner.is_table_over)
-
-  stopped_at = await Window.next_frame()
-  while @ms_since_stop < settling_ms {
-    now = await Window.next_frame()
-    @ms_since_stop = (now - stopped_at).to_int_clamped(0, settling_ms)
-  }
 }

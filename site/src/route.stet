@@ -2,6 +2,7 @@
 import viewport
 import ./game
 import ./pictures/room { moved_to }
+import ./playback
 import ./rules/counter { plate_radius }
 import ./rules/guide { Effect, effect_for }
 import ./rules/marks { Badge, loss_labels, stacked }
@@ -109,9 +110,9 @@ pub view PushBadge(index: Size) {
 
 // Each leg of the trail is as wide as the wobble with which the soufflé set out on it.
 pub view Trail() {
-  live pushes = game.marked_pushes.filter(tick => tick <= game.tick)
-  live bends = game.bumps_so_far.map(bump => bump.tick) + @pushes.filter(tick => tick > 0)
-  live turns = [0] + @bends.sorted() + [game.tick]
+  live pushes = game.marked_pushes.filter(tick => tick <= playback.tick)
+  live bends = game.dish.bumps_so_far.map(bump => bump.tick) + @pushes.filter(tick => tick > 0)
+  live turns = [0] + @bends.sorted() + [playback.tick]
 
   <g class="trail">
     for i in 1..@turns.size {
@@ -128,7 +129,7 @@ pub view Trail() {
   }
 
   // The ripples aren't stacked with the numbers, since one that's moved would play again.
-  for i, bump in game.bumps_so_far key i {
+  for i, bump in game.dish.bumps_so_far key i {
     <g transform={moved_to(bump.point)}><circle class="ripple {effect_for(bump).name}" r="60"/></g>
   }
 }
@@ -136,10 +137,10 @@ pub view Trail() {
 // The bumps' numbers come in two layers. Unless the dish is sliding, those that show the damage are
 // over it. They're the top of the pile anyway, so the numbers keep their order.
 pub view Numbers(over_dish: Bool) {
-  live bumps = if game.phase == :aiming { game.guide.bumps } else { game.bumps_so_far }
+  live bumps = if playback.phase == :aiming { game.guide.bumps } else { game.dish.bumps_so_far }
   live layer = stacked(@bumps, game.blamed).filter(badge => is_over_dish(badge) == over_dish)
 
-  if game.phase == :aiming {
+  if playback.phase == :aiming {
     <g class="guide">
       for badge in @layer {
         <g class.behind={badge.index < game.guide.behind} transform={moved_to(badge.bump.point)}>
@@ -155,7 +156,7 @@ pub view Numbers(over_dish: Bool) {
 }
 
 fn is_over_dish(badge: Badge) -> Bool {
-  game.phase != :sliding and (badge.index == game.blamed or badge.bump.lost > 0)
+  playback.phase != :sliding and (badge.index == game.blamed or badge.bump.lost > 0)
 }
 
 // These are drawn over the dish, so that it can't hide one wherever a replay leaves it.
@@ -163,7 +164,7 @@ pub view Losses() {
   live pushes = game.marked_pushes.map(tick => game.slide.course.position_at(tick))
   live labels = loss_labels(game.slide, @mark_scale, pushes: @pushes)
 
-  for label in @labels.filter(it => it.tick <= game.tick) {
+  for label in @labels.filter(it => it.tick <= playback.tick) {
     <g transform={moved_to(label.area.center())}>
       <text class="loss sinks" textLength={label.width} lengthAdjust="spacingAndGlyphs">
         {label.text}

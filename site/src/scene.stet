@@ -5,6 +5,7 @@ import ./game
 import ./pictures/diner { Diner, Mood }
 import ./pictures/dish { Dish }
 import ./pictures/room { Countertop, Wall, moved_to }
+import ./playback
 import ./route { AimingGuide, GuideKey, Losses, Numbers, Trail }
 import ./rules/counter { plate_radius }
 import ./rules/marks { picture_corner, picture_size }
@@ -19,11 +20,13 @@ pub view Scene() {
         "This browser couldn’t save that push, so it wasn’t played."
       </p>
     }
-    <div class="apron"><p class="prompt">{prompt(game.phase, drag.is_dragging)}</p><GuideKey/></div>
+    <div class="apron">
+      <p class="prompt">{prompt(playback.phase, drag.is_dragging)}</p><GuideKey/>
+    </div>
   </div>
 }
 
-table prompt(phase: game.Phase, is_dragging: Bool) -> Str {
+table prompt(phase: playback.Phase, is_dragging: Bool) -> Str {
   :aiming    | false => "Drag to aim, and let go to slide."
   :aiming    | true  => "Let go on the dish to cancel."
   :sliding   | _     => "Hold your breath…"
@@ -46,12 +49,12 @@ view Restaurant() {
     <Wall seat_x={game.counter.place.x}/>
     <WatchingDiner/>
     <Countertop counter={game.counter}/>
-    if game.phase != :aiming or game.is_dinner { <Trail/> }
-    if game.phase == :aiming { <AimingGuide/> }
+    if playback.phase != :aiming or game.is_dinner { <Trail/> }
+    if playback.phase == :aiming { <AimingGuide/> }
     <Numbers over_dish={false}/>
     <Plate/>
     <Numbers over_dish={true}/>
-    if game.phase != :aiming { <Losses/> }
+    if playback.phase != :aiming { <Losses/> }
   </svg>
 }
 
@@ -63,7 +66,7 @@ fn on_counter(event: PointerEvent) -> Vector {
 
 view WatchingDiner() {
   live seat = at(game.counter.place.x, -4)
-  live sight_line = game.position - @seat
+  live sight_line = game.dish.position - @seat
 
   <g transform={moved_to(@seat)}>
     <Diner table={game.table} mood={diners_mood()} gaze={@sight_line / @sight_line.length()}/>
@@ -71,8 +74,8 @@ view WatchingDiner() {
 }
 
 fn diners_mood() -> Mood {
-  match game.phase {
-    :sliding if game.wobble.combined() > still_wobble => :alarmed
+  match playback.phase {
+    :sliding if game.dish.wobble.combined() > still_wobble => :alarmed
     :reviewing if game.review.stars() == 3 => :delighted
     :reviewing if game.review.stars() < 2 => :glum
     else => :hopeful
@@ -80,11 +83,11 @@ fn diners_mood() -> Mood {
 }
 
 view Plate() {
-  <g class="dessert" transform={moved_to(game.position)}>
+  <g class="dessert" transform={moved_to(game.dish.position)}>
     <circle class="plate-shadow" cx="2" cy="4" r={plate_radius}/>
     <circle class="plate" r={plate_radius - 1.5}/>
     <g transform="translate(0 8)">
-      <Dish recipe={game.recipe} height={game.height} wobble={game.motion}/>
+      <Dish recipe={game.recipe} height={game.dish.height} wobble={game.dish.motion}/>
     </g>
   </g>
 }

@@ -1,14 +1,15 @@
 // How the evening stands. A push is saved as it sets off, but its tip shows only once it stops.
 import ./dinner
 import ./game
+import ./playback
 import ./rules/course { most_pushes }
 import ./rules/tables { Table }
 
 live tips = dinner.evening.servings_behind().map(serving => serving.euros())
-live is_tip_in = dinner.is_table_over and game.phase != :sliding
+live is_tip_in = dinner.is_table_over and playback.phase != :sliding
 live shown_tips = if @is_tip_in { @tips + [dinner.serving.euros()] } else { @tips }
 
-live shown_best = if game.phase == :sliding { dinner.best_before_push } else { dinner.best }
+live shown_best = if playback.phase == :sliding { dinner.best_before_push } else { dinner.best }
 
 // A dish that's been served has no use for the rest.
 live pushes_left = if @is_tip_in { 0 } else { most_pushes - dinner.serving.pushes.size }

@@ -1,6 +1,7 @@
 // The paper ticket, which has the order before a slide and the review after it.
 import ./dinner
 import ./game
+import ./playback
 import ./rules/review { Stars, still_wobble }
 import ./rules/souffle { full_height }
 import ./rules/tip { Share, Tip, euros_for_stillness, euros_per_cm }
@@ -10,7 +11,7 @@ pub view Ticket() {
   <section class="ticket" aria-label="Ticket">
     <p class="heading">"Table {game.table.number()} · {game.table.diner}"</p>
     <div class="body" role="status">
-      if game.phase == :reviewing { <Verdict/> } else { <Order/> }
+      if playback.phase == :reviewing { <Verdict/> } else { <Order/> }
     </div>
   </section>
 }

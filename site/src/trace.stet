@@ -5,6 +5,7 @@
 import browser
 import ./game
 import ./keys
+import ./playback
 import ./route { BumpBadge, PushBadge }
 import ./rules/course { tick_ms }
 import ./rules/marks { stacked }
@@ -20,21 +21,27 @@ const waves_y = 110.0
 const most_times = 9
 
 // While the player aims, the trace sees as far ahead as the guide does.
-live last_tick: Size = match game.phase {
+live last_tick: Size = match playback.phase {
   :aiming => game.guide.last_tick
-  :sliding => game.tick
+  :sliding => playback.tick
   :reviewing => game.slide.course.last_tick()
 }
 
-live bumps = match game.phase {
+live bumps = match playback.phase {
   :aiming => game.guide.bumps
-  :sliding => game.bumps_so_far
+  :sliding => game.dish.bumps_so_far
   :reviewing => game.slide.bumps
 }
 
-live pushes_played = game.slide.course.push_ticks.size - if game.phase == :aiming { 1 } else { 0 }
+live pushes_played = game.slide.course.push_ticks.size
+  - if playback.phase == :aiming { 1 } else { 0 }
 
-live widest_tick = if game.phase == :aiming { @last_tick } else { game.slide.course.last_tick() }
+live widest_tick = if playback.phase == :aiming {
+  @last_tick
+} else {
+  game.slide.course.last_tick()
+}
+
 live seconds = max(3, @widest_tick.ceil_div(ticks_per_second))
 
 // A journey can last nearly half a minute, which leaves no room on a phone to name every second.
@@ -60,10 +67,10 @@ pub view Trace() {
       <Labels/>
       <div class="plot">
         <Plot/>
-        if game.phase == :reviewing { <ReplaySlider/> }
+        if playback.phase == :reviewing { <ReplaySlider/> }
       </div>
     </div>
-    if game.phase == :aiming {
+    if playback.phase == :aiming {
       <Account title="Forecast" from={@pushes_played} to={@pushes_played + 1}/>
     }
     if @pushes_played > 0 { <Account title="Trace" from={0} to={@pushes_played}/> }
@@ -143,8 +150,10 @@ view Plot() {
         <g transform="translate(0 10) scale(0.72)"><BumpBadge badge={badge}/></g>
       </svg>
     }
-    if game.phase == :reviewing {
-      <svg class="cursor" x="{x_of(game.tick)}%"><line y2="100%"/><circle cy={floor_y} r="7"/></svg>
+    if playback.phase == :reviewing {
+      <svg class="cursor" x="{x_of(playback.tick)}%">
+        <line y2="100%"/><circle cy={floor_y} r="7"/>
+      </svg>
     }
   </svg>
 }
@@ -176,7 +185,7 @@ view ReplaySlider() {
   var held_pointer: Int? = none
 
   fn follow(event: PointerEvent) {
-    if @held_pointer == event.id { game.look_back(tick_under(event)) }
+    if @held_pointer == event.id { playback.look_back(tick_under(event)) }
   }
 
   <div
@@ -192,12 +201,12 @@ view ReplaySlider() {
     <input
       type="range"
       aria-label="Replay"
-      aria-valuetext="{(F64(game.tick) / F64(ticks_per_second)).to_fixed(2)} seconds"
+      aria-valuetext="{(F64(playback.tick) / F64(ticks_per_second)).to_fixed(2)} seconds"
       min="0"
       max={@last_tick}
-      value={game.tick}
+      value={playback.tick}
       on.mount={@slider = element}
-      on.input={game.look_back(value)}
+      on.input={playback.look_back(value)}
       on.keydown={keys.keep_arrows(event)}
     />
   </div>
