@@ -7,10 +7,12 @@ import ./controls { Controls }
 import ./game
 import ./help { Help }
 import ./keys
-import ./modes { ModeSwitch }
+import ./mode_switch { ModeSwitch }
 import ./paper { Paper }
+import ./practice
 import ./rules/scores { most_stars }
 import ./scene { Scene }
+import ./service
 import ./shield { Shield }
 import ./sound
 import ./table_tabs { TableTabs }
@@ -20,7 +22,7 @@ import ./trace { Trace }
 
 var shows_help = false
 var shows_chooser = false
-live shows_dialog = game.shows_paper or @shows_chooser or @shows_help
+live shows_dialog = practice.shows_paper or service.shows_paper or @shows_chooser or @shows_help
 
 view Page() {
   <main
@@ -35,7 +37,8 @@ view Page() {
     } else {
       <tabs.Panel id="tables" class="service"><Service/></tabs.Panel>
     }
-    if game.shows_paper { <Paper on.close={game.close_paper()}/> }
+    if practice.shows_paper { <Paper on.close={practice.close_paper()}/> }
+    if service.shows_paper { <Paper on.close={service.close_paper()}/> }
     if @shows_chooser { <Chooser on.close={@shows_chooser = false}/> }
     if @shows_help { <Help on.close={@shows_help = false}/> }
     <Shield/>
@@ -67,8 +70,8 @@ view Header() {
       <ChooseButton on.open={@shows_chooser = true}/>
     } else {
       <TableTabs/>
-      <button class="total" aria-haspopup="dialog" on.click={game.open_paper()}>
-        "★ {game.scores.value.total()} of {most_stars}"
+      <button class="total" aria-haspopup="dialog" on.click={practice.open_paper()}>
+        "★ {practice.scores.value.total()} of {most_stars}"
       </button>
     }
     <button

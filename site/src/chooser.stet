@@ -1,9 +1,9 @@
 // Choosing which evening to serve.
 import widgets/dialog
 import ./drag
-import ./game
 import ./rules/evening { chosen_number, highest_choice, recipe_on }
 import ./rules/tables { Table }
+import ./service
 import ./words
 
 // The focus comes back here from the dialog, so an Enter that's still held mustn't open it again.
@@ -32,7 +32,7 @@ pub view Chooser(on.close) {
       return
     }
 
-    @problem = game.begin_evening(number).map(refusal => words.explain(refusal, number))
+    @problem = service.begin_evening(number).map(refusal => words.explain(refusal, number))
     if @problem is none { on.close() }
   }
 

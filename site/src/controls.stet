@@ -1,11 +1,12 @@
 // The sliders that set a shot, and the button that plays it.
 import icons { Icon }
-import ./dinner
 import ./drag
 import ./game
 import ./keys
 import ./playback
+import ./practice
 import ./rules/shot { Shot }
+import ./service
 import ./table_tabs
 
 // In service, the main button moves on, since there's no trying again.
@@ -120,14 +121,7 @@ view MainButton() {
     on.click={if not game.is_dinner or event.click_count < 2 { game.go_on() }}
     on.keydown.enter={if game.is_dinner and event.repeat { event.prevent_default() }}
   >
-    match playback.phase {
-      :aiming => "Slide"
-      :sliding => "Sliding…"
-      :reviewing if not game.is_dinner => "Try again"
-      :reviewing if game.may_aim => "Push again"
-      :reviewing if dinner.is_evening_over => "Read the paper"
-      :reviewing => "Next table"
-    }
+    if game.is_dinner { {service.next_step.label} } else { {practice.next_step.label} }
   </button>
 }
 
@@ -135,6 +129,6 @@ view OnwardButton() {
   if game.table.next() is some(next) {
     <button class="primary" on.click={table_tabs.go_to(next)}>"Next table"</button>
   } else {
-    <button class="primary" on.click={game.open_paper()}>"Read the paper"</button>
+    <button class="primary" on.click={practice.open_paper()}>"Read the paper"</button>
   }
 }

@@ -43,7 +43,8 @@ pub fn release(pointer: Int, point: Vector) {
   held = grip_of(pointer) else return
   if held.has_moved and is_on_dish(point) { return cancel() }
   @grip = none
-  if held.has_moved { game.launch() } else { tap(point) }
+  if not held.has_moved { return tap(point) }
+  if playback.phase == :aiming { game.go_on() }
 }
 
 // Calls a drag off, and puts the shot back as it was.
@@ -98,7 +99,7 @@ task let_go_in_service {
 
 fn tap(point: Vector) {
   if playback.phase == :reviewing {
-    game.try_again()
+    game.back_to_aiming()
   } else if playback.phase == :aiming and not is_on_dish(point) {
     aim_at(point)
   }

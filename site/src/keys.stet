@@ -29,7 +29,7 @@ pub fn press(event: KeyEvent) {
     :go => if not event.repeat { game.go_on() }
     :call_off => {
       drag.cancel()
-      game.try_again()
+      game.back_to_aiming()
     }
   }
 }

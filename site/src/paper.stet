@@ -1,18 +1,19 @@
 // The morning paper, which sums up the evening.
 import widgets/dialog
-import ./dinner
 import ./game
 import ./pictures/diner { Diner, Mood }
+import ./practice
 import ./rules/evening { Serving }
 import ./rules/review { Stars }
 import ./rules/scores { most_stars }
 import ./rules/tables { Table }
 import ./rules/vector { at }
+import ./service
 import ./table_tabs { StarRow, go_to }
 import ./words
 
-live total = game.scores.value.total()
-live served = Table.all.count(table => game.scores.value.stars(table) > 0)
+live total = practice.scores.value.total()
+live served = Table.all.count(table => practice.scores.value.stars(table) > 0)
 
 fn headline() -> Text {
   if @served == 0 { return "Waiter goes home, diners still waiting" }
@@ -64,7 +65,7 @@ view Notices(on.close) {
 }
 
 view Portrait(table: Table, on.choose) {
-  live stars = game.scores.value.stars(table)
+  live stars = practice.scores.value.stars(table)
 
   <button class="portrait plain" on.click={on.choose()}>
     <Likeness table={table} stars={@stars}/>
@@ -80,8 +81,8 @@ view Likeness(table: Table, stars: Stars) {
 }
 
 fn dinner_headline() -> Text {
-  if dinner.evening.total() == 0 { return "Bistro’s tip jar found empty" }
-  if dinner.evening.total() == dinner.best {
+  if service.evening.total() == 0 { return "Bistro’s tip jar found empty" }
+  if service.evening.total() == service.best {
     "Bistro has never had a better night"
   } else {
     "Desserts slide on, but tips slip"
@@ -90,22 +91,22 @@ fn dinner_headline() -> Text {
 
 view Takings() {
   var problem: Text? = none
-  live evening = dinner.evening
+  live evening = service.evening
 
   fn begin() {
     number = @evening.next_number()
-    @problem = game.next_dinner_table().map(refusal => words.explain(refusal, number))
+    @problem = service.next_table().map(refusal => words.explain(refusal, number))
   }
 
   <p class="standfirst">
-    "Evening {@evening.number} brought a total of €{@evening.total()}. The best so far is €{dinner.best}."
+    "Evening {@evening.number} brought a total of €{@evening.total()}. The best so far is €{service.best}."
   </p>
 
   // Below the portraits, this would be out of sight on a phone.
   <button class="primary" on.click={begin()}>"Begin evening {@evening.next_number()}"</button>
   if @problem is some(problem) { <p class="problem" role="alert">{problem}</p> }
   <div class="portraits">
-    for serving in @evening.servings_behind() + [dinner.serving] key serving.table {
+    for serving in @evening.servings_behind() + [service.serving] key serving.table {
       <Tipper serving={serving}/>
     }
   </div>

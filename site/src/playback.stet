@@ -20,7 +20,10 @@ pub fn aim_from(tick: Size) {
   move_to(tick)
 }
 
-pub fn set_off() { @phase = :sliding }
+pub fn set_off() {
+  sound.wake()
+  @phase = :sliding
+}
 
 pub fn review_at(tick: Size) {
   @phase = :reviewing

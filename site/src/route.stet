@@ -3,6 +3,7 @@ import viewport
 import ./game
 import ./pictures/room { moved_to }
 import ./playback
+import ./practice
 import ./rules/counter { plate_radius }
 import ./rules/guide { Effect, effect_for }
 import ./rules/marks { Badge, loss_labels, stacked }
@@ -16,7 +17,7 @@ fn is_counter_small(width: Int, height: Int) -> Bool {
 }
 
 pub view AimingGuide() {
-  if not game.is_dinner and game.last_try is some(last) { <LastTry last={last}/> }
+  if not game.is_dinner and practice.last_try is some(last) { <LastTry last={last}/> }
   <Arrow/>
   <g class="guide">
     for i, bead in game.guide.beads key i {
@@ -45,7 +46,7 @@ view Arrow() {
 }
 
 // A ring is left where the last dish stopped, with the shot that took it there.
-view LastTry(last: game.Try) {
+view LastTry(last: practice.Try) {
   <g class="last-try" transform={moved_to(last.stop)}>
     <circle r={plate_radius}/>
     <text y="-3">"{last.shot.direction}°"</text>

@@ -1,5 +1,4 @@
 // The restaurant, with everything in it.
-import ./dinner
 import ./drag
 import ./game
 import ./pictures/diner { Diner, Mood }
@@ -11,11 +10,12 @@ import ./rules/counter { plate_radius }
 import ./rules/marks { picture_corner, picture_size }
 import ./rules/review { still_wobble }
 import ./rules/vector { Vector, at }
+import ./service
 
 pub view Scene() {
   <div class="stage">
     <Restaurant/>
-    if game.is_dinner and dinner.could_not_save {
+    if game.is_dinner and service.could_not_save {
       <p class="unsaved" role="alert">
         "This browser couldn’t save that push, so it wasn’t played."
       </p>

@@ -1,7 +1,7 @@
 // The row of tables to choose from, each with its stars.
 import widgets/tabs
 import ./drag
-import ./game
+import ./practice
 import ./rules/review { Stars }
 import ./rules/tables { Table }
 
@@ -16,12 +16,12 @@ pub view TableTabs() {
       id="tables"
       aria-label="Tables"
       items={Table.all}
-      selected={game.table}
+      selected={practice.table}
       on.select={go_to(value)}
     >
       view label(table) {
         <span><span class="sr-only">"Table "</span>"{table.number()}"</span>
-        <StarRow stars={game.scores.value.stars(table)}/>
+        <StarRow stars={practice.scores.value.stars(table)}/>
       }
     </tabs.Tabs>
   </nav>
@@ -30,7 +30,7 @@ pub view TableTabs() {
 // A key can choose a table in the middle of a drag.
 pub fn go_to(table: Table) {
   drag.cancel()
-  game.choose(table)
+  practice.choose(table)
 }
 
 pub view StarRow(stars: Stars) {

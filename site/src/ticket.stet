@@ -1,10 +1,11 @@
 // The paper ticket, which has the order before a slide and the review after it.
-import ./dinner
 import ./game
 import ./playback
+import ./practice
 import ./rules/review { Stars, still_wobble }
 import ./rules/souffle { full_height }
 import ./rules/tip { Share, Tip, euros_for_stillness, euros_per_cm }
+import ./service
 import ./words
 
 pub view Ticket() {
@@ -36,10 +37,10 @@ view Worth(share: Share) {
 view Advice() {
   <p>{words.advice(game.table)}</p>
   <Goals stars={0}/>
-  if game.has_asked_chef {
+  if practice.has_asked_chef {
     <p class="remark">"“Try {game.table.chefs_direction}°. How hard is up to you.”"</p>
   } else {
-    <button class="link hint" on.click={game.ask_chef()}>"Ask the chef"</button>
+    <button class="link hint" on.click={practice.ask_chef()}>"Ask the chef"</button>
   }
 }
 
@@ -50,12 +51,12 @@ view Verdict() {
   if not game.is_dinner {
     <p class="sr-only">"{game.review.stars()} of 3 stars"</p>
     <Goals stars={game.review.stars()}/>
-  } else if dinner.serving.tip() is some(tip) {
+  } else if service.serving.tip() is some(tip) {
     <Bill tip={tip}/>
-  } else if dinner.is_table_over {
+  } else if service.is_table_over {
     <dl class="bill"><div class="sum"><dt>"Tip, with no pushes left"</dt><dd>"€0"</dd></div></dl>
   } else {
-    <Worth share={Share.all[dinner.serving.pushes.size]}/>
+    <Worth share={Share.all[service.serving.pushes.size]}/>
   }
 }
 
