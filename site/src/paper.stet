@@ -95,7 +95,7 @@ view Takings() {
 
   fn begin() {
     number = @evening.next_number()
-    @problem = service.next_table().map(refusal => words.explain(refusal, number))
+    @problem = service.begin_next_evening().map(refusal => words.explain(refusal, number))
   }
 
   <p class="standfirst">

@@ -3,7 +3,7 @@
 import storage
 import ./mode
 import ./playback
-import ./rules/evening { Evening, EveningNumber, Refusal, Total }
+import ./rules/evening { Evening, EveningNumber, Total }
 import ./rules/shot { Shot }
 import ./turn { Turn, opening_shot }
 
@@ -15,6 +15,10 @@ pub table Step | label: Str {
   next_table   | "Next table"
   read_paper   | "Read the paper"
 }
+
+// Why the evening wasn't changed, by a push, the paper or a choice of evening. Only one that's
+// chosen can have been `played` already.
+pub type Refusal = played | unsaved | changed_elsewhere
 
 live saved =
   storage.slot("evening", Evening(1), from_text: Evening.from_saved, on.outside_change: catch_up())
@@ -65,10 +69,10 @@ pub live next_step: Step = match playback.phase {
 
 pub fn go_on() {
   match @next_step {
-    :slide => if save_push(@shot) { playback.set_off() }
+    :slide => push()
     :wait => {}
     :push_again => aim_next_push()
-    :next_table => _ = next_table()
+    :next_table => go_to_next_table()
     :read_paper => @shows_paper = true
   }
 }
@@ -102,46 +106,26 @@ fn catch_up() {
 
 fn latest_shot() -> Shot { @serving.pushes.last() else opening_shot }
 
-// After the last table, that's the first of the next evening, which may be refused.
-pub fn next_table() -> Refusal? {
-  refusal = save_going_on()
-  if refusal is none { catch_up() }
-  refusal
+fn push() {
+  @best_before_push = @best
+  pushed = @shot
+  refusal = save((edit it) => it.push(pushed))
+  if refusal != :changed_elsewhere { @could_not_save = refusal == :unsaved }
+  if refusal is not none { return }
+  keep_best()
+  playback.set_off()
 }
+
+// This stands even if it isn't saved, since a reload would only go back to a table that has ended,
+// and take back no push. The next push saves it too, or else isn't played.
+fn go_to_next_table() {
+  _ = save((edit it) => it.go_on(), undo_if_unsaved: false)
+  catch_up()
+}
+
+pub fn begin_next_evening() -> Refusal? { leave_evening((edit it) => it.go_on()) }
 
 pub fn begin_evening(number: EveningNumber) -> Refusal? {
-  refusal = begin(number)
-  if refusal is none { catch_up() }
-  refusal
-}
-
-// Returns whether the push counts. It doesn't if another window has played since it was aimed, or
-// if it can't be saved, since a reload would then take it back.
-fn save_push(shot: Shot) -> Bool {
-  @best_before_push = @best
-  seen = copy @evening
-  if not @saved.change(it => it == seen and it.push(shot)) { return false }
-  @could_not_save = @saved.has_failed
-  if @could_not_save { @saved.set(seen) } else { keep_best() }
-  not @could_not_save
-}
-
-fn keep_best() {
-  if not @is_evening_over { return }
-  total = @evening.total()
-  @saved_best.change(it => it = max(it, total))
-}
-
-// After the last table, this returns why the next evening can't be begun, if it can't.
-fn save_going_on() -> Refusal? {
-  if @is_evening_over { return leave_evening((edit it) => it.go_on()) }
-  seen = copy @evening
-  _ = @saved.change(it => it == seen and it.go_on())
-  none
-}
-
-// Returns why that evening can't be begun, or none once it has been.
-fn begin(number: EveningNumber) -> Refusal? {
   if @evening.has_played(number) { return :played }
   leave_evening((edit it) => it.begin(number))
 }
@@ -150,13 +134,24 @@ fn leave_evening(leave: pure fn(edit Evening) -> Bool) -> Refusal? {
   // A finished evening may be the only record of the best total.
   keep_best()
   if @is_evening_over and @saved_best.has_failed { return :unsaved }
-  seen = copy @evening
-  if not @saved.change(it => it == seen and leave(edit it)) { return :changed_elsewhere }
-  if @saved.has_failed {
-    @saved.set(seen)
-    return :unsaved
-  }
-
+  if save(leave) is some(refusal) { return refusal }
   @could_not_save = false
+  catch_up()
   none
+}
+
+// Every change to the evening is made here, and only to the evening that the player has seen. One
+// that can't be saved is undone at once, since a reload would otherwise take it back later.
+fn save(change: pure fn(edit Evening) -> Bool, undo_if_unsaved: Bool = true) -> Refusal? {
+  seen = copy @evening
+  if not @saved.change(it => it == seen and change(edit it)) { return :changed_elsewhere }
+  if not @saved.has_failed { return none }
+  if undo_if_unsaved { @saved.set(seen) }
+  :unsaved
+}
+
+fn keep_best() {
+  if not @is_evening_over { return }
+  total = @evening.total()
+  @saved_best.change(it => it = max(it, total))
 }

@@ -1,9 +1,10 @@
 // What the kitchen and the diners have to say.
-import ./rules/evening { EveningNumber, Refusal }
+import ./rules/evening { EveningNumber }
 import ./rules/review { Review, still_wobble }
 import ./rules/slide { Bump }
 import ./rules/souffle { full_height }
 import ./rules/tables { Table }
+import ./service { Refusal }
 
 pub table advice(diner: Table) -> Str {
   :zigzag  => "Bank it off the far rail and then the near one. Half a sway after the first bump, a second will cancel it."

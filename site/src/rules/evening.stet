@@ -16,9 +16,6 @@ pub type Total = Int where 0 <= it <= Table.all.size * most_euros
 
 pub const highest_choice = 9999
 
-// Why an evening that's been chosen isn't begun.
-pub type Refusal = played | unsaved | changed_elsewhere
-
 // The evening that a player has asked for by typing this.
 pub fn chosen_number(typed: Str) -> EveningNumber? {
   claim if result is some(number) { number <= 9999 and typed.trim().to_int() == number }
