@@ -8,6 +8,7 @@ import ./game
 import ./help { Help }
 import ./keys
 import ./mode_switch { ModeSwitch }
+import ./navigation
 import ./paper { Paper }
 import ./practice
 import ./rules/scores { most_stars }
@@ -21,8 +22,9 @@ import ./ticket { Ticket }
 import ./trace { Trace }
 
 var shows_help = false
-var shows_chooser = false
-live shows_dialog = practice.shows_paper or service.shows_paper or @shows_chooser or @shows_help
+
+live shows_dialog =
+  practice.shows_paper or service.shows_paper or navigation.shows_chooser or @shows_help
 
 view Page() {
   <main
@@ -39,7 +41,7 @@ view Page() {
     }
     if practice.shows_paper { <Paper on.close={practice.close_paper()}/> }
     if service.shows_paper { <Paper on.close={service.close_paper()}/> }
-    if @shows_chooser { <Chooser on.close={@shows_chooser = false}/> }
+    if navigation.shows_chooser { <Chooser on.close={navigation.close_chooser()}/> }
     if @shows_help { <Help on.close={@shows_help = false}/> }
     <Shield/>
   </main>
@@ -67,7 +69,7 @@ view Header() {
     if game.is_dinner {
       <TipRow/>
       <Tally/>
-      <ChooseButton on.open={@shows_chooser = true}/>
+      <ChooseButton/>
     } else {
       <TableTabs/>
       <button class="total" aria-haspopup="dialog" on.click={practice.open_paper()}>

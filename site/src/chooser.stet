@@ -1,20 +1,17 @@
 // Choosing which evening to serve.
 import widgets/dialog
-import ./drag
+import ./navigation
 import ./rules/evening { chosen_number, highest_choice, recipe_on }
 import ./rules/tables { Table }
 import ./service
 import ./words
 
 // The focus comes back here from the dialog, so an Enter that's still held mustn't open it again.
-pub view ChooseButton(on.open) {
+pub view ChooseButton() {
   <button
     class="choose"
     aria-haspopup="dialog"
-    on.click={
-      drag.cancel()
-      on.open()
-    }
+    on.click={navigation.go_to(:chooser)}
     on.keydown.enter={if event.repeat { event.prevent_default() }}
   >
     "Choose an evening"

@@ -3,11 +3,11 @@ import icons { Icon }
 import ./drag
 import ./game
 import ./keys
+import ./navigation
 import ./playback
 import ./practice
 import ./rules/shot { Shot }
 import ./service
-import ./table_tabs
 
 // In service, the main button moves on, since there's no trying again.
 live may_move_on = not game.is_dinner and playback.phase == :reviewing and game.review.is_served
@@ -127,7 +127,7 @@ view MainButton() {
 
 view OnwardButton() {
   if game.table.next() is some(next) {
-    <button class="primary" on.click={table_tabs.go_to(next)}>"Next table"</button>
+    <button class="primary" on.click={navigation.go_to(:practice_table(next))}>"Next table"</button>
   } else {
     <button class="primary" on.click={practice.open_paper()}>"Read the paper"</button>
   }

@@ -1,20 +1,13 @@
 // The choice between Practice and Dinner service.
-import ./drag
-import ./game
 import ./mode { Mode }
+import ./navigation
 
 pub view ModeSwitch() {
   <div class="modes segmented" role="group" aria-label="Game">
     for choice in Mode.all {
-      <button aria-pressed={choice == mode.current} on.click={switch_to(choice)}>
+      <button aria-pressed={choice == mode.current} on.click={navigation.go_to(:game(choice))}>
         {choice.title}
       </button>
     }
   </div>
-}
-
-// A key can switch in the middle of a drag.
-fn switch_to(choice: Mode) {
-  drag.cancel()
-  game.switch_to(choice)
 }

@@ -1,4 +1,3 @@
-// A key can take the player elsewhere while the mouse is still dragging.
 import test_tabs { BrowserTab, css }
 import ./helpers { drag_to, main_button, open_game, open_service, set_shot, shown_shot, tally }
 

@@ -1,6 +1,7 @@
 // The morning paper, which sums up the evening.
 import widgets/dialog
 import ./game
+import ./navigation
 import ./pictures/diner { Diner, Mood }
 import ./practice
 import ./rules/evening { Serving }
@@ -9,7 +10,7 @@ import ./rules/scores { most_stars }
 import ./rules/tables { Table }
 import ./rules/vector { at }
 import ./service
-import ./table_tabs { StarRow, go_to }
+import ./table_tabs { StarRow }
 import ./words
 
 live total = practice.scores.value.total()
@@ -56,7 +57,7 @@ view Notices(on.close) {
       <Portrait
         table={table}
         on.choose={
-          go_to(table)
+          navigation.go_to(:practice_table(table))
           on.close()
         }
       />

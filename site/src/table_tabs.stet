@@ -1,6 +1,6 @@
 // The row of tables to choose from, each with its stars.
 import widgets/tabs
-import ./drag
+import ./navigation
 import ./practice
 import ./rules/review { Stars }
 import ./rules/tables { Table }
@@ -17,7 +17,7 @@ pub view TableTabs() {
       aria-label="Tables"
       items={Table.all}
       selected={practice.table}
-      on.select={go_to(value)}
+      on.select={navigation.go_to(:practice_table(value))}
     >
       view label(table) {
         <span><span class="sr-only">"Table "</span>"{table.number()}"</span>
@@ -25,12 +25,6 @@ pub view TableTabs() {
       }
     </tabs.Tabs>
   </nav>
-}
-
-// A key can choose a table in the middle of a drag.
-pub fn go_to(table: Table) {
-  drag.cancel()
-  practice.choose(table)
 }
 
 pub view StarRow(stars: Stars) {
