@@ -1,6 +1,6 @@
 // The sliders that set a shot, and the button that plays it.
 import icons { Icon }
-import ./drag
+import ./fingers
 import ./game
 import ./keys
 import ./navigation
@@ -79,18 +79,28 @@ pub view Controls() {
 }
 
 // A browser moves a slider as soon as a finger lands on it, even one that goes on to scroll the
-// page. So that first move counts only once the finger has lifted or gone along the slider.
-view Slider(setting: Int, on.set: Int, ...input) {
-  var is_landing = false
-  var landed_on: Int? = none
+// page. So that first move is held back, and counts only if the finger lifts without scrolling.
+type Landing = over | expected | held_back(Int)
 
-  fn set(to: Int) {
-    if not drag.is_pinching { on.set(to) }
+view Slider(setting: Int, on.set: Int, ...input) {
+  var landing = Landing.over
+
+  fn press(is_finger: Bool) {
+    if @landing is :held_back(_) { return }
+    @landing = if is_finger { :expected } else { :over }
   }
 
-  fn forget_finger() {
-    @is_landing = false
-    @landed_on = none
+  fn move(to: Int) {
+    if @landing == :expected { @landing = :held_back(to) } else { set(to) }
+  }
+
+  fn lift() {
+    if @landing is :held_back(to) { set(to) } else { @landing = :over }
+  }
+
+  fn set(to: Int) {
+    @landing = :over
+    if not fingers.are_pinching { on.set(to) }
   }
 
   <input
@@ -98,16 +108,10 @@ view Slider(setting: Int, on.set: Int, ...input) {
     type="range"
     aria-disabled={@is_locked}
     value={setting}
-    on.pointerdown={@is_landing = event.touch}
-    on.input={
-      @landed_on = if @is_landing { value } else { none }
-      if @is_landing { @is_landing = false } else { set(value) }
-    }
-    on.pointerup={
-      if @landed_on is some(landed_on) { set(landed_on) }
-      forget_finger()
-    }
-    on.pointercancel={forget_finger()}
+    on.pointerdown={press(event.touch)}
+    on.input={move(value)}
+    on.pointerup={lift()}
+    on.pointercancel={@landing = :over}
     on.keydown={keys.keep_arrows(event)}
   />
 }

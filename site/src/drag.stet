@@ -1,6 +1,5 @@
 // Aiming with a mouse or a finger. A `point` is in the counter's coordinates, and a `pixel` is in
 // the window's.
-import browser
 import ./game
 import ./playback
 import ./rules/counter { plate_radius }
@@ -18,16 +17,11 @@ type Grip { pointer: Int, first_pixel: Vector, shot_before: Shot, has_moved: Boo
 
 var grip: Grip? = none
 
-// What the fingers landed on, from when two are on the page at once until they've all lifted.
-var crowd: List<Element> = []
-
-// Whether those fingers have called off a press on the counter.
-pub var is_pinching = false
-
+pub live is_pressed = @grip is not none
 pub live is_dragging = @grip?.has_moved else false
 
 pub fn begin(pointer: Int, pixel: Vector) {
-  if not game.may_aim or not @crowd.is_empty() { return }
+  if not game.may_aim { return }
   if @grip is some(grip) and grip.pointer != pointer { return }
   @grip = Grip { pointer, first_pixel: pixel, shot_before: game.shot }
 }
@@ -60,38 +54,8 @@ task cancel_on_blur {
   }
 }
 
-// Only touch events can count the fingers, since one that scrolls the page is no longer a pointer.
-task watch_for_second_finger {
-  window.on_touchstart(event => note_fingers(event.touches), capture: true, passive: true)
-  await sleep(forever)
-}
-
-fn note_fingers(fingers: [Touch]) {
-  if fingers.size < 2 { return forget_fingers() }
-  @crowd = fingers.filter_map(finger => finger.target.as<Element>())
-  if @grip is not none { @is_pinching = true }
-  cancel()
-}
-
-fn forget_fingers() {
-  @crowd = []
-  @is_pinching = false
-}
-
-// The window hears no more of a finger once what it landed on is no longer drawn, but that does.
-task wait_for_last_finger {
-  restart on @crowd
-
-  for spot in @crowd {
-    spot.on_touchend(event => if event.touches.is_empty() { forget_fingers() })
-    spot.on_touchcancel(event => if event.touches.is_empty() { forget_fingers() })
-  }
-
-  await sleep(forever)
-}
-
 // If a key slides the dish in the middle of a drag, letting go later mustn't cost a second push.
-task let_go_in_service {
+task let_go_when_locked {
   run while not game.may_aim
 
   @grip = none

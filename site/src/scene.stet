@@ -1,5 +1,6 @@
 // The restaurant, with everything in it.
 import ./drag
+import ./fingers
 import ./game
 import ./pictures/diner { Diner, Mood }
 import ./pictures/dish { Dish }
@@ -40,7 +41,9 @@ view Restaurant() {
     style.--mark-scale={route.mark_scale}
     role="img"
     aria-label="The counter"
-    on.pointerdown={if event.button == 0 { drag.begin(event.id, on_screen(event)) }}
+    on.pointerdown={
+      if event.button == 0 and not fingers.are_several { drag.begin(event.id, on_screen(event)) }
+    }
     on.pointermove={drag.move(event.id, on_screen(event), on_counter(event))}
     on.pointerup={drag.release(event.id, on_counter(event))}
     on.pointercancel={drag.cancel()}
