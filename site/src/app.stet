@@ -3,22 +3,23 @@ import icons { Icon }
 import widgets/tabs
 import ./chooser { ChooseButton, Chooser }
 import ./closeup { Closeup }
-import ./controls { Controls }
-import ./game
+import ./controls { Controls, PracticeButtons, ServiceButton }
 import ./help { Help }
 import ./keys
+import ./mode
 import ./mode_switch { ModeSwitch }
 import ./navigation
-import ./paper { Paper }
+import ./paper { PracticePaper, ServicePaper }
 import ./practice
+import ./route { LastTry }
 import ./rules/scores { most_stars }
-import ./scene { Scene }
+import ./scene { Scene, UnsavedPush }
 import ./service
 import ./shield { Shield }
 import ./sound
 import ./table_tabs { TableTabs }
 import ./tally { Tally, TipRow }
-import ./ticket { Ticket }
+import ./ticket { PracticeTicket, ServiceTicket }
 import ./trace { Trace }
 
 var shows_help = false
@@ -34,28 +35,43 @@ view Page() {
     on.mousedown={if not @shows_dialog { shield.catch_slow_click(event) }}
   >
     <Header/>
-    if game.is_dinner {
-      <div class="service"><Service/></div>
-    } else {
-      <tabs.Panel id="tables" class="service"><Service/></tabs.Panel>
+    match mode.current {
+      :practice => <Practice/>
+      :dinner => <Service/>
     }
-    if practice.shows_paper { <Paper on.close={practice.close_paper()}/> }
-    if service.shows_paper { <Paper on.close={service.close_paper()}/> }
+    if practice.shows_paper { <PracticePaper on.close={practice.close_paper()}/> }
+    if service.shows_paper { <ServicePaper on.close={service.close_paper()}/> }
     if navigation.shows_chooser { <Chooser on.close={navigation.close_chooser()}/> }
     if @shows_help { <Help on.close={@shows_help = false}/> }
     <Shield/>
   </main>
 }
 
+view Practice() {
+  <tabs.Panel id="tables" class="service">
+    <div class="floor">
+      <Scene under_guide={LastTry}/>
+      <Trace/>
+    </div>
+    <div class="sideboard">
+      <Closeup/>
+      <Controls><PracticeButtons/></Controls>
+      <PracticeTicket/>
+    </div>
+  </tabs.Panel>
+}
+
 view Service() {
-  <div class="floor">
-    <Scene/>
-    <Trace/>
-  </div>
-  <div class="sideboard">
-    <Closeup/>
-    <Controls/>
-    <Ticket/>
+  <div class="service">
+    <div class="floor">
+      <Scene notice={UnsavedPush}/>
+      <Trace/>
+    </div>
+    <div class="sideboard">
+      <Closeup/>
+      <Controls><ServiceButton/></Controls>
+      <ServiceTicket/>
+    </div>
   </div>
 }
 
@@ -66,15 +82,18 @@ view Header() {
       <p>"The waiter has gone home. Dessert must go on."</p>
     </hgroup>
     <ModeSwitch/>
-    if game.is_dinner {
-      <TipRow/>
-      <Tally/>
-      <ChooseButton/>
-    } else {
-      <TableTabs/>
-      <button class="total" aria-haspopup="dialog" on.click={practice.open_paper()}>
-        "★ {practice.scores.value.total()} of {most_stars}"
-      </button>
+    match mode.current {
+      :practice => {
+        <TableTabs/>
+        <button class="total" aria-haspopup="dialog" on.click={practice.open_paper()}>
+          "★ {practice.scores.value.total()} of {most_stars}"
+        </button>
+      }
+      :dinner => {
+        <TipRow/>
+        <Tally/>
+        <ChooseButton/>
+      }
     }
     <button
       class="icon"

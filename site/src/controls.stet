@@ -9,13 +9,11 @@ import ./practice
 import ./rules/shot { Shot }
 import ./service
 
-// In service, the main button moves on, since there's no trying again.
-live may_move_on = not game.is_dinner and playback.phase == :reviewing and game.review.is_served
-
 // These controls aren't `disabled`, which would take the keyboard's focus away at each push.
 live is_locked = not game.may_aim
 
-pub view Controls() {
+// The children are the game's own buttons.
+pub view Controls(children: view()) {
   <section class="controls panel" aria-label="Your shot">
     <div class="dial">
       <label for="direction">"Direction"</label>
@@ -71,10 +69,7 @@ pub view Controls() {
         <Icon name={icons.plus}/>
       </button>
     </div>
-    <div class="actions">
-      <MainButton/>
-      if @may_move_on { <OnwardButton/> }
-    </div>
+    <div class="actions">children()</div>
   </section>
 }
 
@@ -116,23 +111,36 @@ view Slider(setting: Int, on.set: Int, ...input) {
   />
 }
 
-// This stays one button through every phase, so that it keeps the keyboard's focus. In service, a
-// double click or a held key counts once, or it would play a push that nobody had aimed.
-view MainButton() {
-  <button
+// This stays one button through every phase, so that it keeps the keyboard's focus.
+view MainButton(label: Str, ...button) {
+  <button ... aria-disabled={playback.phase == :sliding}>{label}</button>
+}
+
+pub view PracticeButtons() {
+  live may_move_on = playback.phase == :reviewing and game.review.is_served
+
+  <MainButton
+    label={practice.next_step.label}
     class.primary={not @may_move_on}
-    aria-disabled={playback.phase == :sliding}
-    on.click={if not game.is_dinner or event.click_count < 2 { game.go_on() }}
-    on.keydown.enter={if game.is_dinner and event.repeat { event.prevent_default() }}
-  >
-    if game.is_dinner { {service.next_step.label} } else { {practice.next_step.label} }
-  </button>
+    on.click={practice.go_on()}
+  />
+  if @may_move_on { <OnwardButton/> }
 }
 
 view OnwardButton() {
-  if game.table.next() is some(next) {
+  if practice.table.next() is some(next) {
     <button class="primary" on.click={navigation.go_to(:practice_table(next))}>"Next table"</button>
   } else {
     <button class="primary" on.click={practice.open_paper()}>"Read the paper"</button>
   }
+}
+
+// A double click or a held key counts once, or it would play a push that nobody had aimed.
+pub view ServiceButton() {
+  <MainButton
+    label={service.next_step.label}
+    class="primary"
+    on.click={if event.click_count < 2 { service.go_on() }}
+    on.keydown.enter={if event.repeat { event.prevent_default() }}
+  />
 }

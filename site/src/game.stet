@@ -14,12 +14,11 @@ live turn = match mode.current {
   :dinner => service.turn
 }
 
-pub live is_dinner = mode.current == :dinner
 pub live table = @turn.table
 pub live shot = @turn.shot
 pub live start = @turn.start
 pub live slide = @turn.slide
-pub live marked_pushes = @turn.marked_pushes
+pub live is_journey = @turn.is_journey
 pub live may_aim = @turn.may_aim
 
 pub live counter = @table.counter()
@@ -27,6 +26,9 @@ pub live recipe = @slide.recipe
 pub live guide = Guide(@slide, @table.par)
 pub live review = Review(@counter, @slide)
 pub live blamed: Size? = if playback.phase == :reviewing { @review.blamed } else { none }
+
+// The ticks at which pushes are marked as beginning.
+pub live marked_pushes: List<Size> = if @is_journey { @slide.course.push_ticks } else { [] }
 
 pub live dish = playback.dish_on(@slide, @turn.may_settle, on.stop: give_verdict())
 

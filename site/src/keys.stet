@@ -2,19 +2,17 @@
 import widgets/shortcuts { Command, Listener }
 import ./drag
 import ./game
+import ./mode
 
 pub type Move = turn_left | turn_right | harder | softer | go | call_off
-
-live go_label = if game.is_dinner { "Slide, push again or go on" } else { "Slide, or try again" }
-live call_off_label = if game.is_dinner { "Call off a drag" } else { "Call off a drag or a slide" }
 
 pub live commands: List<Command<Move>> = [
   Command { id: :turn_left, label: "Turn left", keys: "left" },
   Command { id: :turn_right, label: "Turn right", keys: "right" },
   Command { id: :harder, label: "Push harder", keys: "up" },
   Command { id: :softer, label: "Push softer", keys: "down" },
-  Command { id: :go, label: @go_label, keys: "s" },
-  Command { id: :call_off, label: @call_off_label, keys: "escape" },
+  Command { id: :go, label: mode.current.go_label, keys: "s" },
+  Command { id: :call_off, label: mode.current.call_off_label, keys: "escape" },
 ]
 
 var listener = Listener()

@@ -2,9 +2,10 @@
 import json { Json }
 import storage
 
-pub table Mode | title: Str {
-  practice     | "Practice"
-  dinner       | "Dinner service"
+// The labels say what S and Escape do in that game.
+pub table Mode | title: Str       | go_label: Str                | call_off_label: Str {
+  practice     | "Practice"       | "Slide, or try again"        | "Call off a drag or a slide"
+  dinner       | "Dinner service" | "Slide, push again or go on" | "Call off a drag"
 }
 
 pub Mode is Json

@@ -1,6 +1,5 @@
-// The morning paper, which sums up the evening.
+// The morning paper, which sums up Practice's stars or an evening's tips.
 import widgets/dialog
-import ./game
 import ./navigation
 import ./pictures/diner { Diner, Mood }
 import ./practice
@@ -13,17 +12,23 @@ import ./service
 import ./table_tabs { StarRow }
 import ./words
 
-live total = practice.scores.value.total()
-live served = Table.all.count(table => practice.scores.value.stars(table) > 0)
+view Paper(headline: Str, children: view(), on.close) {
+  <dialog.Dialog class="sheet-of-paper light" aria-label="The morning paper" on.close={on.close()}>
+    <div class="front-page">
+      <p class="masthead">"The Morning Ramekin"</p>
 
-fn headline() -> Text {
-  if @served == 0 { return "Waiter goes home, diners still waiting" }
-  if @served < Table.all.size { return "Desserts seen moving on their own" }
-  if @total < most_stars {
-    "Everyone fed, though some were shaken"
-  } else {
-    "Not one wobble: bistro rises to fame"
-  }
+      // If the focus began on a button, a short screen would scroll down to it.
+      <h2 tabindex="-1" autofocus>{headline}</h2>
+      children()
+      <button on.click={on.close()}>"Back to the counter"</button>
+    </div>
+  </dialog.Dialog>
+}
+
+view Likeness(table: Table, stars: Stars) {
+  <svg viewBox="-90 -150 180 150" aria-hidden="true">
+    <Diner table={table} mood={mood_for(stars)} gaze={at(0, 0)}/>
+  </svg>
 }
 
 table mood_for(stars: Stars) -> Mood {
@@ -33,36 +38,36 @@ table mood_for(stars: Stars) -> Mood {
   else => :delighted
 }
 
-pub view Paper(on.close) {
-  <dialog.Dialog class="sheet-of-paper light" aria-label="The morning paper" on.close={on.close()}>
-    <div class="front-page">
-      <p class="masthead">"The Morning Ramekin"</p>
+live total = practice.scores.value.total()
+live served = Table.all.count(table => practice.scores.value.stars(table) > 0)
 
-      // If the focus began on a button, a short screen would scroll down to it.
-      <h2 tabindex="-1" autofocus>
-        if game.is_dinner { {dinner_headline()} } else { {headline()} }
-      </h2>
-      if game.is_dinner { <Takings/> } else { <Notices on.close={on.close()}/> }
-      <button on.click={on.close()}>"Back to the counter"</button>
-    </div>
-  </dialog.Dialog>
+fn practice_headline() -> Text {
+  if @served == 0 { return "Waiter goes home, diners still waiting" }
+  if @served < Table.all.size { return "Desserts seen moving on their own" }
+  if @total < most_stars {
+    "Everyone fed, though some were shaken"
+  } else {
+    "Not one wobble: bistro rises to fame"
+  }
 }
 
-view Notices(on.close) {
-  <p class="standfirst">
-    "{@served} of {Table.all.size} tables served, for {@total} of {most_stars} stars."
-  </p>
-  <div class="portraits">
-    for table in Table.all {
-      <Portrait
-        table={table}
-        on.choose={
-          navigation.go_to(:practice_table(table))
-          on.close()
-        }
-      />
-    }
-  </div>
+pub view PracticePaper(on.close) {
+  <Paper headline={practice_headline()} on.close={on.close()}>
+    <p class="standfirst">
+      "{@served} of {Table.all.size} tables served, for {@total} of {most_stars} stars."
+    </p>
+    <div class="portraits">
+      for table in Table.all {
+        <Portrait
+          table={table}
+          on.choose={
+            navigation.go_to(:practice_table(table))
+            on.close()
+          }
+        />
+      }
+    </div>
+  </Paper>
 }
 
 view Portrait(table: Table, on.choose) {
@@ -75,13 +80,7 @@ view Portrait(table: Table, on.choose) {
   </button>
 }
 
-view Likeness(table: Table, stars: Stars) {
-  <svg viewBox="-90 -150 180 150" aria-hidden="true">
-    <Diner table={table} mood={mood_for(stars)} gaze={at(0, 0)}/>
-  </svg>
-}
-
-fn dinner_headline() -> Text {
+fn service_headline() -> Text {
   if service.evening.total() == 0 { return "Bistro’s tip jar found empty" }
   if service.evening.total() == service.best {
     "Bistro has never had a better night"
@@ -90,7 +89,7 @@ fn dinner_headline() -> Text {
   }
 }
 
-view Takings() {
+pub view ServicePaper(on.close) {
   var problem: Text? = none
   live evening = service.evening
 
@@ -99,18 +98,20 @@ view Takings() {
     @problem = service.begin_next_evening().map(refusal => words.explain(refusal, number))
   }
 
-  <p class="standfirst">
-    "Evening {@evening.number} brought a total of €{@evening.total()}. The best so far is €{service.best}."
-  </p>
+  <Paper headline={service_headline()} on.close={on.close()}>
+    <p class="standfirst">
+      "Evening {@evening.number} brought a total of €{@evening.total()}. The best so far is €{service.best}."
+    </p>
 
-  // Below the portraits, this would be out of sight on a phone.
-  <button class="primary" on.click={begin()}>"Begin evening {@evening.next_number()}"</button>
-  if @problem is some(problem) { <p class="problem" role="alert">{problem}</p> }
-  <div class="portraits">
-    for serving in @evening.servings_behind() + [service.serving] key serving.table {
-      <Tipper serving={serving}/>
-    }
-  </div>
+    // Below the portraits, this would be out of sight on a phone.
+    <button class="primary" on.click={begin()}>"Begin evening {@evening.next_number()}"</button>
+    if @problem is some(problem) { <p class="problem" role="alert">{problem}</p> }
+    <div class="portraits">
+      for serving in @evening.servings_behind() + [service.serving] key serving.table {
+        <Tipper serving={serving}/>
+      }
+    </div>
+  </Paper>
 }
 
 view Tipper(serving: Serving) {

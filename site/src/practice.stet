@@ -31,10 +31,10 @@ live counter = @table.counter()
 pub live turn = Turn {
   table: @table,
   shot: @shot,
+  may_aim: true,
   start: @counter.start,
   slide: Slide(@counter, @table.recipe, @shot),
-  marked_pushes: [],
-  may_aim: true,
+  is_journey: false,
   may_settle: true,
 }
 

@@ -17,7 +17,6 @@ fn is_counter_small(width: Int, height: Int) -> Bool {
 }
 
 pub view AimingGuide() {
-  if not game.is_dinner and practice.last_try is some(last) { <LastTry last={last}/> }
   <Arrow/>
   <g class="guide">
     for i, bead in game.guide.beads key i {
@@ -45,8 +44,10 @@ view Arrow() {
   />
 }
 
-// A ring is left where the last dish stopped, with the shot that took it there.
-view LastTry(last: practice.Try) {
+// A ring is left where Practice's last dish stopped, with the shot that took it there.
+pub view LastTry() {
+  last = practice.last_try else return
+
   <g class="last-try" transform={moved_to(last.stop)}>
     <circle r={plate_radius}/>
     <text y="-3">"{last.shot.direction}°"</text>

@@ -13,18 +13,21 @@ import ./rules/review { still_wobble }
 import ./rules/vector { Vector, at }
 import ./service
 
-pub view Scene() {
+// A game can add its own marks under the aiming guide, and a notice below the picture.
+pub view Scene(under_guide: view(), notice: view()) {
   <div class="stage">
-    <Restaurant/>
-    if game.is_dinner and service.could_not_save {
-      <p class="unsaved" role="alert">
-        "This browser couldn’t save that push, so it wasn’t played."
-      </p>
-    }
+    <Restaurant under_guide={under_guide}/>
+    notice()
     <div class="apron">
       <p class="prompt">{prompt(playback.phase, drag.is_dragging)}</p><GuideKey/>
     </div>
   </div>
+}
+
+pub view UnsavedPush() {
+  if service.could_not_save {
+    <p class="unsaved" role="alert">"This browser couldn’t save that push, so it wasn’t played."</p>
+  }
 }
 
 table prompt(phase: playback.Phase, is_dragging: Bool) -> Str {
@@ -34,7 +37,7 @@ table prompt(phase: playback.Phase, is_dragging: Bool) -> Str {
   :reviewing | _     => "Drag along the trace to replay it."
 }
 
-view Restaurant() {
+view Restaurant(under_guide: view()) {
   <svg
     class="scene"
     viewBox="{picture_corner.x} {picture_corner.y} {picture_size.x} {picture_size.y}"
@@ -52,8 +55,11 @@ view Restaurant() {
     <Wall seat_x={game.counter.place.x}/>
     <WatchingDiner/>
     <Countertop counter={game.counter}/>
-    if playback.phase != :aiming or game.is_dinner { <Trail/> }
-    if playback.phase == :aiming { <AimingGuide/> }
+    if playback.phase != :aiming or game.is_journey { <Trail/> }
+    if playback.phase == :aiming {
+      under_guide()
+      <AimingGuide/>
+    }
     <Numbers over_dish={false}/>
     <Plate/>
     <Numbers over_dish={true}/>

@@ -50,10 +50,10 @@ live slide = if playback.phase == :aiming and @may_aim {
 pub live turn = Turn {
   table: @serving.table,
   shot: @shot,
+  may_aim: @may_aim,
   start: @journey.course.stop(),
   slide: @slide,
-  marked_pushes: @slide.course.push_ticks,
-  may_aim: @may_aim,
+  is_journey: true,
 
   // The clock stands still for a soufflé that can be pushed again.
   may_settle: @is_table_over,

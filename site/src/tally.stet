@@ -1,5 +1,4 @@
 // How the evening stands. A push is saved as it sets off, but its tip shows only once it stops.
-import ./game
 import ./playback
 import ./rules/course { most_pushes }
 import ./rules/tables { Table }
@@ -27,7 +26,7 @@ pub view Tally() {
 pub view TipRow() {
   <ol class="tip-row" aria-label="Tables">
     for table in Table.all {
-      <li aria-current={if table == game.table { "step" } else { "false" }}>
+      <li aria-current={if table == service.serving.table { "step" } else { "false" }}>
         <b><span class="sr-only">"Table "</span>"{table.number()}"</b>
         <span class="euros">
           if @shown_tips.get(Int(table)) is some(euros) { "€{euros}" } else { "–" }

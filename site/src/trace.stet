@@ -88,7 +88,7 @@ view Account(title: Str, from: Int, to: Int) {
     <h2>{title}</h2>
     <ol>
       for push in from..to {
-        if game.is_dinner { <li class="push">"Push {push + 1}"</li> }
+        if game.is_journey { <li class="push">"Push {push + 1}"</li> }
         for i, bump in @bumps key i {
           if push_of(bump) == push { <Entry index={i} bump={bump}/> }
         }

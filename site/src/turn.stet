@@ -10,6 +10,7 @@ pub const opening_shot = Shot { direction: 45, push: 70 }
 pub data Turn {
   table: Table,
   shot: Shot,
+  may_aim: Bool,
 
   // Where the dish lies for the next push.
   start: Vector,
@@ -17,9 +18,8 @@ pub data Turn {
   // While the player aims, this takes in the push that's being aimed.
   slide: Slide,
 
-  // The ticks at which pushes are marked as beginning.
-  marked_pushes: List<Size>,
-  may_aim: Bool,
+  // Whether pushes add up to a journey, which keeps its trail and has its pushes numbered.
+  is_journey: Bool,
 
   // Whether the soufflé is shown settling once it has stopped.
   may_settle: Bool,
