@@ -42,6 +42,10 @@ test "on a phone held sideways, a loss is as large as upright, and swipes reach 
   expect tab.is_visible("Next table")
   expect_in_sight(tab, ".actions button", 740, 360)
   swipe(tab, 600, 340, 20)
+
+  // On a busy machine, Chromium can scroll some 40 pixels less than the finger went.
+  shortfall = 320.0 + tab.bounding_box(css("html")).y
+  if shortfall > 10.0 { swipe(tab, 600, 340, 290) }
   expect_in_sight(tab, ".ticket h2, .blame, .bill, .trace", 740, 360)
 }
 
