@@ -5,7 +5,3 @@ h2, p { margin: 0 }
 
 /* The buttons stay where they are as a number is typed. */
 .note { display: grid; gap: 0.3rem; align-content: start; min-height: 2lh }
-
-@media (max-width: 52rem) {
-  .choose { order: 1 }
-}

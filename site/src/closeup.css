@@ -18,8 +18,3 @@ dt { color: var(--faint) }
 dd { margin: 0 }
 dl .main { display: block; margin-bottom: 0.5rem }
 .main dd { font: 700 1.7rem / 1.1 var(--font-heading) }
-
-/* Where there's little room, the controls come first. */
-@media (max-width: 52rem), (max-height: 34rem) {
-  .closeup { order: 2 }
-}

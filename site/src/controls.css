@@ -6,8 +6,3 @@
 .actions { display: flex; gap: 0.5rem; margin-top: 0.25rem }
 .actions button { flex: 1; min-height: 2.6rem; font-size: 1rem; font-weight: 600 }
 .dial input[aria-disabled="true"] { opacity: 0.45; pointer-events: none }
-
-/* Beside the counter on a phone, two buttons may not fit on a line each. */
-@media (orientation: landscape) and (640px <= width <= 52rem) {
-  .actions button { padding-inline: 0.4rem; line-height: 1.1; white-space: normal }
-}

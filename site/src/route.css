@@ -41,10 +41,6 @@ text { fill: #fff; font-size: 16px; font-weight: 700; text-anchor: middle }
 .guide-key span { display: flex; gap: 0.2rem; align-items: center }
 .guide-key svg { width: 1rem }
 
-@media (max-width: 36rem) {
-  .guide-key { column-gap: 0.4rem; padding-inline: 0.5rem; font-size: 0.72rem }
-}
-
 @media (prefers-reduced-motion: no-preference) {
   .ripple { animation: ripple 0.5s ease-out }
 }

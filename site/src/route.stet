@@ -1,20 +1,12 @@
 // The marks on the counter: the guide while the player aims, and the trail once the dish has gone.
-import viewport
 import ./game
+import ./layout
 import ./pictures/room { moved_to }
 import ./playback
 import ./practice
 import ./rules/counter { plate_radius }
 import ./rules/guide { Effect, effect_for }
 import ./rules/marks { Badge, loss_labels, stacked }
-
-// The counter is drawn small on a phone, so its numbers and labels are drawn larger.
-pub live mark_scale = if is_counter_small(viewport.width, viewport.height) { 1.6 } else { 1.0 }
-
-// This follows style.css, where a wide window has the controls beside the counter.
-fn is_counter_small(width: Int, height: Int) -> Bool {
-  width <= 576 or (width >= 640 and width > height and (width < 900 or height < 470))
-}
 
 pub view AimingGuide() {
   <Arrow/>
@@ -164,7 +156,7 @@ fn is_over_dish(badge: Badge) -> Bool {
 // These are drawn over the dish, so that it can't hide one wherever a replay leaves it.
 pub view Losses() {
   live pushes = game.marked_pushes.map(tick => game.slide.course.position_at(tick))
-  live labels = loss_labels(game.slide, @mark_scale, pushes: @pushes)
+  live labels = loss_labels(game.slide, layout.mark_scale, pushes: @pushes)
 
   for label in @labels.filter(it => it.tick <= playback.tick) {
     <g transform={moved_to(label.area.center())}>

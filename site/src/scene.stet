@@ -2,6 +2,7 @@
 import ./drag
 import ./fingers
 import ./game
+import ./layout
 import ./pictures/diner { Diner, Mood }
 import ./pictures/dish { Dish }
 import ./pictures/room { Countertop, Wall, moved_to }
@@ -41,7 +42,7 @@ view Restaurant(under_guide: view()) {
   <svg
     class="scene"
     viewBox="{picture_corner.x} {picture_corner.y} {picture_size.x} {picture_size.y}"
-    style.--mark-scale={route.mark_scale}
+    style.--mark-scale={layout.mark_scale}
     role="img"
     aria-label="The counter"
     on.pointerdown={

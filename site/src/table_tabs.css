@@ -20,8 +20,3 @@
 .tables :global([aria-selected="true"]) { border-color: var(--brass); background: var(--panel-line) }
 .star-row { color: #869a8e; font: 0.7rem / 1.1 var(--font-sans) }
 .lit { color: var(--brass) }
-
-@media (max-width: 52rem) {
-  .tables { order: 1; width: 100% }
-  .tables :global([role="tab"]) { min-width: 0 }
-}

@@ -18,19 +18,3 @@ li {
 li[aria-current="step"] { border-color: var(--brass); background: var(--panel-line) }
 b { font: 700 1.05rem / 1.1 var(--font-heading) }
 .euros { color: var(--brass); font-size: 0.75rem; line-height: 1.03 }
-
-@media (max-width: 70rem) {
-  .tally { gap: 0.4rem; margin: 0 }
-  li { min-width: 1.7rem }
-}
-
-@media (max-width: 52rem) {
-  .tally { flex: 1; order: 1 }
-  .tip-row { order: 1; width: 100% }
-  li { min-width: 0 }
-}
-
-/* On a phone that's held sideways, the tables share a row with the tally. */
-@media (orientation: landscape) and (640px <= width <= 52rem) {
-  .tip-row { width: calc(100% - 21rem) }
-}

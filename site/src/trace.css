@@ -1,6 +1,6 @@
 .trace { display: grid; gap: 0.4rem }
 .chart { display: grid; grid-template-columns: 4.2rem minmax(0, 1fr) }
-.labels, .plot > svg { display: block; width: 100%; height: 132px }
+.labels, .plot > svg { display: block; width: 100%; height: var(--chart-height) }
 svg { overflow: visible }
 text { fill: currentColor; font-size: 12px; dominant-baseline: middle }
 
@@ -32,7 +32,3 @@ text { fill: currentColor; font-size: 12px; dominant-baseline: middle }
 .account li { margin: 0; padding: 0.1rem 0.55rem; border: 1px solid var(--panel-line); border-radius: 1rem }
 .account .push { border-color: #35589c; background: #35589c; color: #fff; font-weight: 600 }
 .account .culprit { border-color: var(--cream) }
-
-@media (max-width: 52rem) {
-  .trace { order: 1 }
-}
