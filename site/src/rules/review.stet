@@ -1,5 +1,5 @@
 // What the diner makes of a slide.
-import ./counter { Counter, place_radius, plate_radius }
+import ./counter { Counter }
 import ./slide { Bump, Slide, faded }
 import ./souffle { Height, full_height }
 
@@ -13,11 +13,9 @@ pub type Stars = Int where 0 <= it <= 3
 pub data Review { is_served: Bool, height: Height, wobble: Size, blamed: Size? }
 
 pub fn Review.new(counter: Counter, slide: Slide) -> Review {
-  // A dish is served only when it stops with its whole plate in the diner's place.
+  // A dish is served exactly when it stops with its whole plate on the mat, which is within 75 mm
+  // of the mat's center. This measure shares nothing with the code.
   spec end = slide.course.path[slide.course.path.size - 1]
-  claim result.is_served == (end.distance_to(counter.place) + plate_radius <= place_radius)
-
-  // That's within 75 mm of the mat's center, by a measure that shares nothing with the code.
   spec across = end.x - counter.place.x
   spec down = end.y - counter.place.y
   claim result.is_served == ((across * across + down * down).sqrt() + 30.0 <= 105.0)

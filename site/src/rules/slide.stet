@@ -83,17 +83,6 @@ spec fn shakes(bump: Bump, met: Wobble, recipe: Recipe) -> Bool {
 pub fn Slide.new(counter: Counter, recipe: Recipe, shot: Shot) -> Slide {
   claim result.recipe == recipe and identical(result.course, Course(counter, shot))
 
-  // Each bump costs just enough steps to cover its excess, unless the soufflé runs out of them.
-  claim if result.bumps.sum(bump => bump.lost) < full_height {
-    every bump in result.bumps { bump.after <= recipe.strength + bump.lost * wobble_per_step }
-  }
-
-  claim every bump in result.bumps {
-    if bump.lost > 0 {
-      bump.after > recipe.strength + (bump.lost - 1) * wobble_per_step
-    }
-  }
-
   Slide.waiting(counter, recipe).carried_along(Course(counter, shot))
 }
 

@@ -1,10 +1,11 @@
-// The evening's tables: who sits at each, what they've ordered, and what's in the way.
+// The seven tables: who sits at each, and what's in the way.
 import ./counter { Counter, Rail, Spill, edges }
 import ./shot { Direction }
 import ./souffle { Recipe }
 import ./vector { Vector, at }
 
-// The chef knows a three-star shot for each table, which takes `par` bumps.
+// `recipe` is the one that the table has in Practice, and service moves it round by `recipe_on`.
+// The chef knows a three-star shot for it, which takes `par` bumps.
 pub table Table | diner: Str        | recipe: Recipe | par: Size | chefs_direction: Direction {
   zigzag        | "Madame Odile"    | :cheese        | 2         | 53
   corner        | "Monsieur Gaston" | :lemon         | 2         | -31
