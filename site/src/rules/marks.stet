@@ -99,8 +99,19 @@ pub fn loss_labels(slide: Slide, scale: F64, pushes: [Vector] = []) -> List<Loss
     every earlier in 0..i { label.area.is_clear_of(result[earlier].area) }
   }
 
+  // Each label has to keep clear of these, and then joins them.
+  var taken: List<Area> = [dish_area(slide.course.stop())]
+  taken.append(slide.bumps.map(bump => badge_area(bump.point, scale)))
+  taken.append(pushes.map(spot => badge_area(spot, scale)))
+
   var labels = List<LossLabel>()
   for i, bump in slide.bumps {
+    // The labels so far are at the end of `taken`.
+    invariant labels.size <= taken.size
+    invariant every j, label in labels {
+      identical(label.area, taken[taken.size - labels.size + j])
+    }
+
     if bump.lost == 0 { continue }
     text = "{i + 1}: −{bump.lost} cm"
     width = F64(text.char_count()) * letter_width
@@ -110,7 +121,8 @@ pub fn loss_labels(slide: Slide, scale: F64, pushes: [Vector] = []) -> List<Loss
 
     // Leaning a little toward the plate keeps a label on the side from which the dish came.
     best = bump.point + (slide.course.position_at(bump.tick) - bump.point) / 3.0
-    area = nearest_room(best, reach, slide, scale, labels, pushes)
+    area = nearest_room(best, reach, taken)
+    taken.push(area)
     labels.push(LossLabel { tick: bump.tick, text, width, area })
   }
 
@@ -124,22 +136,15 @@ fn badge_area(center: Vector, scale: F64) -> Area { Area.around(center, at(23, 2
 fn dish_area(plate: Vector) -> Area { Area.around(plate - at(0, 24), at(58, 60)) }
 
 // Tries a grid of spots, a hundredth of the picture apart.
-fn nearest_room(
-  best: Vector,
-  reach: Vector,
-  slide: Slide,
-  scale: F64,
-  placed: [LossLabel],
-  pushes: [Vector],
-) -> Area {
-  claim is_free(result, slide, scale, placed, pushes)
+fn nearest_room(best: Vector, reach: Vector, taken: [Area]) -> Area {
+  claim is_free(result, taken)
 
   var nearest: Area? = none, least_distance = F64.infinity()
   for row in 0..100 {
     for column in 0..100 {
       spot = picture_corner + at(picture_size.x * F64(column), picture_size.y * F64(row)) / 100.0
       (area, distance) = (Area.around(spot, reach), spot.distance_to(best))
-      if distance < least_distance and is_free(area, slide, scale, placed, pushes) {
+      if distance < least_distance and is_free(area, taken) {
         nearest = area
         least_distance = distance
       }
@@ -149,16 +154,6 @@ fn nearest_room(
   nearest else panic("the picture has room for far more marks than a slide makes")
 }
 
-fn is_free(
-  area: Area,
-  slide: Slide,
-  scale: F64,
-  placed: [LossLabel],
-  pushes: [Vector] = [],
-) -> Bool {
-  area.is_inside(picture)
-    and area.is_clear_of(dish_area(slide.course.stop()))
-    and slide.bumps.all(bump => area.is_clear_of(badge_area(bump.point, scale)))
-    and pushes.all(spot => area.is_clear_of(badge_area(spot, scale)))
-    and placed.all(label => area.is_clear_of(label.area))
+fn is_free(area: Area, taken: [Area]) -> Bool {
+  area.is_inside(picture) and taken.all(other => area.is_clear_of(other))
 }

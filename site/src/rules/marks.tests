@@ -21,13 +21,16 @@ test "each label stands as near its own bump as there's room" (table: Table, sho
     best = (bump.point * 2.0 + slide.course.path[bump.tick]) / 3.0
     area = labels[i].area
     reach = at(area.right, area.bottom) - area.center()
+    taken = slide.bumps.map(it => badge_area(it.point, scale))
+      + [dish_area(slide.course.stop())]
+      + labels[..i].map(label => label.area)
     for row in 0..100 {
       for column in 0..100 {
         spot = at(-20.0 + 10.4 * F64(column), -160.0 + 6.4 * F64(row))
 
         // The margins keep rounding from deciding a tie, or an exact fit.
         if spot.distance_to(best) < area.center().distance_to(best) - 0.000001 {
-          expect not is_free(Area.around(spot, reach * 1.000001), slide, scale, labels[..i])
+          expect not is_free(Area.around(spot, reach * 1.000001), taken)
         }
       }
     }
