@@ -42,10 +42,9 @@ pub fn Serving.journey(self) -> Slide {
   claim result.recipe == @recipe and result.course.push_ticks.size == @pushes.size
 
   counter = @table.counter()
-  first = @pushes.first() else return Slide.waiting(counter, @recipe)
-  once = Slide.waiting(counter, @recipe).pushed(counter, first)
-  twice = once.pushed(counter, @pushes.get(1) else return once)
-  twice.pushed(counter, @pushes.get(2) else return twice)
+  var slide = Slide.waiting(counter, @recipe)
+  for shot in @pushes { slide = slide.pushed(counter, shot) }
+  slide
 }
 
 // A journey is worked out afresh from its pushes, and another push changes nothing that's happened.
