@@ -75,38 +75,35 @@ pub view Controls(children: view()) {
 
 // A browser moves a slider as soon as a finger lands on it, even one that goes on to scroll the
 // page. So that first move is held back, and counts only if the finger lifts without scrolling.
-type Landing = over | expected | held_back(Int)
+type Landing { awaits_move: Bool = false, held_back: Int? = none }
 
 view Slider(setting: Int, on.set: Int, ...input) {
-  var landing = Landing.over
-
-  fn press(is_finger: Bool) {
-    if @landing is :held_back(_) { return }
-    @landing = if is_finger { :expected } else { :over }
-  }
+  var landing = Landing {}
 
   fn move(to: Int) {
-    if @landing == :expected { @landing = :held_back(to) } else { set(to) }
+    if @landing.awaits_move { @landing = Landing { held_back: to } } else { set(to) }
   }
 
   fn lift() {
-    if @landing is :held_back(to) { set(to) } else { @landing = :over }
+    if @landing.held_back is some(to) { set(to) } else { forget_landing() }
   }
 
   fn set(to: Int) {
-    @landing = :over
+    forget_landing()
     if not fingers.are_pinching { on.set(to) }
   }
+
+  fn forget_landing() { @landing = Landing {} }
 
   <input
     ...
     type="range"
     aria-disabled={@is_locked}
     value={setting}
-    on.pointerdown={press(event.touch)}
+    on.pointerdown={@landing.awaits_move = event.touch}
     on.input={move(value)}
     on.pointerup={lift()}
-    on.pointercancel={@landing = :over}
+    on.pointercancel={forget_landing()}
     on.keydown={keys.keep_arrows(event)}
   />
 }

@@ -77,3 +77,15 @@ test "a swipe that begins on a slider keeps the shot and its review, but a tap o
   tab.finger_up()
   expect shown_shot(tab) == dragged
 }
+
+test "a second finger on a slider doesn't move it until one of them lifts" {
+  tab = open_game_for(:finger, 1280, 800)
+
+  // Chromium doesn't move the slider for every second finger, but it does for this one.
+  tab.finger_down("Direction", 133, 10)
+  tab.finger_down("Direction", 100, 10, finger: 2)
+  expect shown_shot(tab) == "45° 70%"
+  tab.finger_up(finger: 2)
+  tab.finger_up()
+  expect shown_shot(tab) == "5° 70%"
+}
