@@ -14,15 +14,23 @@ live turn = match mode.current {
   :dinner => service.turn
 }
 
+pub live shot = match mode.current {
+  :practice => practice.shot
+  :dinner => service.shot
+}
+
+pub live slide = match mode.current {
+  :practice => practice.slide
+  :dinner => service.slide
+}
+
 pub live table = @turn.table
-pub live shot = @turn.shot
+pub live recipe = @turn.recipe
 pub live start = @turn.start
-pub live slide = @turn.slide
 pub live is_journey = @turn.is_journey
 pub live may_aim = @turn.may_aim
 
 pub live counter = @table.counter()
-pub live recipe = @slide.recipe
 pub live guide = Guide(@slide, @table.par)
 pub live review = Review(@counter, @slide)
 pub live blamed: Size? = if playback.phase == :reviewing { @review.blamed } else { none }
@@ -30,7 +38,7 @@ pub live blamed: Size? = if playback.phase == :reviewing { @review.blamed } else
 // The ticks at which pushes are marked as beginning.
 pub live marked_pushes: List<Size> = if @is_journey { @slide.course.push_ticks } else { [] }
 
-pub live dish = playback.dish_on(@slide, @turn.may_settle, on.stop: give_verdict())
+pub live dish = playback.dish_on(() => @slide, @turn.may_settle, on.stop: give_verdict())
 
 task open_page { resume() }
 

@@ -40,28 +40,29 @@ fn move_to(tick: Size) {
   @ms_since_stop = 0
 }
 
-// The dish as it is at `tick`. This also moves it along the slide, once it has set off.
-pub helper dish_on(slide: Slide, may_settle: Bool, on.stop) {
-  pub live position = slide.course.position_at(@tick)
-  pub live bumps_so_far = slide.bumps.filter(bump => bump.tick <= @tick)
-  pub live height = slide.height_at(@tick)
-  pub live wobble = slide.wobble_at(@tick)
+// The dish as it is at `tick`. This also moves it along the slide, once it has set off. The slide
+// comes by a function, since a value would be compared with the last one at each aim.
+pub helper dish_on(slide: fn() -> Slide, may_settle: Bool, on.stop) {
+  pub live position = slide().course.position_at(@tick)
+  pub live bumps_so_far = slide().bumps.filter(bump => bump.tick <= @tick)
+  pub live height = slide().height_at(@tick)
+  pub live wobble = slide().wobble_at(@tick)
 
   // The pictures go on wobbling for a while after the dish stops. That's only for show, since the
   // review has been written by then.
-  pub live motion = @wobble.after(@ms_since_stop, slide.recipe)
+  pub live motion = @wobble.after(@ms_since_stop, slide().recipe)
     .limited_to(@wobble.combined() * (settling_ms - @ms_since_stop) / settling_ms)
 
   task play {
     run while @phase == :sliding
 
     var elapsed_ms = F64(@tick * tick_ms), last_frame = await Window.next_frame()
-    while @tick < slide.course.last_tick() {
+    while @tick < slide().course.last_tick() {
       now = await Window.next_frame()
       elapsed_ms += min(now - last_frame, longest_frame_ms)
       last_frame = now
       heard = @bumps_so_far.size
-      @tick = (elapsed_ms / F64(tick_ms)).to_int_clamped(0, slide.course.last_tick())
+      @tick = (elapsed_ms / F64(tick_ms)).to_int_clamped(0, slide().course.last_tick())
       for bump in @bumps_so_far[heard..] { sound.play_bump(bump) }
     }
 
@@ -70,7 +71,7 @@ pub helper dish_on(slide: Slide, may_settle: Bool, on.stop) {
   }
 
   task settle {
-    run while may_settle and @phase == :reviewing and @tick == slide.course.last_tick()
+    run while may_settle and @phase == :reviewing and @tick == slide().course.last_tick()
 
     stopped_at = await Window.next_frame()
     while @ms_since_stop < settling_ms {

@@ -19,7 +19,7 @@ pub table Step | label: Str {
 }
 
 pub var table = Table.zigzag
-var shot = opening_shot
+pub var shot = opening_shot
 pub var last_try: Try? = none
 pub var has_asked_chef = false
 pub var shows_paper = false
@@ -27,13 +27,13 @@ pub var shows_paper = false
 pub live scores = storage.slot("scores", Scores {}, from_text: Scores.from_saved)
 
 live counter = @table.counter()
+pub live slide = Slide(@counter, @table.recipe, @shot)
 
 pub live turn = Turn {
   table: @table,
-  shot: @shot,
+  recipe: @table.recipe,
   may_aim: true,
   start: @counter.start,
-  slide: Slide(@counter, @table.recipe, @shot),
   is_journey: false,
   may_settle: true,
 }
@@ -75,7 +75,7 @@ pub fn choose(new_table: Table) {
 
 // A try counts only once its dish has stopped.
 pub fn record_try(stars: Stars) {
-  @last_try = Try { shot: @shot, stop: @turn.slide.course.stop() }
+  @last_try = Try { shot: @shot, stop: @slide.course.stop() }
   played = @table
   @scores.change(it => it.record(played, stars))
 }

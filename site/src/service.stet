@@ -34,25 +34,26 @@ pub live is_table_over = @serving.is_over()
 live is_evening_over = @evening.is_over()
 pub live best = max(@saved_best.value, if @is_evening_over { @evening.total() } else { 0 })
 
-var shot = latest_shot()
+pub var shot = latest_shot()
 pub var could_not_save = false
 pub var best_before_push: Total = 0
 pub var shows_paper = false
 
+live counter = @serving.table.counter()
 live may_aim = playback.phase != :sliding and not @is_table_over
 
-live slide = if playback.phase == :aiming and @may_aim {
-  @journey.pushed(@serving.table.counter(), @shot)
+// While the player aims, this takes in the push that's being aimed.
+pub live slide = if playback.phase == :aiming and @may_aim {
+  @journey.pushed(@counter, @shot)
 } else {
   @journey
 }
 
 pub live turn = Turn {
   table: @serving.table,
-  shot: @shot,
+  recipe: @serving.recipe,
   may_aim: @may_aim,
   start: @journey.course.stop(),
-  slide: @slide,
   is_journey: true,
 
   // The clock stands still for a soufflé that can be pushed again.
