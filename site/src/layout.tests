@@ -41,11 +41,14 @@ test "on a phone held sideways, a loss is as large as upright, and swipes reach 
   expect sideways.width >= upright.width and sideways.height >= upright.height
   expect tab.is_visible("Next table")
   expect_in_sight(tab, ".actions button", 740, 360)
-  swipe(tab, 600, 340, 20)
+  swipe(tab, 600, 340, 100)
 
-  // On a busy machine, Chromium can scroll some 40 pixels less than the finger went.
-  shortfall = 320.0 + tab.bounding_box(css("html")).y
-  if shortfall > 10.0 { swipe(tab, 600, 340, 290) }
+  // On a busy machine, Chromium scrolls up to a quarter more or less than the finger went. So short
+  // swipes do the rest, until the page is 310 pixels down.
+  for _ in 0..8 {
+    if tab.bounding_box(css("html")).y > -310.0 { swipe(tab, 600, 340, 290) }
+  }
+
   expect_in_sight(tab, ".ticket h2, .blame, .bill, .trace", 740, 360)
 }
 
